@@ -5,7 +5,7 @@ import json { Json }
 import keys
 import sql { Row }
 import server/auth
-import server/http { Staff }
+import server/http { SignedIn, Staff }
 import server/tables
 
 // ## Callers
@@ -36,9 +36,17 @@ pub fn sign_in(request: http.SignInRequest, admin_token: keys.Key) -> auth.SignI
   })
 }
 
+pub fn id_of(caller: SignedIn<Text>) -> Int {
+  caller.id.to_int() else panic("sign_in gives each caller a person's id")
+}
+
 // ## Tables
 
 pub type People {}
 People is tables.Shared { name = "person" }
 
 pub fn people_for_staff(_: Staff<Text>) -> sql.Writable<People, sql.Everyone> { People.rows() }
+
+pub fn own_person(caller: SignedIn<Text>) -> sql.Rows<People> {
+  People.rows().where("id = {id_of(caller)}").read_only()
+}

@@ -1,5 +1,6 @@
 // What the scenes share. They run the real server beside an empty database, on a simulated network
 // and clock.
+import json
 import server/db { Schema }
 import server/scenarios { TestClient, as_user }
 import server/test_db
@@ -12,8 +13,16 @@ pub fn with_server(scene: fn()) {
   test_db.run(main.main, database.Migrations.steps, settings: ["ADMIN_TOKEN={admin_token}"], scene)
 }
 
-fn with_token(name: Str, token: Str) -> TestClient {
+pub fn with_token(name: Str, token: Str) -> TestClient {
   as_user(name).with_header("authorization", "Bearer {token}")
 }
 
 pub fn admin() -> TestClient { with_token("admin", admin_token) }
+
+pub data User { id: Int, client: TestClient }
+
+pub fn add_user(name: Str, role: Str = "member") -> User {
+  body = json.object().text("name", name).text("email", "{name}@example.com").text("role", role)
+  id = admin().post("/people", body.finish()).int_at("id")
+  User { id, client: with_token(name, admin().post("/people/{id}/token", "").text_at("token")) }
+}
