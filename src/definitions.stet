@@ -1,0 +1,72 @@
+// What an owner writes to say who is in a list.
+import json { Json }
+
+pub type PersonId = Size
+
+const name_bytes = ascii_set("abcdefghijklmnopqrstuvwxyz0123456789-")
+
+// A list's name has only one spelling, and can go in a path as it is.
+pub type ListName = Text
+  where 1 <= it.size <= 64 and it.bytes.all(byte => name_bytes.has(byte)),
+    "must be 1 to 64 lower-case letters, digits and hyphens"
+
+// In JSON, "all staff except contractors" is
+// {"except": {"from": {"list": "staff"}, "without": {"list": "contractors"}}}.
+pub type Definition =
+  | people(List<PersonId>)
+  | list(ListName)
+  | union(List<Definition>)
+  | overlap(List<Definition>)
+  | except(Exclusion)
+
+pub data Exclusion { from: Definition, without: Definition }
+pub Definition is Json
+
+// These limit one definition. Lists can be made from lists to any depth.
+const max_nesting = 16
+const max_parts = 200
+const max_named = 100_000
+
+// What a definition refers to, and how large it is.
+pub data Outline {
+  lists: Set<Text> = Set(),
+  people: List<PersonId> = [],
+  parts: Int = 0,
+  nesting: Int = 0,
+  has_empty_overlap: Bool = false,
+}
+
+pub fn Definition.outline(self) -> Outline {
+  var outline = Outline {}
+  outline.add(self, 1)
+  outline
+}
+
+fn Outline.add(edit self, definition: Definition, level: Int) {
+  @parts += 1
+  @nesting = max(@nesting, level)
+  match definition {
+    :people(ids) => @people.extend(ids)
+    :list(name) => @lists.add(name)
+    :union(parts) => for part in parts { @add(part, level + 1) }
+    :overlap(parts) => {
+      if parts.is_empty() { @has_empty_overlap = true }
+      for part in parts { @add(part, level + 1) }
+    }
+    :except(exclusion) => {
+      @add(exclusion.from, level + 1)
+      @add(exclusion.without, level + 1)
+    }
+  }
+}
+
+pub type Flaw = empty_overlap | too_deep | too_many_parts | too_many_people
+
+// Says why a definition can't be accepted, whatever lists and people there are.
+pub fn Outline.flaw(self) -> Flaw? {
+  if @has_empty_overlap { return :empty_overlap }  // It could as well mean everyone as nobody.
+  if @nesting > max_nesting { return :too_deep }
+  if @parts > max_parts { return :too_many_parts }
+  if @people.size > max_named { return :too_many_people }
+  none
+}
