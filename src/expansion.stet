@@ -1,22 +1,47 @@
 // Works out who is in each list, for everyone at once.
 import bitset { BitSet }
 import ./catalogs { Catalog, MailingList }
-import ./definitions { Definition, PersonId }
+import ./definitions { Definition, ListName, PersonId }
+import ./meaning { belongs, reaches }
 
 // `members` ignores opt-outs, and `reached` is those of them who get the mail. An exclusion goes by
 // `members`, or opting out of the excluded list would let someone in.
 pub data Group { members: BitSet, reached: BitSet }
 
+pub spec fn is_group_of(group: Group, lists: [MailingList], to: Definition) -> Bool {
+  every person: Int {
+    group.members.has(person) == belongs(lists, to, person)
+      and group.reached.has(person) == reaches(lists, to, person)
+  }
+}
+
+pub spec fn are_groups_of(groups: Map<Text, Group>, lists: [MailingList]) -> Bool {
+  every name: ListName {
+    if groups.get(name) is some(group) { is_group_of(group, lists, :list(name)) }
+  }
+}
+
 // Returns who gets a message that's sent to `to`, in order of id.
 pub fn recipients(catalog: Catalog, to: Definition) -> List<PersonId> {
-  group_of(to, groups_of(catalog.lists)).reached.list()
+  claim every person: PersonId { result.has(person) == reaches(catalog.lists, to, person) }
+
+  // Nobody is there twice.
+  claim every i in 0..result.size {
+    every j in 0..i { result[j] < result[i] }
+  }
+
+  group_of(to, groups_of(catalog.lists), proof_only(catalog.lists)).reached.list()
 }
 
 // Each list is expanded once, however many others are made from it.
 pub fn groups_of(lists: [MailingList]) -> Map<Text, Group> {
+  claim are_groups_of(result, lists)
+
   var groups = Map<Text, Group>()
-  for list in lists {
-    var group = group_of(list.definition, groups)
+  for at, list in lists {
+    invariant are_groups_of(groups, lists[..at])
+
+    var group = group_of(list.definition, groups, proof_only(lists[..at]))
     group.reached.remove_all(BitSet.of(list.opted_out))
     groups[list.name] = group
   }
@@ -24,7 +49,14 @@ pub fn groups_of(lists: [MailingList]) -> Map<Text, Group> {
   groups
 }
 
-fn group_of(definition: Definition, groups: Map<Text, Group>) -> Group {
+fn group_of(
+  definition: Definition,
+  groups: Map<Text, Group>,
+  lists: ProofOnly<[MailingList]>,
+) -> Group {
+  proved require are_groups_of(groups, lists)
+  claim is_group_of(result, lists, definition)
+
   match definition {
     :people(ids) => {
       named = BitSet.of(ids)
@@ -33,8 +65,14 @@ fn group_of(definition: Definition, groups: Map<Text, Group>) -> Group {
     :list(name) => groups.get(name) else panic("a catalog has every list that's used")
     :union(parts) => {
       var group = Group { members: BitSet.new(), reached: BitSet.new() }
-      for part in parts {
-        other = group_of(part, groups)
+      for at, part in parts {
+        invariant every person: Int {
+          group.members.has(person) == (any done in parts[..at] { belongs(lists, done, person) })
+            and group.reached.has(person)
+              == (any done in parts[..at] { reaches(lists, done, person) })
+        }
+
+        other = group_of(part, groups, lists)
         group.members.add_all(other.members)
         group.reached.add_all(other.reached)
       }
@@ -43,9 +81,15 @@ fn group_of(definition: Definition, groups: Map<Text, Group>) -> Group {
     }
     :overlap(parts) => {
       if parts.is_empty() { panic("an empty overlap is refused where it comes in") }
-      var group = group_of(parts[0], groups)
+      var group = group_of(parts[0], groups, lists)
       for at in 1..parts.size {
-        other = group_of(parts[at], groups)
+        invariant every person: Int {
+          group.members.has(person) == (every done in parts[..at] { belongs(lists, done, person) })
+            and group.reached.has(person)
+              == (every done in parts[..at] { reaches(lists, done, person) })
+        }
+
+        other = group_of(parts[at], groups, lists)
         group.members.retain_all(other.members)
         group.reached.retain_all(other.reached)
       }
@@ -53,8 +97,8 @@ fn group_of(definition: Definition, groups: Map<Text, Group>) -> Group {
       group
     }
     :except(exclusion) => {
-      var group = group_of(exclusion.from, groups)
-      excluded = group_of(exclusion.without, groups).members
+      var group = group_of(exclusion.from, groups, lists)
+      excluded = group_of(exclusion.without, groups, lists).members
       group.members.remove_all(excluded)
       group.reached.remove_all(excluded)
       group
