@@ -53,3 +53,84 @@ pub spec fn part_count(definition: Definition) -> Int {
     :except(exclusion) => 1 + part_count(exclusion.from) + part_count(exclusion.without)
   }
 }
+
+// ## What an opt-out can and can't do
+
+// Whether `to` is made from the list that's called `source`, at any depth.
+spec fn draws_on(lists: [MailingList], to: Definition, source: Str) -> Bool {
+  decreases (lists.size, part_count(to))
+
+  match to {
+    :people(_) => false
+    :list(name) => {
+      last = lists.last() else return false
+      earlier = lists[..lists.size - 1]
+      if last.name != name { return draws_on(earlier, to, source) }
+      last.name == source or draws_on(earlier, last.definition, source)
+    }
+    :union(parts) | :overlap(parts) => any part in parts { draws_on(lists, part, source) }
+    :except(exclusion) => draws_on(lists, exclusion.from, source)  // An exclusion sends no mail.
+  }
+}
+
+// Whether all that has changed is that `who` has opted out of the list that's called `left`.
+spec fn is_opt_out(before: [MailingList], after: [MailingList], left: Str, who: Int) -> Bool {
+  before.size == after.size and every i in 0..before.size {
+    after[i].name == before[i].name
+      and after[i].definition == before[i].definition
+      and every person: Int {
+        has_opted_out(after[i], person)
+          == (has_opted_out(before[i], person) or (person == who and before[i].name == left))
+      }
+  }
+}
+
+spec fn is_harmless(
+  before: [MailingList],
+  after: [MailingList],
+  left: Str,
+  who: Int,
+  to: Definition,
+  person: Int,
+) -> Bool {
+  // It lifts no exclusion, and brings nobody more mail.
+  if belongs(after, to, person) != belongs(before, to, person) { return false }
+  if reaches(after, to, person) { return reaches(before, to, person) }
+
+  // Only they lose any mail, and only mail that draws on that list.
+  not reaches(before, to, person) or (person == who and draws_on(before, to, left))
+}
+
+pub proof fn opting_out_does_no_harm(
+  before: [MailingList],
+  after: [MailingList],
+  left: Str,
+  who: Int,
+  to: Definition,
+  person: Int,
+) {
+  require is_opt_out(before, after, left, who)
+  decreases (before.size, part_count(to))
+  claim is_harmless(before, after, left, who, to, person)
+
+  // The list itself no longer reaches them.
+  claim if to is :list(name) and name == left and person == who { not reaches(after, to, person) }
+
+  match to {
+    :people(_) => {}
+    :list(name) => if before.last() is some(last) {
+      end = before.size - 1
+      next = if last.name == name { last.definition } else { to }
+      opting_out_does_no_harm(before[..end], after[..end], left, who, next, person)
+    }
+    :union(parts) | :overlap(parts) => {
+      prove every part in parts { is_harmless(before, after, left, who, part, person) } by {
+        opting_out_does_no_harm(before, after, left, who, part, person)
+      }
+    }
+    :except(exclusion) => {
+      opting_out_does_no_harm(before, after, left, who, exclusion.from, person)
+      opting_out_does_no_harm(before, after, left, who, exclusion.without, person)
+    }
+  }
+}
