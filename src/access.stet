@@ -1,12 +1,15 @@
 // Who is calling, and which rows they may reach. A statement takes each table from one of these
 // functions, so a handler can't forget a rule.
 
+import error
 import json { Json }
 import keys
 import sql { Row }
 import server/auth
+import server/db { Tx }
 import server/http { SignedIn, Staff }
 import server/tables
+import server/verbs
 
 // ## Callers
 
@@ -40,6 +43,24 @@ pub fn id_of(caller: SignedIn<Text>) -> Int {
   caller.id.to_int() else panic("sign_in gives each caller a person's id")
 }
 
+// Someone who may see who is in any list: a sender, staff or a list's owner. An owner couldn't be
+// kept to their own list, since they can make it from any other.
+pub check Organizer {}
+
+pub Organizer is verbs.Caller<Text> {
+  checks = ["organizer"]
+  fn admit(take by: SignedIn<Text>, _given: (), edit tx: Tx) -> Organizer {
+    if not is_organizer(edit tx, by) { fail error.forbidden() }
+    Organizer {}
+  }
+}
+
+fn is_organizer(edit tx: Tx, caller: SignedIn<Text>) -> Bool {
+  caller.role >= Int(Role.sender)
+    or tx.one<Int>("select owner_id from {lists()} where owner_id = {id_of(caller)} limit 1")
+      is not none
+}
+
 // ## Tables
 
 pub type People {}
@@ -50,3 +71,31 @@ pub fn people_for_staff(_: Staff<Text>) -> sql.Writable<People, sql.Everyone> { 
 pub fn own_person(caller: SignedIn<Text>) -> sql.Rows<People> {
   People.rows().where("id = {id_of(caller)}").read_only()
 }
+
+pub fn directory(_: Organizer) -> sql.Rows<People> { People.rows().read_only() }
+
+// Returns one of these ids that is nobody's, if there is one.
+pub fn unknown_person(edit tx: Tx, ids: [Size]) -> Int? {
+  tx.one<Int>("""
+    select wanted.id from unnest({ids}::bigint[]) as wanted (id)
+    where not exists (select 1 from {People.rows()} where person.id = wanted.id) limit 1
+    """)
+}
+
+pub type Lists {}
+
+Lists is tables.Shared {
+  name = "mailing_list"
+  fixed = ["name"]
+}
+
+pub type ListUses {}
+ListUses is tables.Shared { name = "list_use" }
+
+// Anyone may know a list's name and owner. Only show its definition to an Organizer.
+pub fn lists() -> sql.Rows<Lists> { Lists.rows().read_only() }
+
+pub fn lists_for_staff(_: Staff<Text>) -> sql.Writable<Lists, sql.Everyone> { Lists.rows() }
+
+// package.stet lets only stored_lists.stet call this.
+pub fn list_uses() -> sql.Writable<ListUses, sql.Everyone> { ListUses.rows() }

@@ -24,5 +24,24 @@ pub Migrations is db.Schema {
         insert into person (name, email, role) values ('admin', 'admin@example.invalid', 'staff')
         """,
     ),
+    db.step(
+      "create_mailing_list",
+      """
+        create table mailing_list (
+          name text primary key,
+          owner_id bigint not null references person,
+          version bigint not null default 1,
+          definition json not null);
+        create index list_by_owner on mailing_list (owner_id);
+
+        -- The lists that each definition names, so that a query can follow them either way.
+        create table list_use (
+          list text not null references mailing_list,
+          used text not null references mailing_list,
+          primary key (list, used),
+          check (list <> used));
+        create index use_by_used on list_use (used, list)
+        """,
+    ),
   ]
 }

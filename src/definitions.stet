@@ -20,12 +20,12 @@ pub type Definition =
   | except(Exclusion)
 
 pub data Exclusion { from: Definition, without: Definition }
-pub Definition is Json
+pub Definition is Json { is_saved = true }
 
 // These limit one definition. Lists can be made from lists to any depth.
-const max_nesting = 16
-const max_parts = 200
-const max_named = 100_000
+pub const max_nesting = 16
+pub const max_parts = 200
+pub const max_named = 100_000
 
 // What a definition refers to, and how large it is.
 pub data Outline {
@@ -69,4 +69,9 @@ pub fn Outline.flaw(self) -> Flaw? {
   if @parts > max_parts { return :too_many_parts }
   if @people.size > max_named { return :too_many_people }
   none
+}
+
+// Only call this on a definition that has no flaw.
+pub fn Definition.encode(self) -> Text {
+  json.encode_deep(self) catch _ { panic("a definition's nesting is limited") }
 }

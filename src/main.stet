@@ -10,10 +10,15 @@ import server/db { Db, Tx }
 import server/http
 import ./access { Role }
 import ./database
+import ./lists
 import ./people
+import ./refusals
 
 fn add_routes(edit router: http.Router<Text>) {
   people.add_routes(edit router)
+
+  // A definition may name 100,000 people.
+  router.with(http.Options { max_body: 2 << 20 }, group => lists.add_routes(edit group))
   router.health("/healthz", () => true)
 }
 
@@ -47,7 +52,7 @@ fn main() {
         port,
         http_config,
         request => access.sign_in(request, admin_token),
-        http.json_errors,
+        refusals.respond,
         add_routes,
       )
     }

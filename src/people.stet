@@ -4,15 +4,17 @@ import json { Json }
 import smtp
 import sql { Row }
 import server/auth
-import server/db { Tx }
+import server/db { Page, Tx }
 import server/http { Created, SignedIn, Staff }
+import server/owned
 import server/row
 import server/verbs { Verbs }
-import ./access { Role }
+import ./access { Organizer, Role }
 
 pub fn add_routes(edit router: http.Router<Text>) {
   router.change("POST /people", add_person)
   router.change("PATCH /people/:id", change_person)
+  router.query("GET /people", list_people)
   router.read("GET /me", show_me)
 
   // A token is never stored, so a retry can't be sent the same one. It gets a new one.
@@ -68,4 +70,17 @@ data Person is Json, Row { id: Int, name: Text, email: Text, role: Role }
 
 fn show_me(caller: SignedIn<Text>) -> Person {
   row.required(db.one<Person>("select id, name, email, role from {access.own_person(caller)}"))
+}
+
+data Search is http.Query { email: Text? = none }
+
+fn list_people(
+  organizer: Organizer,
+  edit tx: Tx,
+  search: Search,
+  paging: owned.Wanted<1_000>,
+) -> Page<Person> {
+  var people = access.directory(organizer)
+  if search.email is some(email) { people = people.where("lower(email) = lower({email})") }
+  tx.page<Person>(people, "id", paging.page())
 }

@@ -2,7 +2,7 @@
 // and clock.
 import json
 import server/db { Schema }
-import server/scenarios { TestClient, as_user }
+import server/scenarios { Reply, TestClient, as_user }
 import server/test_db
 import ./database
 import ./main
@@ -25,4 +25,15 @@ pub fn add_user(name: Str, role: Str = "member") -> User {
   body = json.object().text("name", name).text("email", "{name}@example.com").text("role", role)
   id = admin().post("/people", body.finish()).int_at("id")
   User { id, client: with_token(name, admin().post("/people/{id}/token", "").text_at("token")) }
+}
+
+pub fn add_list(name: Str, owner: User, definition: Str) -> Reply {
+  admin().post(
+    "/lists",
+    json.object()
+      .text("name", name)
+      .int("owner_id", owner.id)
+      .raw("definition", definition)
+      .finish(),
+  )
 }

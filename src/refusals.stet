@@ -1,0 +1,41 @@
+// Refusals that name the list or the person at fault.
+import error { Error }
+import json
+import server/http
+import ./catalogs { Circle }
+import ./definitions { Flaw }
+
+pub fn flawed(flaw: Flaw) -> Error {
+  reason: error.Sentence = match flaw {
+    :empty_overlap => "an overlap needs at least one part"
+    :too_deep => "a definition can have at most {definitions.max_nesting} levels"
+    :too_many_parts => "a definition can have at most {definitions.max_parts} parts"
+    :too_many_people => "a definition can name at most {definitions.max_named} people"
+  }
+
+  error.bad_request(reason, code: "bad_definition")
+}
+
+pub fn unknown_person(id: Int) -> Error {
+  error.bad_request("there is no person {id}", code: "unknown_person")
+}
+
+pub fn unknown_list(name: Str) -> Error {
+  naming(error.bad_request(code: "unknown_list"), "there is no list called", name)
+}
+
+pub fn circular(circle: Circle) -> Error {
+  path = (circle.names + [circle.names[0]]).join(" -> ")
+  naming(error.conflict(code: "circular"), "a list can't be made from itself:", path)
+}
+
+// An error's own message is logged, so it can't hold what a caller wrote.
+fn naming(take refusal: Error, words: Literal, names: Str) -> Error {
+  error.with_sentence(refusal, words, [("names", names)])
+}
+
+pub fn respond(request: http.Request, e: Error) -> http.Response {
+  (words, values) = e.sentence() else return http.json_errors(request, e)
+  message = "{words} {values.map(value => copy value.1).join(" ")}"
+  http.json(e.status, json.object().text("error", message).text("code", e.code).finish())
+}

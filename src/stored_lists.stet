@@ -1,0 +1,72 @@
+// Takes definitions to and from the database.
+import json
+import sql { Row }
+import server/db { Tx }
+import ./access
+import ./catalogs { Catalog, Circle, MailingList }
+import ./definitions { Definition }
+import ./refusals
+
+// Fails unless the definition is within the limits, and all that it names exists, apart from the
+// list that it's for. Returns the lists that it names.
+pub fn check_definition(edit tx: Tx, definition: Definition, own_name: Str? = none) -> List<Text> {
+  outline = definition.outline()
+  if outline.flaw() is some(flaw) { fail refusals.flawed(flaw) }
+  if access.unknown_person(edit tx, outline.people) is some(id) { fail refusals.unknown_person(id) }
+
+  used = outline.lists.keys()
+  found = tx.all<Text>("select name from {access.lists()} where name = any({used})")
+  for name in used {
+    if not found.has(name) and own_name != name { fail refusals.unknown_list(name) }
+  }
+
+  used
+}
+
+data StoredList is Row { name: Text, definition: Text }
+
+// Returns these lists and all that they're made from, in no order.
+fn load(edit tx: Tx, names: [Text]) -> List<MailingList> {
+  rows = tx.all<StoredList>("""
+    with recursive needed (name) as (
+      select unnest({names}::text[])
+      union
+      select list_use.used from {access.list_uses()} join needed on list_use.list = needed.name)
+    select name, definition from {access.lists()} where name in (select name from needed)
+    """)
+  rows.map(row => MailingList {
+    name: row.name,
+    definition: json.decode<Definition>(row.definition) catch e {
+      panic("a stored definition is damaged: {e}")
+    },
+    opted_out: [],
+  })
+}
+
+// Returns the catalog that `lists` would be if the one called `name` had this definition, or fails
+// if that would make a circle.
+fn redefined(take lists: List<MailingList>, name: Str, definition: Definition) -> Catalog {
+  if edit lists.first_where(list => list.name == name) is some(list) {
+    list.definition = definition
+  } else {
+    lists.push(MailingList { name, definition, opted_out: [] })
+  }
+
+  Catalog.of(lists) catch Circle(circle) { fail refusals.circular(circle) }
+}
+
+// Fails unless the list may have this definition. Returns the lists that it names, for
+// `record_uses`. Call both in each transaction that saves a definition. Two edits that would make a
+// circle between them then each read what the other writes, so they can't both commit.
+pub fn check_for_list(edit tx: Tx, name: Str, definition: Definition) -> List<Text> {
+  used = check_definition(edit tx, definition, name)
+  _ = redefined(load(edit tx, used), name, definition)
+  used
+}
+
+data Use is Row { list: Text, used: Text }
+
+pub fn record_uses(edit tx: Tx, name: Str, used: [Text]) {
+  tx.execute("delete from {access.list_uses()} where list = {name}")
+  _ = tx.insert_all(access.list_uses(), used.map(each => Use { list: name, used: each }))
+}
