@@ -10,6 +10,7 @@ import server/db { Tx }
 import server/http { SignedIn, Staff }
 import server/tables
 import server/verbs
+import ./definitions { ListName }
 
 // ## Callers
 
@@ -61,6 +62,20 @@ fn is_organizer(edit tx: Tx, caller: SignedIn<Text>) -> Bool {
       is not none
 }
 
+// The owner of the list that the path names, or staff.
+pub check ListOwner { pub list: ListName }
+
+data InList { name: ListName }
+
+pub ListOwner is verbs.Caller<Text> {
+  checks = ["list's owner"]
+  fn admit(take by: SignedIn<Text>, given: InList, edit tx: Tx) -> ListOwner {
+    owner_id = error.found(tx.one<Int>("select owner_id from {lists()} where name = {given.name}"))
+    if owner_id != id_of(by) and by.role < Int(Role.staff) { fail error.forbidden() }
+    ListOwner { list: given.name }
+  }
+}
+
 // ## Tables
 
 pub type People {}
@@ -96,6 +111,10 @@ ListUses is tables.Shared { name = "list_use" }
 pub fn lists() -> sql.Rows<Lists> { Lists.rows().read_only() }
 
 pub fn lists_for_staff(_: Staff<Text>) -> sql.Writable<Lists, sql.Everyone> { Lists.rows() }
+
+pub fn own_list(owner: ListOwner) -> sql.Writable<Lists, sql.Everyone> {
+  Lists.rows().where("name = {owner.list}")
+}
 
 // package.stet lets only stored_lists.stet call this.
 pub fn list_uses() -> sql.Writable<ListUses, sql.Everyone> { ListUses.rows() }

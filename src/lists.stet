@@ -1,4 +1,4 @@
-// Staff add lists and say who owns each.
+// Staff add lists and say who owns each, and owners write their definitions.
 import error
 import json { AsText, Json }
 import sql { Row }
@@ -6,7 +6,7 @@ import server/db { Page, Tx }
 import server/http { Created, SignedIn, Staff }
 import server/owned
 import server/verbs { Verbs }
-import ./access { Organizer }
+import ./access { ListOwner, Organizer }
 import ./definitions { Definition, ListName, PersonId }
 import ./refusals
 import ./stored_lists
@@ -15,6 +15,8 @@ pub fn add_routes(edit router: http.Router<Text>) {
   router.change("POST /lists", create_list)
   router.read("GET /lists", list_lists)
   router.query("GET /lists/:name", show_list)
+  router.change("PUT /lists/:name/definition", redefine)
+  router.change("PUT /lists/:name/owner", hand_over)
 }
 
 data NewList is Json { name: ListName, owner_id: PersonId, definition: Definition = :people([]) }
@@ -53,4 +55,27 @@ data Details is Json, Row {
 
 fn show_list(_: Organizer, edit tx: Tx, name: ListName) -> Details {
   error.found(tx.one<Details>("select * from {access.lists()} where name = {name}"))
+}
+
+// `version` is the one that the owner read or previewed, so that no edit undoes another unseen.
+data Edit is Json { definition: Definition, version: Int }
+
+fn redefine(owner: ListOwner, edit tx: Tx, wanted: Edit) -> Saved {
+  used = stored_lists.check_for_list(edit tx, owner.list, wanted.definition)
+  saved = tx.execute_one<Saved>("""
+    update {access.own_list(owner)}
+    set definition = {wanted.definition.encode()}::json, version = version + 1
+    where version = {wanted.version} returning version
+    """)
+    else fail error.conflict("that isn't the list's current version", code: "stale_version")
+
+  stored_lists.record_uses(edit tx, owner.list, used)
+  saved
+}
+
+data NewOwner is Json { owner_id: PersonId }
+
+fn hand_over(owner: ListOwner, edit tx: Tx, new: NewOwner) {
+  check_owner(edit tx, new.owner_id)
+  tx.must_change("update {access.own_list(owner)} set owner_id = {new.owner_id}")
 }

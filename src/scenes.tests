@@ -37,3 +37,8 @@ pub fn add_list(name: Str, owner: User, definition: Str) -> Reply {
       .finish(),
   )
 }
+
+pub fn edit_list(user: User, name: Str, definition: Str, version: Int = 1) -> Reply {
+  body = json.object().raw("definition", definition).int("version", version)
+  user.client.put("/lists/{name}/definition", body.finish())
+}
