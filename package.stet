@@ -7,5 +7,5 @@ limits src/main.stet
 
   // One file says which rows a statement can reach. Plain SQL can reach any (stet doc POSTGRES).
   only src/access may use server/tables
-  only src/stored_lists may use src/access.list_uses
+  only src/stored_lists may use src/access.list_uses, src/access.all_opt_outs
   nobody may use db.unchecked

@@ -118,3 +118,13 @@ pub fn own_list(owner: ListOwner) -> sql.Writable<Lists, sql.Everyone> {
 
 // package.stet lets only stored_lists.stet call this.
 pub fn list_uses() -> sql.Writable<ListUses, sql.Everyone> { ListUses.rows() }
+
+pub type OptOuts {}
+OptOuts is tables.Shared { name = "opt_out" }
+
+pub fn own_opt_outs(caller: SignedIn<Text>) -> sql.Writable<OptOuts, sql.Everyone> {
+  OptOuts.rows().restrict_to("person_id = {id_of(caller)}")
+}
+
+// package.stet lets only stored_lists.stet call this.
+pub fn all_opt_outs() -> sql.Rows<OptOuts> { OptOuts.rows().read_only() }

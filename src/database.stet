@@ -43,5 +43,16 @@ pub Migrations is db.Schema {
         create index use_by_used on list_use (used, list)
         """,
     ),
+    db.step(
+      "create_opt_out",
+      """
+        create table opt_out (
+          list text not null references mailing_list,
+          person_id bigint not null references person,
+          since timestamptz not null default now(),
+          primary key (list, person_id));
+        create index opt_out_by_person on opt_out (person_id, list)
+        """,
+    ),
   ]
 }

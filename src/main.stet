@@ -11,11 +11,13 @@ import server/http
 import ./access { Role }
 import ./database
 import ./lists
+import ./memberships
 import ./people
 import ./refusals
 
 fn add_routes(edit router: http.Router<Text>) {
   people.add_routes(edit router)
+  memberships.add_routes(edit router)
 
   // A definition may name 100,000 people.
   router.with(http.Options { max_body: 2 << 20 }, group => lists.add_routes(edit group))

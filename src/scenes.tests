@@ -42,3 +42,10 @@ pub fn edit_list(user: User, name: Str, definition: Str, version: Int = 1) -> Re
   body = json.object().raw("definition", definition).int("version", version)
   user.client.put("/lists/{name}/definition", body.finish())
 }
+
+// The ids of the people on a page.
+pub fn ids_in(page: Reply) -> List<Int> {
+  List.filled_by(Size(page.int_at("items.size")), i => page.int_at("items.{i}.id"))
+}
+
+pub fn reached_by(list: Str) -> List<Int> { ids_in(admin().get("/lists/{list}/recipients")) }

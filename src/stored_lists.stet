@@ -1,11 +1,17 @@
 // Takes definitions to and from the database.
+import error
 import json
 import sql { Row }
 import server/db { Tx }
 import ./access
 import ./catalogs { Catalog, Circle, MailingList }
-import ./definitions { Definition }
+import ./definitions { Definition, PersonId }
 import ./refusals
+
+// Fails with 404 unless there's such a list.
+pub fn check_exists(edit tx: Tx, name: Str) {
+  _ = error.found(tx.one<Text>("select name from {access.lists()} where name = {name}"))
+}
 
 // Fails unless the definition is within the limits, and all that it names exists, apart from the
 // list that it's for. Returns the lists that it names.
@@ -23,7 +29,7 @@ pub fn check_definition(edit tx: Tx, definition: Definition, own_name: Str? = no
   used
 }
 
-data StoredList is Row { name: Text, definition: Text }
+data StoredList is Row { name: Text, definition: Text, opted_out: List<PersonId> }
 
 // Returns these lists and all that they're made from, in no order.
 fn load(edit tx: Tx, names: [Text]) -> List<MailingList> {
@@ -32,15 +38,22 @@ fn load(edit tx: Tx, names: [Text]) -> List<MailingList> {
       select unnest({names}::text[])
       union
       select list_use.used from {access.list_uses()} join needed on list_use.list = needed.name)
-    select name, definition from {access.lists()} where name in (select name from needed)
+    select name, definition,
+      array(select person_id from {access.all_opt_outs()} where list = mailing_list.name) as opted_out
+    from {access.lists()} where name in (select name from needed)
     """)
   rows.map(row => MailingList {
     name: row.name,
     definition: json.decode<Definition>(row.definition) catch e {
       panic("a stored definition is damaged: {e}")
     },
-    opted_out: [],
+    opted_out: row.opted_out,
   })
+}
+
+// Returns a catalog of these lists and all that they're made from.
+pub fn catalog(edit tx: Tx, names: [Text]) -> Catalog {
+  Catalog.of(load(edit tx, names)) catch Circle(_) { panic("the stored lists have a circle") }
 }
 
 // Returns the catalog that `lists` would be if the one called `name` had this definition, or fails

@@ -1,0 +1,52 @@
+// Members opt out of lists, and organizers see whom a list reaches.
+import json { Json }
+import sql { Row }
+import server/db { Page, Tx }
+import server/http { SignedIn }
+import server/owned
+import server/verbs { Verbs }
+import ./access { Organizer }
+import ./definitions { ListName }
+import ./expansion
+import ./stored_lists
+
+pub fn add_routes(edit router: http.Router<Text>) {
+  router.change("PUT /lists/:name/opt-out", opt_out)
+  router.change("DELETE /lists/:name/opt-out", opt_back_in)
+  router.read("GET /me/opt-outs", list_opt_outs)
+  router.query("GET /lists/:name/recipients", list_recipients)
+}
+
+// The caller needn't be in the list yet, and the opt-out outlasts any edit to it.
+fn opt_out(caller: SignedIn<Text>, edit tx: Tx, name: ListName) {
+  stored_lists.check_exists(edit tx, name)
+  tx.execute("""
+    insert into {access.own_opt_outs(caller)} (list, person_id) values ({name}, {access.id_of(caller)})
+    on conflict do nothing
+    """)
+}
+
+fn opt_back_in(caller: SignedIn<Text>, edit tx: Tx, name: ListName) {
+  stored_lists.check_exists(edit tx, name)
+  tx.execute("delete from {access.own_opt_outs(caller)} where list = {name}")
+}
+
+data OptOut is Json, Row { list: Text, since: Moment }
+
+fn list_opt_outs(caller: SignedIn<Text>, paging: owned.Wanted<1_000>) -> Page<OptOut> {
+  db.page<OptOut>(access.own_opt_outs(caller), "list", paging.page())
+}
+
+data Contact is Json, Row { id: Int, name: Text, email: Text }
+
+// Who would get a message that was sent to the list now.
+fn list_recipients(
+  organizer: Organizer,
+  edit tx: Tx,
+  name: ListName,
+  paging: owned.Wanted<1_000>,
+) -> Page<Contact> {
+  stored_lists.check_exists(edit tx, name)
+  ids = expansion.recipients(stored_lists.catalog(edit tx, [name]), :list(name))
+  tx.page<Contact>(access.directory(organizer).where("id = any({ids})"), "id", paging.page())
+}
