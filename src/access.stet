@@ -44,6 +44,9 @@ pub fn id_of(caller: SignedIn<Text>) -> Int {
   caller.id.to_int() else panic("sign_in gives each caller a person's id")
 }
 
+// A sender, or staff. 1 is the rank of `Role.sender`.
+pub type Sender = verbs.HasRole<Text, 1>
+
 // Someone who may see who is in any list: a sender, staff or a list's owner. An owner couldn't be
 // kept to their own list, since they can make it from any other.
 pub check Organizer {}
@@ -89,6 +92,8 @@ pub fn own_person(caller: SignedIn<Text>) -> sql.Rows<People> {
 
 pub fn directory(_: Organizer) -> sql.Rows<People> { People.rows().read_only() }
 
+pub fn people_for_sender(_: Sender) -> sql.Rows<People> { People.rows().read_only() }
+
 // Returns one of these ids that is nobody's, if there is one.
 pub fn unknown_person(edit tx: Tx, ids: [Size]) -> Int? {
   tx.one<Int>("""
@@ -128,3 +133,26 @@ pub fn own_opt_outs(caller: SignedIn<Text>) -> sql.Writable<OptOuts, sql.Everyon
 
 // package.stet lets only stored_lists.stet call this.
 pub fn all_opt_outs() -> sql.Rows<OptOuts> { OptOuts.rows().read_only() }
+
+pub type Audiences {}
+Audiences is tables.Shared { name = "audience" }
+
+pub type Recipients {}
+Recipients is tables.Shared { name = "recipient" }
+
+// Staff see everyone's audiences, and a sender only their own.
+pub fn audiences(sender: Sender) -> sql.Writable<Audiences, sql.Everyone> {
+  if sender.caller.role >= Int(Role.staff) { return Audiences.rows() }
+  Audiences.rows().restrict_to("sender_id = {id_of(sender.caller)}")
+}
+
+// Someone else's audience gets 404, as if it didn't exist.
+pub fn recipients(edit tx: Tx, sender: Sender, audience_id: Int) -> sql.Rows<Recipients> {
+  _ = error.found(tx.one<Int>("select id from {audiences(sender)} where id = {audience_id}"))
+  Recipients.rows().where("audience_id = {audience_id}").read_only()
+}
+
+// Only for inserts, since it shows no rows. The database refuses one for an earlier audience.
+pub fn new_recipients(_: Sender) -> sql.Writable<Recipients, sql.Everyone> {
+  Recipients.rows().where("false")
+}

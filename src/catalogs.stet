@@ -3,7 +3,8 @@ import graph
 import json { Json }
 import ./definitions { Definition, PersonId }
 
-pub data MailingList is Json { name: Text, definition: Definition, opted_out: List<PersonId> }
+pub data MailingList { name: Text, definition: Definition, opted_out: List<PersonId> }
+pub MailingList is Json { is_saved = true }
 
 pub type Catalog { pub readonly lists: List<MailingList> = [] }
   // Each list is made only from lists that come before it, and no name comes twice. So following
@@ -79,4 +80,8 @@ fn uses_only(definition: Definition, names: Set<Text>) -> Bool {
     :union(parts) | :overlap(parts) => parts.all(part => uses_only(part, names))
     :except(exclusion) => uses_only(exclusion.from, names) and uses_only(exclusion.without, names)
   }
+}
+
+pub fn Catalog.encode(self) -> Text {
+  json.encode_deep(@lists) catch _ { panic("a definition's nesting is limited") }
 }

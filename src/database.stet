@@ -1,5 +1,6 @@
 // The tables. The tests check every statement in the program against them.
 import server/db
+import server/db_rules
 import server/idempotency_sql
 
 pub type Migrations {}
@@ -53,6 +54,39 @@ pub Migrations is db.Schema {
           primary key (list, person_id));
         create index opt_out_by_person on opt_out (person_id, list)
         """,
+    ),
+    db.step(
+      "create_audience",
+      """
+        create table audience (
+          id bigserial primary key,
+          sender_id bigint not null references person,
+          message text not null,
+          size bigint not null,
+          frozen_at timestamptz not null default now(),
+          sent_to json not null,
+          lists json not null);
+        create index audience_by_sender on audience (sender_id, id);
+
+        -- The name and the address are copies, since a person's may change.
+        create table recipient (
+          audience_id bigint not null references audience,
+          person_id bigint not null references person,
+          name text not null,
+          email text not null,
+          primary key (audience_id, person_id))
+        """,
+    ),
+    db_rules.on_update("audience_is_frozen", "audience", "false"),
+    db_rules.on_delete("audience_is_kept", "audience", "false"),
+    db_rules.on_update("recipient_is_frozen", "recipient", "false"),
+    db_rules.on_delete("recipient_is_kept", "recipient", "false"),
+
+    // The size can't change, so nobody can be added later.
+    db_rules.always(
+      "audience_is_whole",
+      "audience",
+      "size = (select count(*) from recipient where audience_id = audience.id)",
     ),
   ]
 }

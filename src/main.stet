@@ -9,6 +9,7 @@ import server/config
 import server/db { Db, Tx }
 import server/http
 import ./access { Role }
+import ./audiences
 import ./database
 import ./lists
 import ./memberships
@@ -20,7 +21,11 @@ fn add_routes(edit router: http.Router<Text>) {
   memberships.add_routes(edit router)
 
   // A definition may name 100,000 people.
-  router.with(http.Options { max_body: 2 << 20 }, group => lists.add_routes(edit group))
+  router.with(http.Options { max_body: 2 << 20 }, group => {
+    lists.add_routes(edit group)
+    audiences.add_routes(edit group)
+  })
+
   router.health("/healthz", () => true)
 }
 

@@ -49,3 +49,7 @@ pub fn ids_in(page: Reply) -> List<Int> {
 }
 
 pub fn reached_by(list: Str) -> List<Int> { ids_in(admin().get("/lists/{list}/recipients")) }
+
+pub fn request_audience(sender: TestClient, to: Str) -> Reply {
+  sender.post("/audiences", json.object().text("message", "Hello").raw("to", to).finish())
+}
