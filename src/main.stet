@@ -18,11 +18,12 @@ import ./refusals
 
 fn add_routes(edit router: http.Router<Text>) {
   people.add_routes(edit router)
-  memberships.add_routes(edit router)
 
-  // A definition may name 100,000 people.
-  router.with(http.Options { max_body: 2 << 20 }, group => {
+  // A definition may name 100,000 people, and expanding a thousand large lists can take longer than
+  // the usual CPU limit (test/largest.py).
+  router.with(http.Options { max_body: 2 << 20, cpu: 3s }, group => {
     lists.add_routes(edit group)
+    memberships.add_routes(edit group)
     audiences.add_routes(edit group)
   })
 
