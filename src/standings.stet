@@ -1,0 +1,87 @@
+// Works out where one person stands with each list, which is what an explanation is made from.
+import json { Json }
+import ./catalogs { MailingList }
+import ./definitions { Definition, ListName, PersonId }
+import ./meaning { belongs, reaches }
+
+// Someone is `opted_out` if they would be included, but for their opt-outs.
+pub type Standing = included | opted_out | left_out
+pub Standing is Json
+
+pub spec fn is_standing(
+  standing: Standing,
+  lists: [MailingList],
+  to: Definition,
+  person: Int,
+) -> Bool {
+  (standing == :included) == reaches(lists, to, person)
+    and (standing != :left_out) == belongs(lists, to, person)
+}
+
+pub spec fn are_standings(
+  standings: Map<Text, Standing>,
+  lists: [MailingList],
+  person: Int,
+) -> Bool {
+  every name: ListName {
+    if standings.get(name) is some(standing) { is_standing(standing, lists, :list(name), person) }
+  }
+}
+
+pub fn standings_of(lists: [MailingList], person: PersonId) -> Map<Text, Standing> {
+  claim are_standings(result, lists, person)
+
+  var standings = Map<Text, Standing>()
+  for at, list in lists {
+    invariant are_standings(standings, lists[..at], person)
+
+    standing = standing_in(list.definition, standings, person, proof_only(lists[..at]))
+    is_stopped = standing == :included and list.opted_out.has(person)
+    standings[list.name] = if is_stopped { :opted_out } else { standing }
+  }
+
+  standings
+}
+
+pub fn standing_in(
+  definition: Definition,
+  standings: Map<Text, Standing>,
+  person: PersonId,
+  lists: ProofOnly<[MailingList]>,
+) -> Standing {
+  proved require are_standings(standings, lists, person)
+  claim is_standing(result, lists, definition, person)
+
+  match definition {
+    :people(ids) => if ids.has(person) { :included } else { :left_out }
+    :list(name) => standings.get(name) else panic("a catalog has every list that's used")
+    :union(parts) => {
+      var best = Standing.left_out
+      for at, part in parts {
+        invariant (best == :included) == any done in parts[..at] { reaches(lists, done, person) }
+        invariant (best != :left_out) == any done in parts[..at] { belongs(lists, done, person) }
+
+        standing = standing_in(part, standings, person, lists)
+        if best != :included and standing != :left_out { best = standing }
+      }
+
+      best
+    }
+    :overlap(parts) => {
+      var worst = Standing.included
+      for at, part in parts {
+        invariant (worst == :included) == every done in parts[..at] { reaches(lists, done, person) }
+        invariant (worst != :left_out) == every done in parts[..at] { belongs(lists, done, person) }
+
+        standing = standing_in(part, standings, person, lists)
+        if worst != :left_out and standing != :included { worst = standing }
+      }
+
+      worst
+    }
+    :except(exclusion) => {
+      if standing_in(exclusion.without, standings, person, lists) != :left_out { return :left_out }
+      standing_in(exclusion.from, standings, person, lists)
+    }
+  }
+}
