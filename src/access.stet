@@ -10,7 +10,7 @@ import server/db { Tx }
 import server/http { SignedIn, Staff }
 import server/tables
 import server/verbs
-import ./definitions { ListName }
+import ./definitions { ListName, PersonId }
 
 // ## Callers
 
@@ -44,6 +44,8 @@ pub fn id_of(caller: SignedIn<Text>) -> Int {
   caller.id.to_int() else panic("sign_in gives each caller a person's id")
 }
 
+fn is_staff(caller: SignedIn<Text>) -> Bool { caller.role >= Int(Role.staff) }
+
 // A sender, or staff. 1 is the rank of `Role.sender`.
 pub type Sender = verbs.HasRole<Text, 1>
 
@@ -65,6 +67,20 @@ fn is_organizer(edit tx: Tx, caller: SignedIn<Text>) -> Bool {
       is not none
 }
 
+// Someone who asks about the person that the path names: that person, or an organizer.
+pub check Inquirer { pub about: PersonId, caller_id: Int, is_staff: Bool }
+
+data AboutPerson { person_id: PersonId }
+
+pub Inquirer is verbs.Caller<Text> {
+  checks = ["that person or an organizer"]
+  fn admit(take by: SignedIn<Text>, given: AboutPerson, edit tx: Tx) -> Inquirer {
+    if given.person_id != id_of(by) and not is_organizer(edit tx, by) { fail error.forbidden() }
+    if unknown_person(edit tx, [given.person_id]) is not none { fail error.not_found() }
+    Inquirer { about: given.person_id, caller_id: id_of(by), is_staff: is_staff(by) }
+  }
+}
+
 // The owner of the list that the path names, or staff.
 pub check ListOwner { pub list: ListName }
 
@@ -74,7 +90,7 @@ pub ListOwner is verbs.Caller<Text> {
   checks = ["list's owner"]
   fn admit(take by: SignedIn<Text>, given: InList, edit tx: Tx) -> ListOwner {
     owner_id = error.found(tx.one<Int>("select owner_id from {lists()} where name = {given.name}"))
-    if owner_id != id_of(by) and by.role < Int(Role.staff) { fail error.forbidden() }
+    if owner_id != id_of(by) and not is_staff(by) { fail error.forbidden() }
     ListOwner { list: given.name }
   }
 }
@@ -142,8 +158,17 @@ Recipients is tables.Shared { name = "recipient" }
 
 // Staff see everyone's audiences, and a sender only their own.
 pub fn audiences(sender: Sender) -> sql.Writable<Audiences, sql.Everyone> {
-  if sender.caller.role >= Int(Role.staff) { return Audiences.rows() }
+  if is_staff(sender.caller) { return Audiences.rows() }
   Audiences.rows().restrict_to("sender_id = {id_of(sender.caller)}")
+}
+
+// People can ask about themselves in any audience, but about others only in one that they can see.
+pub fn audiences_to_explain(inquirer: Inquirer) -> sql.Rows<Audiences> {
+  if inquirer.about == inquirer.caller_id or inquirer.is_staff {
+    return Audiences.rows().read_only()
+  }
+
+  Audiences.rows().where("sender_id = {inquirer.caller_id}").read_only()
 }
 
 // Someone else's audience gets 404, as if it didn't exist.

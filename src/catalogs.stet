@@ -85,3 +85,12 @@ fn uses_only(definition: Definition, names: Set<Text>) -> Bool {
 pub fn Catalog.encode(self) -> Text {
   json.encode_deep(@lists) catch _ { panic("a definition's nesting is limited") }
 }
+
+// Reads what `encode` wrote.
+pub fn Catalog.decode(stored: Str) -> Catalog {
+  lists = json.decode<List<MailingList>>(stored) catch e {
+    panic("a stored catalog is damaged: {e}")
+  }
+
+  Catalog.of_sorted(lists) else panic("a stored catalog is out of order")
+}

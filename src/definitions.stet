@@ -75,3 +75,8 @@ pub fn Outline.flaw(self) -> Flaw? {
 pub fn Definition.encode(self) -> Text {
   json.encode_deep(self) catch _ { panic("a definition's nesting is limited") }
 }
+
+// Reads what `encode` wrote.
+pub fn Definition.decode(stored: Str) -> Definition {
+  json.decode<Definition>(stored) catch e { panic("a stored definition is damaged: {e}") }
+}

@@ -11,6 +11,7 @@ import server/http
 import ./access { Role }
 import ./audiences
 import ./database
+import ./inquiries
 import ./lists
 import ./memberships
 import ./people
@@ -25,6 +26,7 @@ fn add_routes(edit router: http.Router<Text>) {
     lists.add_routes(edit group)
     memberships.add_routes(edit group)
     audiences.add_routes(edit group)
+    inquiries.add_routes(edit group)
   })
 
   router.health("/healthz", () => true)

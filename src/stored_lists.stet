@@ -1,6 +1,5 @@
 // Takes definitions to and from the database.
 import error
-import json
 import sql { Row }
 import server/db { Tx }
 import ./access
@@ -44,9 +43,7 @@ fn load(edit tx: Tx, names: [Text]) -> List<MailingList> {
     """)
   rows.map(row => MailingList {
     name: row.name,
-    definition: json.decode<Definition>(row.definition) catch e {
-      panic("a stored definition is damaged: {e}")
-    },
+    definition: Definition.decode(row.definition),
     opted_out: row.opted_out,
   })
 }

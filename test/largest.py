@@ -75,6 +75,11 @@ def check():
     assert [person["id"] for person in call("GET", f"/lists/{top}/recipients")["items"]] == reached[:1000]
     assert call("GET", "/lists/l0")["definition"] == {"people": everyone}
 
+    for path in [f"/lists/{top}", f"/audiences/{audience['id']}"]:
+        assert call("GET", f"{path}/why/11")["standing"] == "included"
+        explanation = call("GET", f"{path}/why/10")
+        assert explanation["standing"] == "opted_out" and len(explanation["lists"]) == LISTS
+
     circle = call("PUT", "/lists/l0/definition", {"version": 1, "definition": {"list": top}}, 409)
     assert circle["error"].count("->") == LISTS
     call("PUT", "/lists/l0/definition", {"version": 1, "definition": {"people": everyone + [1]}}, 400)

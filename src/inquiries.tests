@@ -1,0 +1,64 @@
+import server/scenarios
+import ./scenes { add_list, add_user, admin, edit_list, request_audience, with_server }
+
+with scenarios
+
+test "a list's explanation follows changes, and an audience's doesn't" {
+  with_server(() => {
+    (ann, bo, sam) = (add_user("ann"), add_user("bo"), add_user("sam", "sender"))
+    _ = add_list("north", ann, `{"people":[2,3]}`)
+    _ = add_list("staff", ann, `{"list":"north"}`)
+    _ = bo.client.put("/lists/north/opt-out", "")
+    _ = request_audience(sam.client, `{"list":"staff"}`)
+
+    then = bo.client.get("/lists/staff/why/3")
+    expect then.text_at("standing") == "opted_out"
+    expect then.json_at("lists.1")
+      == `{"list":"north","standing":"opted_out","because":["they are named in the definition","they opted out of north"]}`
+
+    _ = bo.client.delete("/lists/north/opt-out")
+    _ = edit_list(ann, "staff", `{"except":{"from":{"list":"north"},"without":{"people":[2]}}}`)
+    expect bo.client.get("/lists/staff/why/3").text_at("standing") == "included"
+    expect ann.client.get("/lists/staff/why/2").text_at("standing") == "left_out"
+    expect sam.client.get("/audiences/1/why/3").body == then.body
+    expect sam.client.get("/audiences/1/why/2").text_at("standing") == "included"
+  })
+}
+
+test "a member can only ask about themselves" {
+  with_server(() => {
+    users = [
+      add_user("ann"),
+      add_user("bo"),
+      add_user("cy"),
+      add_user("sam", "sender"),
+      add_user("sid", "sender"),
+    ]
+    _ = add_list("north", users[0], `{"people":[3]}`)
+    _ = request_audience(users[3].client, `{"list":"north"}`)
+
+    expect users.map(user => user.client.get("/lists/north/why/3").status())
+      == [200, 200, 403, 200, 200]
+    expect users.map(user => user.client.get("/audiences/1/why/3").status())
+      == [404, 200, 403, 200, 404]
+    expect admin().get("/audiences/1/why/3").status() == 200
+    for path in [
+      "/lists/north/why/99", "/lists/south/why/3", "/audiences/1/why/99", "/audiences/2/why/3",
+    ] {
+      expect admin().get(path).status() == 404
+    }
+  })
+}
+
+test "the most deeply nested definition can be frozen and explained" {
+  with_server(() => {
+    var definition: Text = `{"people":[2]}`
+    for _ in 1..16 {
+      definition = `{"except":{"without":{"people":[]},"from":` + definition + "}}"
+    }
+
+    expect add_list("deep", add_user("ann"), definition).status() == 201
+    expect request_audience(admin(), `{"list":"deep"}`).int_at("size") == 1
+    expect admin().get("/audiences/1/why/2").text_at("standing") == "included"
+  })
+}
