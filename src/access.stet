@@ -110,6 +110,8 @@ pub fn directory(_: Organizer) -> sql.Rows<People> { People.rows().read_only() }
 
 pub fn people_for_sender(_: Sender) -> sql.Rows<People> { People.rows().read_only() }
 
+pub fn people_for_owner(_: ListOwner) -> sql.Rows<People> { People.rows().read_only() }
+
 // Returns one of these ids that is nobody's, if there is one.
 pub fn unknown_person(edit tx: Tx, ids: [Size]) -> Int? {
   tx.one<Int>("""

@@ -15,6 +15,7 @@ import ./inquiries
 import ./lists
 import ./memberships
 import ./people
+import ./previews
 import ./refusals
 
 fn add_routes(edit router: http.Router<Text>) {
@@ -24,6 +25,7 @@ fn add_routes(edit router: http.Router<Text>) {
   // the usual CPU limit (test/largest.py).
   router.with(http.Options { max_body: 2 << 20, cpu: 3s }, group => {
     lists.add_routes(edit group)
+    previews.add_routes(edit group)
     memberships.add_routes(edit group)
     audiences.add_routes(edit group)
     inquiries.add_routes(edit group)

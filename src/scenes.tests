@@ -53,3 +53,10 @@ pub fn reached_by(list: Str) -> List<Int> { ids_in(admin().get("/lists/{list}/re
 pub fn request_audience(sender: TestClient, to: Str) -> Reply {
   sender.post("/audiences", json.object().text("message", "Hello").raw("to", to).finish())
 }
+
+pub fn preview_edit(user: User, name: Str, definition: Str, query: Str = "") -> Reply {
+  user.client.post(
+    "/lists/{name}/preview{query}",
+    json.object().raw("definition", definition).finish(),
+  )
+}

@@ -4,7 +4,7 @@ import sql { Row }
 import server/db { Tx }
 import ./access
 import ./catalogs { Catalog, Circle, MailingList }
-import ./definitions { Definition, PersonId }
+import ./definitions { Definition, ListName, PersonId }
 import ./refusals
 
 // Fails with 404 unless there's such a list.
@@ -53,9 +53,20 @@ pub fn catalog(edit tx: Tx, names: [Text]) -> Catalog {
   Catalog.of(load(edit tx, names)) catch Circle(_) { panic("the stored lists have a circle") }
 }
 
+// Returns the lists that are made from this one, at any depth, in order of name.
+pub fn dependents(edit tx: Tx, name: Str) -> List<ListName> {
+  tx.all<ListName>("""
+    with recursive dependent (name) as (
+      select list from {access.list_uses()} where used = {name}
+      union
+      select list_use.list from {access.list_uses()} join dependent on list_use.used = dependent.name)
+    select name from dependent order by name
+    """)
+}
+
 // Returns the catalog that `lists` would be if the one called `name` had this definition, or fails
 // if that would make a circle.
-fn redefined(take lists: List<MailingList>, name: Str, definition: Definition) -> Catalog {
+pub fn redefined(take lists: List<MailingList>, name: Str, definition: Definition) -> Catalog {
   if edit lists.first_where(list => list.name == name) is some(list) {
     list.definition = definition
   } else {

@@ -80,6 +80,10 @@ def check():
         explanation = call("GET", f"{path}/why/10")
         assert explanation["standing"] == "opted_out" and len(explanation["lists"]) == LISTS
 
+    preview = call("POST", "/lists/l0/preview?limit=1000", {"definition": {"people": [1]}})
+    assert [each["leaving_count"] for each in preview["lists"]] == [len(reached) - 1] * LISTS
+    assert all(each["leaving"] == reached[1:1001] for each in preview["lists"])
+
     circle = call("PUT", "/lists/l0/definition", {"version": 1, "definition": {"list": top}}, 409)
     assert circle["error"].count("->") == LISTS
     call("PUT", "/lists/l0/definition", {"version": 1, "definition": {"people": everyone + [1]}}, 400)
