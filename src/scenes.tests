@@ -1,6 +1,7 @@
 // What the scenes share. They run the real server beside an empty database, on a simulated network
 // and clock.
 import json
+import sql
 import server/db { Schema }
 import server/scenarios { Reply, TestClient, as_user }
 import server/test_db
@@ -9,8 +10,14 @@ import ./main
 
 const admin_token: Str = "the admin's token for tests"
 
-pub fn with_server(scene: fn()) {
-  test_db.run(main.main, database.Migrations.steps, settings: ["ADMIN_TOKEN={admin_token}"], scene)
+pub fn with_server(inserts: [Sql] = [], scene: fn()) {
+  test_db.run(
+    main.main,
+    database.Migrations.steps,
+    settings: ["ADMIN_TOKEN={admin_token}"],
+    inserts: inserts,
+    scene,
+  )
 }
 
 pub fn with_token(name: Str, token: Str) -> TestClient {
@@ -19,12 +26,15 @@ pub fn with_token(name: Str, token: Str) -> TestClient {
 
 pub fn admin() -> TestClient { with_token("admin", admin_token) }
 
-pub data User { id: Int, client: TestClient }
+pub data User { id: Size, client: TestClient }
 
 pub fn add_user(name: Str, role: Str = "member") -> User {
   body = json.object().text("name", name).text("email", "{name}@example.com").text("role", role)
   id = admin().post("/people", body.finish()).int_at("id")
-  User { id, client: with_token(name, admin().post("/people/{id}/token", "").text_at("token")) }
+  User {
+    id: Size(id),
+    client: with_token(name, admin().post("/people/{id}/token", "").text_at("token")),
+  }
 }
 
 pub fn add_list(name: Str, owner: User, definition: Str) -> Reply {

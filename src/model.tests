@@ -1,0 +1,135 @@
+// Runs random edits, opt-outs and sends on both the server and the slow model in samples.tests.
+import json
+import random
+import server/scenarios { Reply, kill, start }
+import ./catalogs { MailingList }
+import ./definitions { Definition, PersonId }
+import ./samples { everyone, model_has, name_at }
+import ./scenes {
+  User, add_list, admin, edit_list, ids_in, preview_edit, reached_by, request_audience, with_server,
+  with_token,
+}
+
+with scenarios
+
+const list_count = 4
+
+// Whether following `definition` comes to the list called `name`.
+fn leads_to(lists: [MailingList], definition: Definition, name: Str) -> Bool {
+  match definition {
+    :people(_) => false
+    :list(next) => next == name
+      or lists.any(each => each.name == next and leads_to(lists, each.definition, name))
+    :union(parts) | :overlap(parts) => parts.any(part => leads_to(lists, part, name))
+    :except(exclusion) =>
+      leads_to(lists, exclusion.from, name) or leads_to(lists, exclusion.without, name)
+  }
+}
+
+fn model_recipients(lists: [MailingList], to: Definition) -> List<PersonId> {
+  everyone.filter(person => model_has(lists, to, person))
+}
+
+fn check_preview(shown: Reply, before: [MailingList], after: [MailingList], edited: Int) {
+  others = List
+    .filled_by(list_count, i => name_at(i))
+    .filter(name => name != name_at(edited) and leads_to(before, :list(name), name_at(edited)))
+  expect shown.int_at("lists.size") == 1 + others.size
+
+  for i, name in [name_at(edited)] + others {
+    (was, now) = (model_recipients(before, :list(name)), model_recipients(after, :list(name)))
+    expect shown.text_at("lists.{i}.list") == name
+    expect shown.json_at("lists.{i}.joining") == json.encode(now.filter(id => not was.has(id)))
+    expect shown.json_at("lists.{i}.leaving") == json.encode(was.filter(id => not now.has(id)))
+  }
+}
+
+fn edit_both(edit lists: List<MailingList>, owner: User, at: Int, definition: Definition) {
+  name = name_at(at)
+  version = owner.client.get("/lists/{name}").int_at("version")
+  shown = preview_edit(owner, name, definition.encode())
+  saved = edit_list(owner, name, definition.encode(), version)
+  if leads_to(lists, definition, name) {
+    expect shown.text_at("code") == "circular" and saved.text_at("code") == "circular"
+    return
+  }
+
+  before = copy lists
+  lists[at].definition = definition
+  expect saved.status() == 200
+  check_preview(shown, before, lists, at)
+}
+
+fn toggle_opt_out(edit list: MailingList, user: User) {
+  path = "/lists/{list.name}/opt-out"
+  if list.opted_out.has(user.id) {
+    expect user.client.delete(path).status() == 204
+    list.opted_out.retain(id => id != user.id)
+  } else {
+    expect user.client.put(path, "").status() == 204
+    list.opted_out.push(user.id)
+  }
+}
+
+data Sent { id: Int, recipients: List<PersonId> }
+
+test "the server agrees with the model" {
+  set_time_limit(5m)
+  var rng = random.new(u64(each(0..6)))
+  with_server(
+    inserts: [
+      """
+        insert into person (name, email, role)
+        select 'p' || n, 'p' || n || '@example.com', 'member' from generate_series(2, 200) n
+        """,
+    ],
+    () => {
+      users = everyone.map(id => User {
+        id,
+        client: with_token("p{id}", admin().post("/people/{id}/token", "").text_at("token")),
+      })
+
+      var lists = List.filled_by(
+        list_count,
+        i => samples.list(name_at(i), samples.random_definition(edit rng, i)),
+      )
+      for list in lists {
+        expect add_list(list.name, users[1], list.definition.encode()).status() == 201
+      }
+
+      var sent = List<Sent>()
+      for _ in 0..30 {
+        at = rng.below(list_count)
+        match rng.below(5) {
+          0 => edit_both(edit lists, users[1], at, samples.random_definition(edit rng, at))
+          1 => edit_both(
+            edit lists,
+            users[1],
+            at,
+            samples.random_definition(edit rng, list_count, 1),
+          )
+          2 => {
+            to = samples.random_definition(edit rng, list_count)
+            id = request_audience(admin(), to.encode()).int_at("id")
+            sent.push(Sent { id, recipients: model_recipients(lists, to) })
+          }
+          else => toggle_opt_out(edit lists[at], users[rng.below(users.size)])
+        }
+
+        for i in 0..list_count {
+          expect reached_by(name_at(i)) == model_recipients(lists, :list(name_at(i)))
+        }
+      }
+
+      kill()
+      start([])
+      for audience in sent {
+        expect ids_in(admin().get("/audiences/{audience.id}/recipients")) == audience.recipients
+        for user in users {
+          standing = user.client.get("/audiences/{audience.id}/why/{user.id}").text_at("standing")
+          expect (standing == "included") == audience.recipients.has(user.id)
+        }
+      }
+    },
+  )
+}
