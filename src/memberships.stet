@@ -8,6 +8,7 @@ import server/verbs { Verbs }
 import ./access { Organizer }
 import ./definitions { ListName }
 import ./expansion
+import ./people { Contact }
 import ./stored_lists
 
 pub fn add_routes(edit router: http.Router<Text>) {
@@ -36,8 +37,6 @@ data OptOut is Json, Row { list: Text, since: Moment }
 fn list_opt_outs(caller: SignedIn<Text>, paging: owned.Wanted<1_000>) -> Page<OptOut> {
   db.page<OptOut>(access.own_opt_outs(caller), "list", paging.page())
 }
-
-data Contact is Json, Row { id: Int, name: Text, email: Text }
 
 // Who would get a message that was sent to the list now.
 fn list_recipients(

@@ -66,6 +66,9 @@ fn replace_token(staff: Staff<Text>, edit tx: Tx, id: Int) -> http.Response {
   http.json_with_token(201, "token", token)
 }
 
+// How a person is shown in a list.
+pub data Contact is Json, Row { id: Int, name: Text, email: Text }
+
 data Person is Json, Row { id: Int, name: Text, email: Text, role: Role }
 
 fn show_me(caller: SignedIn<Text>) -> Person {

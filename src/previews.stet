@@ -1,6 +1,5 @@
 // An owner sees who would join or leave each list that an edit affects, and nothing is saved.
 import json { Json }
-import sql { Row }
 import server/db { Tx }
 import server/http
 import server/row
@@ -8,6 +7,7 @@ import server/verbs { Verbs }
 import ./access { ListOwner }
 import ./changes { Change }
 import ./definitions { Definition, ListName, PersonId }
+import ./people { Contact }
 import ./stored_lists
 
 pub fn add_routes(edit router: http.Router<Text>) {
@@ -24,7 +24,6 @@ data Paging is http.Query { after: PersonId = 0, limit: PageSize = 100, list: Li
 
 // `version` is the one to send with the edit, and `people` says whose the ids in `lists` are.
 data Preview is Json { version: Int, lists: List<ListPreview>, people: List<Contact> }
-data Contact is Json, Row { id: Int, name: Text, email: Text }
 
 data ListPreview is Json {
   list: Text,
