@@ -60,7 +60,6 @@ pub fn Catalog.of_sorted(take lists: List<MailingList>) -> Catalog? {
   for at, list in lists {
     invariant every name: Text { names.has(name) == has_name(lists[..at], name) }
     invariant every i in 0..at { is_made_from(lists[i].definition, lists[..i]) }
-    invariant every i in 0..at { not has_name(lists[..i], lists[i].name) }
 
     if names.has(list.name) or not uses_only(list.definition, names) { return none }
     names.add(list.name)

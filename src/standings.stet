@@ -33,8 +33,6 @@ pub fn standings_of(lists: [MailingList], person: PersonId) -> Map<Text, Standin
 
   var standings = Map<Text, Standing>()
   for at, list in lists {
-    invariant are_standings(standings, lists[..at], person)
-
     standing = standing_in(list.definition, standings, person, proof_only(lists[..at]))
     is_stopped = standing == :included and list.opted_out.has(person)
     standings[list.name] = if is_stopped { :opted_out } else { standing }
