@@ -4,6 +4,8 @@
 
 - **Does opting out of an excluded list lift the exclusion?** We say no. A contractor who opts out of `contractors` is still left out of "staff except contractors", because an opt-out should never bring someone more mail.
 - **Does an overlap reach someone "only through" each of its parts?** We say yes, since it needs them all. A manager who opts out of `north` no longer gets mail for "managers who are also in north".
+- **Who may see a list's people?** We let any list's owner see every list's, along with the directory, as senders and staff can. An owner could learn them anyway, by making their own list from another. So only staff add lists and thereby appoint owners, though an owner can hand a list over.
+- **Can a list or a person be deleted?** The spec doesn't ask for it, so no. Deleting a list and adding it again would clear its opt-outs. To retire a list, empty it. When someone leaves, take them out of the definitions that name them, and replace their token.
 
 ## Rules that must always hold
 
@@ -14,3 +16,15 @@
 5. A frozen audience never changes, and nor does its explanation.
 6. An explanation agrees with the audience, and a preview agrees with what the edit then does.
 7. Only a list's owner or staff can change it, and only I can opt myself out or back in.
+
+## Other rules
+
+- Someone can opt out of a list that they aren't in yet, and the opt-out outlasts any edit.
+- Being named directly, in another list or in a sender's `to`, is a route of its own, which an opt-out elsewhere doesn't stop.
+- A list's name never changes. It's 1 to 64 lower-case letters, digits and hyphens.
+- An empty union has nobody in it. An empty overlap is refused, since it could as well mean everyone.
+- An audience may be empty, and asking twice for the same `message` makes two audiences, unless the requests have the same `idempotency-key`.
+- Anyone can ask about themselves in any audience. That shows them the names of the lists behind it, but not its message.
+- A preview includes dependent lists that wouldn't change, and those of other owners. Its `version` only covers the list that's edited, so an opt-out or another list's edit in between can still change the outcome.
+- Addresses are ASCII, and two that differ only in case are the same person's.
+- Person 1 is the admin, who is always staff and whom `ADMIN_TOKEN` signs in. Their address is a placeholder until staff change it.

@@ -1,3 +1,97 @@
 # Lists Within Lists
 
-A mailing list service on Postgres. SPEC.md says what it's for, and NOTES.md has its rules.
+An HTTP service, on Postgres, for mailing lists that are made from other lists. Owners write definitions and preview their edits, members opt out, and senders freeze an audience for each message. It explains why anyone is in or out. It doesn't send the mail.
+
+## Running it
+
+Build it with `stet build`, and give it a Postgres database, of version 14 or later, in `DATABASE_URL`. It makes its own tables, and any number of copies can share them. `HOST` and `PORT` say where it listens.
+
+    export ADMIN_TOKEN=$(openssl rand -hex 16)
+    kit/bin/with-database tmp/main &    # starts a development database if DATABASE_URL isn't set
+
+Once it says that it's ready:
+
+    api() { curl -s "127.0.0.1:8080$1" -H "Authorization: Bearer ${TOKEN:-$ADMIN_TOKEN}" "${@:2}"; echo; }
+
+    api /people --json '{"name": "Ann", "email": "ann@example.com"}'    # {"id":2}
+    api /people --json '{"name": "Bo", "email": "bo@example.com"}'      # {"id":3}
+    api /lists --json '{"name": "staff", "owner_id": 2, "definition": {"people": [1, 2, 3]}}'
+    api /lists --json '{"name": "contractors", "owner_id": 2, "definition": {"people": [3]}}'
+    api /lists --json '{"name": "employees", "owner_id": 2,
+      "definition": {"except": {"from": {"list": "staff"}, "without": {"list": "contractors"}}}}'
+
+    # Ann opts out of staff, so the audience has only the admin.
+    TOKEN=$(api /people/2/token -X POST | jq -r .token) api /lists/staff/opt-out -X PUT
+    api /audiences --json '{"message": "Payday moves", "to": {"list": "employees"}}'
+    api /audiences/1/recipients
+    api /audiences/1/why/3
+
+    # If Bo stopped being a contractor, he would join employees.
+    api /lists/contractors/preview --json '{"definition": {"people": []}}'
+    api /lists/contractors/definition -X PUT --json '{"definition": {"people": []}, "version": 1}'
+
+An explanation gives a `standing`, which is `included`, `left_out` or `opted_out` (included, but for an opt-out). It then explains each list that its reasons name. Here is Bo's:
+
+    {"standing": "left_out", "because": ["they aren't in employees"], "lists": [
+      {"list": "employees", "standing": "left_out", "because": ["they are in staff", "they are excluded (they are in contractors)"]},
+      {"list": "contractors", "standing": "included", "because": ["they are named in the definition"]},
+      {"list": "staff", "standing": "included", "because": ["they are named in the definition"]}]}
+
+## Definitions
+
+| A definition | Has |
+|-|-|
+| `{"people": [2, 3]}` | The people with those ids |
+| `{"list": "staff"}` | Those in that list |
+| `{"union": [A, B, …]}` | Those in any of the parts |
+| `{"overlap": [A, B, …]}` | Those in all of the parts |
+| `{"except": {"from": A, "without": B}}` | Those in A who aren't in B |
+
+A and B are definitions too. One definition can have 16 levels and 200 parts, and name 100,000 people. Lists can be made from lists to any depth.
+
+## Routes
+
+Each takes a bearer token. A person's role is `member`, `sender` or `staff`, and staff can do all that senders and owners can. An *organizer* is a sender, staff, or the owner of any list.
+
+| Route | Who | What it does |
+|-|-|-|
+| `POST /people`, `PATCH /people/:id` | Staff | Adds or changes a person's `name`, `email` and `role` |
+| `POST /people/:id/token` | Staff | Returns a new token, and ends the last |
+| `GET /people` | Organizers | The directory, or with `?email=` one person |
+| `GET /me`, `GET /me/opt-outs` | Anyone | The caller, and their opt-outs |
+| `GET /lists` | Anyone | Each list's name and owner |
+| `POST /lists` | Staff | Adds a list, from `name`, `owner_id` and `definition` |
+| `GET /lists/:name` | Organizers | Its definition and `version` |
+| `GET /lists/:name/recipients` | Organizers | Whom it reaches now |
+| `POST /lists/:name/preview` | Its owner | Who would join or leave it and each dependent list, given a new `definition` |
+| `PUT /lists/:name/definition` | Its owner | Saves a `definition`, if `version` is still the current one |
+| `PUT /lists/:name/owner` | Its owner | Hands it to `owner_id` |
+| `PUT`, `DELETE /lists/:name/opt-out` | Anyone | Opts the caller out, or back in |
+| `GET /lists/:name/why/:person_id` | That person, organizers | Explains where they stand now |
+| `POST /audiences` | Senders | Freezes the audience for a `message`, whose `to` is any definition |
+| `GET /audiences`, `GET /audiences/:id` | Its sender | Audiences, newest first, or one of them |
+| `GET /audiences/:id/recipients` | Its sender | Its people, with the names and addresses that they had then |
+| `GET /audiences/:id/why/:person_id` | That person, its sender | Explains where they stood then |
+
+- Long replies come in pages. Pass a page's `next` as `?after=`, and `?limit=` for a smaller one.
+- A preview has whole counts, and shows 100 people for each list, or up to 1,000 with `?limit=`. For the rest of one list, pass `?list=` and its `next` as `?after=`.
+- A write that's retried with the same `idempotency-key` header is done once, apart from making a token.
+- A refusal is `{"error": "…"}`, often with a `code`. A circle gets 409 and `circular`, and the message shows the circle.
+
+## What's proved, and what isn't
+
+src/meaning.stet says what a definition means for one person. Given the lists and opt-outs that were loaded, these are **proved** for every call that returns:
+
+- Expansion gives exactly the people whom the definition reaches, and nobody twice.
+- Opting out of a list stops that list's mail. It never adds anyone to an audience, never changes someone else's mail, and never stops mail that doesn't draw on that list.
+- An explanation's overall `standing` is right, so it agrees with the expansion.
+- For each list that a preview compares, the sets of people who join and leave are exact.
+
+These are **checked at run time**:
+
+- Lists have no circle. That's checked whenever they're loaded, and before an edit is saved.
+- The database refuses to change or delete a frozen audience, or to add, change or remove a recipient. It also refuses a second row for one person in an audience.
+
+The rest is **only tested**: loading and saving, finding a list's dependents and applying a proposed edit, paging, an explanation's words and its entries for each list, who may do what, and that owners who edit at once can't make a circle. The tests compare the whole server with a slow model, inject faults while an audience is frozen, and race two real copies.
+
+With 100,000 people and a chain of 1,000 lists (test/largest.py), freezing an audience of everyone took about 5 s, and other requests under 1.5 s. A request loads every list that it depends on, and has 256 MiB for that. Lists that named 10 million people between them fitted, and with 20 million an edit failed with 500.
