@@ -1,5 +1,7 @@
 // What a definition means for one person, for claims to use. None of this is built, so it can be
 // slow and plain. `lists` is a catalog's, so a list's own definition looks only at earlier ones.
+part proofs/meaning
+
 import ./catalogs { MailingList }
 import ./definitions { Definition }
 
@@ -132,5 +134,77 @@ pub proof fn opting_out_does_no_harm(
       opting_out_does_no_harm(before, after, left, who, exclusion.from, person)
       opting_out_does_no_harm(before, after, left, who, exclusion.without, person)
     }
+  }
+}
+
+// ## An opt-out stops just what comes only through that list
+
+// One way for mail to get to a person. It takes one part of a union, but all of an overlap's.
+spec type Route = named | through(Text, Route) | all_of(List<Route>)
+
+spec fn goes_through(route: Route, list: Str) -> Bool {
+  match route {
+    :named => false
+    :through(name, rest) => name == list or goes_through(rest, list)
+    :all_of(branches) => any branch in branches { goes_through(branch, list) }
+  }
+}
+
+// Whether a message that's sent to `to` gets to the person by this route.
+spec fn is_route(route: Route, lists: [MailingList], to: Definition, person: Int) -> Bool {
+  decreases (lists.size, part_count(to))
+
+  match to {
+    :people(ids) => route is :named and any id in ids { id == person }
+    :list(name) => {
+      last = lists.last() else return false
+      earlier = lists[..lists.size - 1]
+      if last.name != name { return is_route(route, earlier, to, person) }
+      :through(first, rest) = route else return false
+      first == name
+        and not has_opted_out(last, person)
+        and is_route(rest, earlier, last.definition, person)
+    }
+    :union(parts) => any part in parts { is_route(route, lists, part, person) }
+    :overlap(parts) => {
+      :all_of(branches) = route else return false
+      branches.size == parts.size
+        and every i in 0..parts.size { is_route(branches[i], lists, parts[i], person) }
+    }
+    :except(exclusion) => is_route(route, lists, exclusion.from, person)
+      and not belongs(lists, exclusion.without, person)
+  }
+}
+
+pub proof fn opting_out_stops_just_that_list(
+  before: [MailingList],
+  after: [MailingList],
+  left: Str,
+  who: Int,
+  to: Definition,
+) {
+  require is_opt_out(before, after, left, who)
+
+  // They lose all that reached them only through that list.
+  claim if every route: Route {
+    if is_route(route, before, to, who) { goes_through(route, left) }
+  } {
+    not reaches(after, to, who)
+  }
+
+  // They keep all that reached them another way.
+  claim every route: Route {
+    if is_route(route, before, to, who) and not goes_through(route, left) {
+      reaches(after, to, who)
+    }
+  }
+
+  remaining_route_avoids(before, after, left, who, to)
+  prove every route: Route {
+    if is_route(route, before, to, who) and not goes_through(route, left) {
+      reaches(after, to, who)
+    }
+  } by {
+    other_route_remains(before, after, left, who, to, route)
   }
 }

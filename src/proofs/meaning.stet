@@ -1,0 +1,112 @@
+// The inductions behind meaning.stet's claims.
+part of meaning
+
+// A route to the person, if there's any.
+spec fn some_route(lists: [MailingList], to: Definition, person: Int) -> Route {
+  decreases (lists.size, part_count(to), 0)
+
+  match to {
+    :people(_) => :named
+    :list(name) => {
+      last = lists.last() else return :named
+      earlier = lists[..lists.size - 1]
+      if last.name != name { return some_route(earlier, to, person) }
+      :through(name, some_route(earlier, last.definition, person))
+    }
+    :union(parts) => {
+      at = parts.find_where(part => reaches(lists, part, person)) else return :named
+      some_route(lists, parts[at], person)
+    }
+    :overlap(parts) => :all_of(some_routes(lists, parts, person))
+    :except(exclusion) => some_route(lists, exclusion.from, person)
+  }
+}
+
+spec fn some_routes(lists: [MailingList], parts: [Definition], person: Int) -> [Route] {
+  decreases (lists.size, parts.sum(part => part_count(part)), 1)
+  claim result.size == parts.size
+  claim every i in 0..parts.size { result[i] == some_route(lists, parts[i], person) }
+
+  last = parts.last() else return []
+  some_routes(lists, parts[..parts.size - 1], person) + [some_route(lists, last, person)]
+}
+
+proof fn remaining_route_avoids(
+  before: [MailingList],
+  after: [MailingList],
+  left: Str,
+  who: Int,
+  to: Definition,
+) {
+  require is_opt_out(before, after, left, who)
+  decreases (before.size, part_count(to))
+  claim if reaches(after, to, who) {
+    is_route(some_route(after, to, who), before, to, who)
+      and not goes_through(some_route(after, to, who), left)
+  }
+
+  match to {
+    :people(_) => {}
+    :list(name) => if before.last() is some(last) {
+      end = before.size - 1
+      next = if last.name == name { last.definition } else { to }
+      remaining_route_avoids(before[..end], after[..end], left, who, next)
+    }
+    :union(parts) | :overlap(parts) => {
+      prove every part in parts {
+        if reaches(after, part, who) {
+          is_route(some_route(after, part, who), before, part, who)
+            and not goes_through(some_route(after, part, who), left)
+        }
+      } by {
+        remaining_route_avoids(before, after, left, who, part)
+      }
+    }
+    :except(exclusion) => {
+      remaining_route_avoids(before, after, left, who, exclusion.from)
+      opting_out_does_no_harm(before, after, left, who, exclusion.without, who)
+    }
+  }
+}
+
+proof fn other_route_remains(
+  before: [MailingList],
+  after: [MailingList],
+  left: Str,
+  who: Int,
+  to: Definition,
+  route: Route,
+) {
+  require is_opt_out(before, after, left, who)
+  require is_route(route, before, to, who), not goes_through(route, left)
+  decreases (before.size, part_count(to))
+  claim reaches(after, to, who)
+
+  match to {
+    :people(_) => {}
+    :list(name) => if before.last() is some(last) {
+      end = before.size - 1
+      if last.name != name {
+        other_route_remains(before[..end], after[..end], left, who, to, route)
+      } else if route is :through(_, rest) {
+        other_route_remains(before[..end], after[..end], left, who, last.definition, rest)
+      }
+    }
+    :union(parts) => {
+      prove every part in parts {
+        if is_route(route, before, part, who) { reaches(after, part, who) }
+      } by {
+        other_route_remains(before, after, left, who, part, route)
+      }
+    }
+    :overlap(parts) => if route is :all_of(branches) {
+      prove every i in 0..parts.size { reaches(after, parts[i], who) } by {
+        other_route_remains(before, after, left, who, parts[i], branches[i])
+      }
+    }
+    :except(exclusion) => {
+      other_route_remains(before, after, left, who, exclusion.from, route)
+      opting_out_does_no_harm(before, after, left, who, exclusion.without, who)
+    }
+  }
+}
