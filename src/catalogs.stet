@@ -31,6 +31,16 @@ pub data Circle { names: List<Text> }
 
 // `lists` may be in any order, but has to have each list that one of them is made from, once.
 pub fn Catalog.of(take lists: List<MailingList>) -> Catalog {
+  // Only their order changes, so no definition or opt-out is lost.
+  claim if succeeds { is_permutation(result.lists, old lists) }
+
+  places = places_in_order(lists)
+  lists.sort_by_int(list => places[list.name])
+  Catalog.of_sorted(lists) else panic("a list that's used wasn't given, or was given twice")
+}
+
+// Gives each list a greater number than those that it's made from. `of_sorted` checks the outcome.
+fn places_in_order(lists: [MailingList]) -> Map<Text, Int> {
   var edges = List<(Text, Text)>()
   for list in lists {
     for used in list.definition.outline().lists { edges.push((list.name, used)) }
@@ -41,15 +51,47 @@ pub fn Catalog.of(take lists: List<MailingList>) -> Catalog {
     :cycle(names) => fail Circle { names }
   }
 
-  var waiting = Map<Text, MailingList>()
-  for list in take lists { waiting[copy list.name] = list }
+  var places = Map<Text, Int>()
+  for at, name in order { places[name] = at }
+  places
+}
 
-  var sorted = List<MailingList>()
-  for name in order {
-    sorted.push(waiting.swap_remove(name) else panic("a list that's used wasn't given"))
+// Returns the catalog that `lists` would be if the one called `name` had this definition, or fails
+// if that would make a circle.
+pub fn Catalog.redefined(
+  take lists: List<MailingList>,
+  name: Str,
+  definition: Definition,
+) -> Catalog {
+  claim if succeeds { is_edit(old lists, result.lists, name, definition) }
+
+  if lists.find_where(list => list.name == name) is some(at) {
+    lists[at].definition = definition
+  } else {
+    lists.push(MailingList { name, definition, opted_out: [] })
   }
 
-  Catalog.of_sorted(sorted) else panic("the lists weren't put in order")
+  Catalog.of(lists)
+}
+
+// Whether all that has changed, apart from the order, is that one list has this definition.
+pub spec fn is_edit(
+  before: [MailingList],
+  after: [MailingList],
+  name: Str,
+  definition: Definition,
+) -> Bool {
+  (every list in before { list.name == name or after.has(list) })
+    and (every list in after { list.name == name or before.has(list) })
+    and any edited in after {
+      edited.name == name
+        and edited.definition == definition
+        and if has_name(before, name) {
+          any list in before { list.name == name and list.opted_out == edited.opted_out }
+        } else {
+          edited.opted_out.is_empty()
+        }
+    }
 }
 
 // Returns none unless each list has a new name, and is made only from those before it.

@@ -5,9 +5,11 @@ import server/http
 import server/row
 import server/verbs { Verbs }
 import ./access { ListOwner }
+import ./catalogs { Catalog, Circle }
 import ./changes { Change }
 import ./definitions { Definition, ListName, PersonId }
 import ./people { Contact }
+import ./refusals
 import ./stored_lists
 
 pub fn add_routes(edit router: http.Router<Text>) {
@@ -38,7 +40,9 @@ fn preview(owner: ListOwner, edit tx: Tx, proposal: Proposal, paging: Paging) ->
   used = stored_lists.check_definition(edit tx, proposal.definition, owner.list)
   affected = [owner.list] + stored_lists.dependents(edit tx, owner.list)
   before = stored_lists.catalog(edit tx, affected.map(name => Text(name)) + used)
-  after = stored_lists.redefined(before.lists, owner.list, proposal.definition)
+  after = Catalog.redefined(before.lists, owner.list, proposal.definition) catch Circle(circle) {
+    fail refusals.circular(circle)
+  }
 
   wanted = affected.filter(name => paging.list is none or paging.list == name)
   lists = changes.between(before, after, wanted).map(change => page_of(change, paging))

@@ -64,24 +64,15 @@ pub fn dependents(edit tx: Tx, name: Str) -> List<ListName> {
     """)
 }
 
-// Returns the catalog that `lists` would be if the one called `name` had this definition, or fails
-// if that would make a circle.
-pub fn redefined(take lists: List<MailingList>, name: Str, definition: Definition) -> Catalog {
-  if edit lists.first_where(list => list.name == name) is some(list) {
-    list.definition = definition
-  } else {
-    lists.push(MailingList { name, definition, opted_out: [] })
-  }
-
-  Catalog.of(lists) catch Circle(circle) { fail refusals.circular(circle) }
-}
-
 // Fails unless the list may have this definition. Returns the lists that it names, for
 // `record_uses`. Call both in each transaction that saves a definition. Two edits that would make a
 // circle between them then each read what the other writes, so they can't both commit.
 pub fn check_for_list(edit tx: Tx, name: Str, definition: Definition) -> List<Text> {
   used = check_definition(edit tx, definition, name)
-  _ = redefined(load(edit tx, used), name, definition)
+  _ = Catalog.redefined(load(edit tx, used), name, definition) catch Circle(circle) {
+    fail refusals.circular(circle)
+  }
+
   used
 }
 
