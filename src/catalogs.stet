@@ -7,22 +7,55 @@ pub data MailingList { name: Text, definition: Definition, opted_out: List<Perso
 pub MailingList is Json { is_saved = true }
 
 pub type Catalog { pub readonly lists: List<MailingList> = [] }
-  // Each list is made only from lists that come before it, and no name comes twice. So following
-  // definitions always leads further back, and never around.
-  claim every i in 0..@lists.size { is_made_from(@lists[i].definition, @lists[..i]) }
-  claim every i in 0..@lists.size { not has_name(@lists[..i], @lists[i].name) }
+  claim is_in_order(@lists)
 
-spec fn has_name(lists: [MailingList], name: Str) -> Bool {
+// Each list is made only from lists that come before it, and no name comes twice. So following
+// definitions always leads further back, and never around.
+pub spec fn is_in_order(lists: [MailingList]) -> Bool {
+  (every i in 0..lists.size { is_made_from(lists[i].definition, lists[..i]) })
+    and (every i in 0..lists.size { not has_name(lists[..i], lists[i].name) })
+}
+
+pub spec fn has_name(lists: [MailingList], name: Str) -> Bool {
   any list in lists { list.name == name }
 }
 
-spec fn is_made_from(definition: Definition, lists: [MailingList]) -> Bool {
+// Whether the definition needs no other lists. An empty overlap isn't made from anything.
+pub spec fn is_made_from(definition: Definition, lists: [MailingList]) -> Bool {
   match definition {
     :people(_) => true
     :list(name) => has_name(lists, name)
-    :union(parts) | :overlap(parts) => every part in parts { is_made_from(part, lists) }
+    :union(parts) => every part in parts { is_made_from(part, lists) }
+    :overlap(parts) => parts.size > 0 and every part in parts { is_made_from(part, lists) }
     :except(exclusion) =>
       is_made_from(exclusion.from, lists) and is_made_from(exclusion.without, lists)
+  }
+}
+
+pub proof fn lists_are_covered(lists: [MailingList]) {
+  require is_in_order(lists)
+  claim every list in lists { is_made_from(list.definition, lists) }
+
+  prove every i in 0..lists.size { is_made_from(lists[i].definition, lists) } by {
+    more_lists_cover(lists[i].definition, lists[..i], lists)
+  }
+}
+
+pub proof fn more_lists_cover(definition: Definition, few: [MailingList], more: [MailingList]) {
+  require is_made_from(definition, few), every list in few { has_name(more, list.name) }
+  claim is_made_from(definition, more)
+
+  match definition {
+    :people(_) | :list(_) => {}
+    :union(parts) | :overlap(parts) => {
+      prove every part in parts { is_made_from(part, more) } by {
+        more_lists_cover(part, few, more)
+      }
+    }
+    :except(exclusion) => {
+      more_lists_cover(exclusion.from, few, more)
+      more_lists_cover(exclusion.without, few, more)
+    }
   }
 }
 
@@ -36,7 +69,7 @@ pub fn Catalog.of(take lists: List<MailingList>) -> Catalog {
 
   places = places_in_order(lists)
   lists.sort_by_int(list => places[list.name])
-  Catalog.of_sorted(lists) else panic("a list that's used wasn't given, or was given twice")
+  Catalog.of_sorted(lists) else panic("a list is missing, is given twice or has an empty overlap")
 }
 
 // Gives each list a greater number than those that it's made from. `of_sorted` checks the outcome.
@@ -96,30 +129,54 @@ pub spec fn is_edit(
 
 // Returns none unless each list has a new name, and is made only from those before it.
 pub fn Catalog.of_sorted(take lists: List<MailingList>) -> Catalog? {
+  claim (result is not none) == is_in_order(old lists)
   claim if result is some(catalog) { catalog.lists == old lists }
 
   var names = Set<Text>()
   for at, list in lists {
-    invariant every name: Text { names.has(name) == has_name(lists[..at], name) }
+    invariant are_names_of(names, lists[..at])
     invariant every i in 0..at { is_made_from(lists[i].definition, lists[..i]) }
+    invariant every i in 0..at { not has_name(lists[..i], lists[i].name) }
 
-    if names.has(list.name) or not uses_only(list.definition, names) { return none }
+    if names.has(list.name) or not uses_only(list.definition, names, proof_only(lists[..at])) {
+      return none
+    }
+
     names.add(list.name)
   }
 
   Catalog { lists }
 }
 
-fn uses_only(definition: Definition, names: Set<Text>) -> Bool {
-  claim every lists: [MailingList] {
-    if result and every name in names { has_name(lists, name) } { is_made_from(definition, lists) }
+// Whether the catalog has all that's needed to expand `to`.
+pub fn Catalog.covers(self, to: Definition) -> Bool {
+  claim result == is_made_from(to, @lists)
+
+  var names = Set<Text>()
+  for at, list in @lists {
+    invariant are_names_of(names, @lists[..at])
+
+    names.add(list.name)
   }
+
+  uses_only(to, names, proof_only(@lists))
+}
+
+spec fn are_names_of(names: Set<Text>, lists: [MailingList]) -> Bool {
+  every name: Text { names.has(name) == has_name(lists, name) }
+}
+
+fn uses_only(definition: Definition, names: Set<Text>, lists: ProofOnly<[MailingList]>) -> Bool {
+  proved require are_names_of(names, lists)
+  claim result == is_made_from(definition, lists)
 
   match definition {
     :people(_) => true
     :list(name) => names.has(name)
-    :union(parts) | :overlap(parts) => parts.all(part => uses_only(part, names))
-    :except(exclusion) => uses_only(exclusion.from, names) and uses_only(exclusion.without, names)
+    :union(parts) => parts.all(part => uses_only(part, names, lists))
+    :overlap(parts) => not parts.is_empty() and parts.all(part => uses_only(part, names, lists))
+    :except(exclusion) =>
+      uses_only(exclusion.from, names, lists) and uses_only(exclusion.without, names, lists)
   }
 }
 

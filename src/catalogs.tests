@@ -42,3 +42,8 @@ test "of all the ways to link three lists, just those with a circle are refused"
     expect Catalog.of(lists).lists.size == 3
   }
 }
+
+test "a catalog has no missing list, repeated name or empty overlap" {
+  second = each(list("b", :list("c")), list("a", :people([2])), list("b", :union([:overlap([])])))
+  expect Catalog.of_sorted([list("a", :people([1])), second]) is none
+}

@@ -12,7 +12,7 @@ pub fn between(before: Catalog, after: Catalog, names: [ListName]) -> List<Chang
   claim result.size == names.size and every i in 0..names.size { result[i].list == names[i] }
   claim every change in result { is_exact(change, before, after) }
 
-  (old_groups, new_groups) = (expansion.groups_of(before.lists), expansion.groups_of(after.lists))
+  (old_groups, new_groups) = (expansion.groups_of(before), expansion.groups_of(after))
   names.map(name => Change {
     list: name,
     joining: difference(new_groups[name].reached, old_groups[name].reached),

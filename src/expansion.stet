@@ -1,6 +1,6 @@
 // Works out who is in each list, for everyone at once.
 import bitset { BitSet }
-import ./catalogs { Catalog, MailingList }
+import ./catalogs { Catalog, MailingList, has_name, is_made_from }
 import ./definitions { Definition, ListName, PersonId }
 import ./meaning { belongs, reaches }
 
@@ -17,12 +17,18 @@ pub spec fn is_group_of(group: Group, lists: [MailingList], to: Definition) -> B
 
 pub spec fn are_groups_of(groups: Map<Text, Group>, lists: [MailingList]) -> Bool {
   every name: ListName {
-    if groups.get(name) is some(group) { is_group_of(group, lists, :list(name)) }
+    if groups.get(name) is some(group) {
+      is_group_of(group, lists, :list(name))
+    } else {
+      not has_name(lists, name)
+    }
   }
 }
 
 // Returns who gets a message that's sent to `to`, in order of id.
 pub fn recipients(catalog: Catalog, to: Definition) -> List<PersonId> {
+  require catalog.covers(to)
+  claim never panics except ["deep recursion"]
   claim every person: PersonId { result.has(person) == reaches(catalog.lists, to, person) }
 
   // Nobody is there twice.
@@ -30,13 +36,14 @@ pub fn recipients(catalog: Catalog, to: Definition) -> List<PersonId> {
     every j in 0..i { result[j] < result[i] }
   }
 
-  group_of(to, groups_of(catalog.lists), proof_only(catalog.lists)).reached.list()
+  group_of(to, groups_of(catalog), proof_only(catalog.lists)).reached.list()
 }
 
 // Each list is expanded once, however many others are made from it.
-pub fn groups_of(lists: [MailingList]) -> Map<Text, Group> {
-  claim are_groups_of(result, lists)
+pub fn groups_of(catalog: Catalog) -> Map<Text, Group> {
+  claim are_groups_of(result, catalog.lists)
 
+  lists = catalog.lists
   var groups = Map<Text, Group>()
   for at, list in lists {
     invariant are_groups_of(groups, lists[..at])
@@ -54,7 +61,7 @@ fn group_of(
   groups: Map<Text, Group>,
   lists: ProofOnly<[MailingList]>,
 ) -> Group {
-  proved require are_groups_of(groups, lists)
+  proved require are_groups_of(groups, lists), is_made_from(definition, lists)
   claim is_group_of(result, lists, definition)
 
   match definition {
@@ -62,7 +69,7 @@ fn group_of(
       named = BitSet.of(ids)
       Group { members: named, reached: named }
     }
-    :list(name) => groups.get(name) else panic("a catalog has every list that's used")
+    :list(name) => groups[name]
     :union(parts) => {
       var group = Group { members: BitSet.new(), reached: BitSet.new() }
       for at, part in parts {
@@ -80,7 +87,6 @@ fn group_of(
       group
     }
     :overlap(parts) => {
-      if parts.is_empty() { panic("an empty overlap is refused where it comes in") }
       var group = group_of(parts[0], groups, lists)
       for at in 1..parts.size {
         invariant every person: Int {

@@ -1,6 +1,6 @@
 // Says in words why a person is in or out.
 import json { Json }
-import ./catalogs { Catalog, MailingList }
+import ./catalogs { Catalog, MailingList, has_name, is_made_from, lists_are_covered }
 import ./definitions { Definition, ListName, PersonId }
 import ./standings { Standing, are_standings, is_standing, standing_in, standings_of }
 
@@ -15,16 +15,23 @@ pub data Explanation is Json {
 pub data ListExplanation is Json { list: Text, standing: Standing, because: List<Text> }
 
 pub fn explain(catalog: Catalog, to: Definition, person: PersonId) -> Explanation {
+  require catalog.covers(to)
+  claim never panics except ["deep recursion"]
   claim is_standing(result.standing, catalog.lists, to, person)
+  claim every each in result.lists { is_right(each, catalog.lists, person) }
 
+  proof lists_are_covered(catalog.lists)
   known = standings_of(catalog.lists, person)
-  var explainer = Explainer { person, standings: known, all_lists: proof_only(catalog.lists) }
-  because = explainer.reasons(to, "")
+  explainer = Explainer { person, standings: known, all_lists: proof_only(catalog.lists) }
+  var cited = Set<Text>()
+  because = explainer.reasons(to, "", edit cited)
 
   // A list comes after those that it's made from, so going backward finds each that's cited.
   var lists = List<ListExplanation>()
   for list in reverse catalog.lists {
-    if explainer.cited.has(list.name) { lists.push(explainer.explain_list(list)) }
+    invariant every each in lists { is_right(each, catalog.lists, person) }
+
+    if cited.has(list.name) { lists.push(explainer.explain_list(list, edit cited)) }
   }
 
   Explanation {
@@ -34,27 +41,39 @@ pub fn explain(catalog: Catalog, to: Definition, person: PersonId) -> Explanatio
   }
 }
 
+pub spec fn is_right(entry: ListExplanation, lists: [MailingList], person: Int) -> Bool {
+  has_name(lists, entry.list) and every name: ListName {
+    if name == entry.list { is_standing(entry.standing, lists, :list(name), person) }
+  }
+}
+
 type Explainer {
   person: PersonId,
   standings: Map<Text, Standing>,
   all_lists: ProofOnly<[MailingList]>,
-  cited: Set<Text> = Set(),
 }
   claim are_standings(@standings, @all_lists, @person)
 
 fn Explainer.standing(self, definition: Definition) -> Standing {
+  proved require is_made_from(definition, @all_lists)
+
   standing_in(definition, @standings, @person, @all_lists)
 }
 
-fn Explainer.explain_list(edit self, list: MailingList) -> ListExplanation {
-  var because = @reasons(list.definition, "")
+fn Explainer.explain_list(self, list: MailingList, edit cited: Set<Text>) -> ListExplanation {
+  proved require is_made_from(list.definition, @all_lists), @standings.has(list.name)
+  claim result.list == list.name and result.standing == @standings[list.name]
+
+  var because = @reasons(list.definition, "", edit cited)
   if list.opted_out.has(@person) { because.push("they opted out of {list.name}") }
   ListExplanation { list: list.name, standing: @standings[list.name], because }
 }
 
 // Returns the facts that decide the person's standing. `path` says where this part is in its
-// definition, as in ".union[1]".
-fn Explainer.reasons(edit self, definition: Definition, path: Str) -> List<Text> {
+// definition, as in ".union[1]". Each list that a reason names is added to `cited`.
+fn Explainer.reasons(self, definition: Definition, path: Str, edit cited: Set<Text>) -> List<Text> {
+  proved require is_made_from(definition, @all_lists)
+
   standing = @standing(definition)
   place = if path.is_empty() { "the definition" } else { path.trim_prefix(".") }
   match definition {
@@ -66,7 +85,7 @@ fn Explainer.reasons(edit self, definition: Definition, path: Str) -> List<Text>
       },
     ]
     :list(name) => {
-      @cited.add(name)
+      cited.add(name)
       [
         match standing {
           :included => "they are in {name}"
@@ -76,18 +95,23 @@ fn Explainer.reasons(edit self, definition: Definition, path: Str) -> List<Text>
       ]
     }
     :union([]) => ["{place} is an empty union"]
-    :union(parts) =>
-      @reasons_of_parts(parts, "{path}.union", if standing == :included { standing } else { none })
+    :union(parts) => @reasons_of_parts(
+      parts,
+      "{path}.union",
+      if standing == :included { standing } else { none },
+      edit cited,
+    )
     :overlap(parts) => @reasons_of_parts(
       parts,
       "{path}.overlap",
       if standing == :left_out { standing } else { none },
+      edit cited,
     )
     :except(exclusion) => {
-      because = @reasons(exclusion.from, "{path}.except.from")
+      because = @reasons(exclusion.from, "{path}.except.from", edit cited)
       if @standing(exclusion.from) == :left_out { return because }
 
-      why = @reasons(exclusion.without, "{path}.except.without").join("; ")
+      why = @reasons(exclusion.without, "{path}.except.without", edit cited).join("; ")
       because + [
         match @standing(exclusion.without) {
           :included => "they are excluded ({why})"
@@ -102,15 +126,18 @@ fn Explainer.reasons(edit self, definition: Definition, path: Str) -> List<Text>
 // One part is enough to get into a union, or to be left out of an overlap. So if there's a
 // `deciding` standing, parts that have another are skipped.
 fn Explainer.reasons_of_parts(
-  edit self,
+  self,
   parts: [Definition],
   path: Str,
   deciding: Standing?,
+  edit cited: Set<Text>,
 ) -> List<Text> {
+  proved require every part in parts { is_made_from(part, @all_lists) }
+
   var because = List<Text>()
   for at, part in parts {
     if deciding is none or deciding == @standing(part) {
-      for reason in @reasons(part, "{path}[{at}]") { because.push_unique(reason) }
+      for reason in @reasons(part, "{path}[{at}]", edit cited) { because.push_unique(reason) }
     }
   }
 

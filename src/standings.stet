@@ -1,6 +1,6 @@
 // Works out where one person stands with each list, which is what an explanation is made from.
 import json { Json }
-import ./catalogs { MailingList }
+import ./catalogs { MailingList, has_name, is_in_order, is_made_from }
 import ./definitions { Definition, ListName, PersonId }
 import ./meaning { belongs, reaches }
 
@@ -24,11 +24,17 @@ pub spec fn are_standings(
   person: Int,
 ) -> Bool {
   every name: ListName {
-    if standings.get(name) is some(standing) { is_standing(standing, lists, :list(name), person) }
+    if standings.get(name) is some(standing) {
+      is_standing(standing, lists, :list(name), person)
+    } else {
+      not has_name(lists, name)
+    }
   }
 }
 
 pub fn standings_of(lists: [MailingList], person: PersonId) -> Map<Text, Standing> {
+  proved require is_in_order(lists)
+  claim never panics except ["deep recursion"]
   claim are_standings(result, lists, person)
 
   var standings = Map<Text, Standing>()
@@ -47,12 +53,13 @@ pub fn standing_in(
   person: PersonId,
   lists: ProofOnly<[MailingList]>,
 ) -> Standing {
-  proved require are_standings(standings, lists, person)
+  proved require are_standings(standings, lists, person), is_made_from(definition, lists)
+  claim never panics except ["deep recursion"]
   claim is_standing(result, lists, definition, person)
 
   match definition {
     :people(ids) => if ids.has(person) { :included } else { :left_out }
-    :list(name) => standings.get(name) else panic("a catalog has every list that's used")
+    :list(name) => standings[name]
     :union(parts) => {
       var best = Standing.left_out
       for at, part in parts {
