@@ -2,8 +2,8 @@
 // slow and plain. `lists` is a catalog's, so a list's own definition looks only at earlier ones.
 part proofs/meaning
 
-import ./catalogs { MailingList }
-import ./definitions { Definition }
+import ./catalogs { MailingList, is_in_order, is_made_from, lists_are_covered }
+import ./definitions { Definition, ListName }
 
 // Whether the definitions lead to the person, whatever they've opted out of.
 pub spec fn belongs(lists: [MailingList], to: Definition, person: Int) -> Bool {
@@ -207,4 +207,75 @@ pub proof fn opting_out_stops_just_that_list(
   } by {
     other_route_remains(before, after, left, who, to, route)
   }
+}
+
+// ## The meaning doesn't depend on how the lists were loaded
+
+// Whether the definition itself names one of these lists, even in an exclusion.
+pub spec fn names_any(definition: Definition, names: [Text]) -> Bool {
+  claim if result { names.size > 0 }
+
+  match definition {
+    :people(_) => false
+    :list(name) => any each in names { each == name }
+    :union(parts) | :overlap(parts) => any part in parts { names_any(part, names) }
+    :except(exclusion) => names_any(exclusion.from, names) or names_any(exclusion.without, names)
+  }
+}
+
+pub spec fn means_same(
+  lists: [MailingList],
+  other_lists: [MailingList],
+  to: Definition,
+  person: Int,
+) -> Bool {
+  belongs(lists, to, person) == belongs(other_lists, to, person)
+    and reaches(lists, to, person) == reaches(other_lists, to, person)
+}
+
+// Whether a list's people are those of its definition, less any opt-out, wherever it is in `lists`.
+pub spec fn follows_definition(
+  lists: [MailingList],
+  list: MailingList,
+  name: ListName,
+  person: Int,
+) -> Bool {
+  belongs(lists, :list(name), person) == belongs(lists, list.definition, person)
+    and reaches(lists, :list(name), person)
+      == (reaches(lists, list.definition, person) and not has_opted_out(list, person))
+}
+
+pub proof fn a_list_is_its_definition(
+  lists: [MailingList],
+  list: MailingList,
+  name: ListName,
+  person: Int,
+) {
+  require is_in_order(lists), lists.has(list), list.name == name
+  decreases lists.size
+  claim follows_definition(lists, list, name, person)
+
+  end = lists.size - 1
+  earlier_are_in_order(lists)
+  if lists[end] != list {
+    lists_are_covered(lists[..end])
+    a_list_is_its_definition(lists[..end], list, name, person)
+  }
+
+  last_is_unused(lists, list.definition, person)
+}
+
+// Each request loads its own lists, in its own order. Neither that order nor the lists that it
+// didn't need make any difference, so an audience, an explanation and a preview all agree.
+pub proof fn loading_makes_no_difference(
+  few: [MailingList],
+  more: [MailingList],
+  to: Definition,
+  person: Int,
+) {
+  require is_in_order(few), is_in_order(more), is_made_from(to, few)
+  require every list in few { more.has(list) }
+  claim means_same(few, more, to, person)
+
+  unaffected_means_same(few, more, [], to, person)
 }

@@ -110,3 +110,69 @@ proof fn other_route_remains(
     }
   }
 }
+
+proof fn earlier_are_in_order(lists: [MailingList]) {
+  require is_in_order(lists), lists.size > 0
+  claim is_in_order(lists[..lists.size - 1])
+}
+
+proof fn last_is_unused(lists: [MailingList], to: Definition, person: Int) {
+  require is_in_order(lists), lists.size > 0, is_made_from(to, lists[..lists.size - 1])
+  claim means_same(lists, lists[..lists.size - 1], to, person)
+
+  match to {
+    :people(_) | :list(_) => {}
+    :union(parts) | :overlap(parts) => {
+      prove every part in parts { means_same(lists, lists[..lists.size - 1], part, person) } by {
+        last_is_unused(lists, part, person)
+      }
+    }
+    :except(exclusion) => {
+      last_is_unused(lists, exclusion.from, person)
+      last_is_unused(lists, exclusion.without, person)
+    }
+  }
+}
+
+// `other` has each of `lists`, apart from those that are affected, which no others are made from.
+pub proof fn unaffected_means_same(
+  lists: [MailingList],
+  other: [MailingList],
+  affected: [Text],
+  to: Definition,
+  person: Int,
+) {
+  require is_in_order(lists),
+    is_in_order(other),
+    is_made_from(to, lists),
+    not names_any(to, affected)
+  require every list in lists {
+    affected.has(list.name) or (other.has(list) and not names_any(list.definition, affected))
+  }
+
+  decreases (lists.size, part_count(to))
+  claim means_same(lists, other, to, person)
+
+  match to {
+    :people(_) => {}
+    :list(name) => if lists.last() is some(last) {
+      earlier = lists[..lists.size - 1]
+      earlier_are_in_order(lists)
+      if last.name == name {
+        a_list_is_its_definition(other, last, name, person)
+        unaffected_means_same(earlier, other, affected, last.definition, person)
+      } else {
+        unaffected_means_same(earlier, other, affected, to, person)
+      }
+    }
+    :union(parts) | :overlap(parts) => {
+      prove every part in parts { means_same(lists, other, part, person) } by {
+        unaffected_means_same(lists, other, affected, part, person)
+      }
+    }
+    :except(exclusion) => {
+      unaffected_means_same(lists, other, affected, exclusion.from, person)
+      unaffected_means_same(lists, other, affected, exclusion.without, person)
+    }
+  }
+}
