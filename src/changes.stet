@@ -1,23 +1,94 @@
 // Compares whom lists reach before and after an edit.
 import bitset { BitSet }
-import ./catalogs { Catalog }
-import ./definitions { ListName }
+import ./catalogs { Catalog, has_name }
+import ./definitions { Definition, ListName }
 import ./expansion
-import ./meaning { reaches }
+import ./meaning {
+  means_same, mentions, mentions_look_back, names_any, reaches, unaffected_means_same,
+}
 
 pub data Change { list: ListName, joining: BitSet, leaving: BitSet }
 
-// Returns a change for each of `names`, which both catalogs have to have.
-pub fn between(before: Catalog, after: Catalog, names: [ListName]) -> List<Change> {
-  claim result.size == names.size and every i in 0..names.size { result[i].list == names[i] }
+// Returns a change for the edited list, and then for each that's made from it, in order of name.
+pub fn between(before: Catalog, after: Catalog, edited: ListName) -> List<Change> {
+  require before.covers(:list(edited))
+  proved require has_name(after.lists, edited)
+  proved require every list in before.lists { list.name == edited or after.lists.has(list) }
+  claim result.map(change => Text(change.list)) == affected_by(before, edited)
   claim every change in result { is_exact(change, before, after) }
+
+  // Nobody joins or leaves a list that's left out.
+  claim every name: ListName {
+    if has_name(before.lists, name) and is_changed(name, before, after) {
+      any change in result { change.list == name }
+    }
+  }
+
+  names = affected_by(before, edited)
+  prove every name: ListName {
+    if has_name(before.lists, name) and not names.has(name) { not is_changed(name, before, after) }
+  } by {
+    prove every person: Int { means_same(before.lists, after.lists, :list(name), person) } by {
+      unaffected_means_same(before.lists, after.lists, names, :list(name), person)
+    }
+  }
 
   (old_groups, new_groups) = (expansion.groups_of(before), expansion.groups_of(after))
   names.map(name => Change {
-    list: name,
+    list: ListName(name),
     joining: difference(new_groups[name].reached, old_groups[name].reached),
     leaving: difference(old_groups[name].reached, new_groups[name].reached),
   })
+}
+
+pub spec fn is_changed(name: ListName, before: Catalog, after: Catalog) -> Bool {
+  any person: Int {
+    reaches(before.lists, :list(name), person) != reaches(after.lists, :list(name), person)
+  }
+}
+
+// Returns the edited list, and then those that are made from it at any depth, in order of name.
+pub fn affected_by(catalog: Catalog, edited: Str) -> List<Text> {
+  claim result.first() == edited
+  claim every i in 0..result.size {
+    every j in 0..i { result[j] != result[i] }
+  }
+
+  claim every name in result { name == edited or has_name(catalog.lists, name) }
+  claim every list in catalog.lists {
+    result.has(list.name) == (list.name == edited or names_any(list.definition, result))
+  }
+
+  // A list comes after those that it's made from, so one pass finds them all.
+  proof mentions_look_back(catalog.lists)
+  var found = Set<Text>()
+  found.add(edited)
+  for at, list in catalog.lists {
+    invariant found.has(edited)
+    invariant every name in found { name == edited or has_name(catalog.lists[..at], name) }
+    invariant every done in catalog.lists[..at] {
+      found.has(done.name)
+        == (done.name == edited or any name in found { mentions(done.definition, name) })
+    }
+
+    if uses_any(list.definition, found) { found.add(list.name) }
+  }
+
+  names = [Text(edited)] + found.keys().filter(name => name != edited).sorted()
+  prove every name in names { found.has(name) }
+  prove every name in found { names.has(name) }
+  names
+}
+
+fn uses_any(definition: Definition, names: Set<Text>) -> Bool {
+  claim result == any name in names { mentions(definition, name) }
+
+  match definition {
+    :people(_) => false
+    :list(name) => names.has(name)
+    :union(parts) | :overlap(parts) => parts.any(part => uses_any(part, names))
+    :except(exclusion) => uses_any(exclusion.from, names) or uses_any(exclusion.without, names)
+  }
 }
 
 pub spec fn is_exact(change: Change, before: Catalog, after: Catalog) -> Bool {

@@ -2,7 +2,7 @@
 // slow and plain. `lists` is a catalog's, so a list's own definition looks only at earlier ones.
 part proofs/meaning
 
-import ./catalogs { MailingList, is_in_order, is_made_from, lists_are_covered }
+import ./catalogs { MailingList, has_name, is_in_order, is_made_from, lists_are_covered }
 import ./definitions { Definition, ListName }
 
 // Whether the definitions lead to the person, whatever they've opted out of.
@@ -211,16 +211,18 @@ pub proof fn opting_out_stops_just_that_list(
 
 // ## The meaning doesn't depend on how the lists were loaded
 
-// Whether the definition itself names one of these lists, even in an exclusion.
-pub spec fn names_any(definition: Definition, names: [Text]) -> Bool {
-  claim if result { names.size > 0 }
-
+// Whether the definition itself names this list, even in an exclusion.
+pub spec fn mentions(definition: Definition, list: Str) -> Bool {
   match definition {
     :people(_) => false
-    :list(name) => any each in names { each == name }
-    :union(parts) | :overlap(parts) => any part in parts { names_any(part, names) }
-    :except(exclusion) => names_any(exclusion.from, names) or names_any(exclusion.without, names)
+    :list(name) => name == list
+    :union(parts) | :overlap(parts) => any part in parts { mentions(part, list) }
+    :except(exclusion) => mentions(exclusion.from, list) or mentions(exclusion.without, list)
   }
+}
+
+pub spec fn names_any(definition: Definition, names: [Text]) -> Bool {
+  any name in names { mentions(definition, name) }
 }
 
 pub spec fn means_same(

@@ -38,14 +38,15 @@ data ListPreview is Json {
 
 fn preview(owner: ListOwner, edit tx: Tx, proposal: Proposal, paging: Paging) -> Preview {
   used = stored_lists.check_definition(edit tx, proposal.definition, owner.list)
-  affected = [owner.list] + stored_lists.dependents(edit tx, owner.list)
-  before = stored_lists.catalog(edit tx, affected.map(name => Text(name)) + used)
+  dependents = stored_lists.dependents(edit tx, owner.list)
+  before = stored_lists.catalog(edit tx, [Text(owner.list)] + dependents + used)
   after = Catalog.redefined(before.lists, owner.list, proposal.definition) catch Circle(circle) {
     fail refusals.circular(circle)
   }
 
-  wanted = affected.filter(name => paging.list is none or paging.list == name)
-  lists = changes.between(before, after, wanted).map(change => page_of(change, paging))
+  lists = changes.between(before, after, owner.list)
+    .filter(change => paging.list is none or paging.list == change.list)
+    .map(change => page_of(change, paging))
 
   var shown = Set<PersonId>()
   for list in lists { shown.extend(list.joining + list.leaving) }

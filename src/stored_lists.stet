@@ -53,14 +53,14 @@ pub fn catalog(edit tx: Tx, names: [Text]) -> Catalog {
   Catalog.of(load(edit tx, names)) catch Circle(_) { panic("the stored lists have a circle") }
 }
 
-// Returns the lists that are made from this one, at any depth, in order of name.
-pub fn dependents(edit tx: Tx, name: Str) -> List<ListName> {
-  tx.all<ListName>("""
+// Returns the lists that are made from this one, at any depth, in no order.
+pub fn dependents(edit tx: Tx, name: Str) -> List<Text> {
+  tx.all<Text>("""
     with recursive dependent (name) as (
       select list from {access.list_uses()} where used = {name}
       union
       select list_use.list from {access.list_uses()} join dependent on list_use.used = dependent.name)
-    select name from dependent order by name
+    select name from dependent
     """)
 }
 

@@ -176,3 +176,22 @@ pub proof fn unaffected_means_same(
     }
   }
 }
+
+pub proof fn mentions_only_its_lists(definition: Definition, lists: [MailingList], name: Str) {
+  require is_made_from(definition, lists)
+  claim if mentions(definition, name) { has_name(lists, name) }
+}
+
+// No list mentions itself, or one that comes after it.
+pub proof fn mentions_look_back(lists: [MailingList]) {
+  require is_in_order(lists)
+  claim every j in 0..lists.size {
+    every i in 0..=j { not mentions(lists[i].definition, lists[j].name) }
+  }
+
+  prove every j in 0..lists.size {
+    every i in 0..=j { not mentions(lists[i].definition, lists[j].name) }
+  } by {
+    mentions_only_its_lists(lists[i].definition, lists[..i], lists[j].name)
+  }
+}
