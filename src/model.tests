@@ -36,12 +36,20 @@ fn check_preview(shown: Reply, before: [MailingList], after: [MailingList], edit
     .filter(name => name != name_at(edited) and leads_to(before, :list(name), name_at(edited)))
   expect shown.int_at("lists.size") == 1 + others.size
 
+  var changed = Set<PersonId>()
   for i, name in [name_at(edited)] + others {
     (was, now) = (model_recipients(before, :list(name)), model_recipients(after, :list(name)))
     expect shown.text_at("lists.{i}.list") == name
-    expect shown.json_at("lists.{i}.joining") == json.encode(now.filter(id => not was.has(id)))
-    expect shown.json_at("lists.{i}.leaving") == json.encode(was.filter(id => not now.has(id)))
+    (joining, leaving) = (now.filter(id => not was.has(id)), was.filter(id => not now.has(id)))
+    expect shown.json_at("lists.{i}.joining") == json.encode(joining)
+    expect shown.json_at("lists.{i}.leaving") == json.encode(leaving)
+    expect shown.int_at("lists.{i}.joining_count") == joining.size
+    expect shown.int_at("lists.{i}.leaving_count") == leaving.size
+    changed.extend(joining + leaving)
   }
+
+  expect shown.int_at("people.size") == changed.size
+  for i, id in changed.keys().sorted() { expect shown.int_at("people.{i}.id") == id }
 }
 
 fn edit_both(edit lists: List<MailingList>, owner: User, at: Int, definition: Definition) {

@@ -1,11 +1,12 @@
 // An owner sees who would join or leave each list that an edit affects, and nothing is saved.
+import bitset { BitSet }
 import json { Json }
 import server/db { Tx }
 import server/http
 import server/row
 import server/verbs { Verbs }
 import ./access { ListOwner }
-import ./catalogs { Catalog, Circle }
+import ./catalogs { Catalog, Circle, has_name }
 import ./changes { Change }
 import ./definitions { Definition, ListName, PersonId }
 import ./people { Contact }
@@ -44,9 +45,7 @@ fn preview(owner: ListOwner, edit tx: Tx, proposal: Proposal, paging: Paging) ->
     fail refusals.circular(circle)
   }
 
-  lists = changes.between(before, after, owner.list)
-    .filter(change => paging.list is none or paging.list == change.list)
-    .map(change => page_of(change, paging))
+  lists = pages(before, after, owner.list, paging)
 
   var shown = Set<PersonId>()
   for list in lists { shown.extend(list.joining + list.leaving) }
@@ -61,26 +60,84 @@ fn preview(owner: ListOwner, edit tx: Tx, proposal: Proposal, paging: Paging) ->
   }
 }
 
+// Returns a page of each change that's asked for, and no others.
+fn pages(before: Catalog, after: Catalog, edited: ListName, paging: Paging) -> List<ListPreview> {
+  require before.covers(:list(edited))
+  proved require has_name(after.lists, edited)
+  proved require every list in before.lists { list.name == edited or after.lists.has(list) }
+  claim every change in changes.between(before, after, edited) {
+    if paging.wants(change.list) {
+      any page in result { is_page_of(page, change, paging) }
+    }
+  }
+
+  claim result.size
+    == changes.between(before, after, edited).count(change => paging.wants(change.list))
+
+  changes.between(before, after, edited)
+    .filter(change => paging.wants(change.list))
+    .map(change => page_of(change, paging))
+}
+
+fn Paging.wants(self, name: Str) -> Bool {
+  if @list is some(only) { only == name } else { true }
+}
+
+spec fn is_page_of(page: ListPreview, change: Change, paging: Paging) -> Bool {
+  shown = page.joining.size + page.leaving.size
+  page.list == change.list
+    and page.joining_count == change.joining.count()
+    and page.leaving_count == change.leaving.count()
+    and is_stretch(page.joining, change.joining, paging.after, page.next)
+    and is_stretch(page.leaving, change.leaving, paging.after, page.next)
+    // There's a next page only if this one is full and someone is left, so paging comes to an end.
+    and if page.next is some(next) {
+      shown == paging.limit and next > paging.after and any id: Int {
+        id > next and (change.joining.has(id) or change.leaving.has(id))
+      }
+    } else {
+      shown <= paging.limit
+    }
+}
+
+// Whether `ids` has each of these people from past `after` up to `last`, once and in order.
+spec fn is_stretch(ids: [PersonId], people: BitSet, after: Int, last: PersonId?) -> Bool {
+  (every id: PersonId {
+    ids.has(id) == (people.has(id) and id > after and id <= (last else id))
+  }) and every i in 1..ids.size { ids[i - 1] < ids[i] }
+}
+
 fn page_of(change: Change, paging: Paging) -> ListPreview {
+  proved require every id: Int { not (change.joining.has(id) and change.leaving.has(id)) }
+  claim is_page_of(result, change, paging)
+
   var changed = copy change.joining
   changed.add_all(change.leaving)
 
-  var ids = List<PersonId>(), next: PersonId? = none
-  for id in changed.iter_from(paging.after + 1) {
-    if ids.size == paging.limit {
-      next = ids.last()
+  var joining = List<PersonId>(), leaving = List<PersonId>()
+  var last = paging.after, next: PersonId? = none
+  while changed.first_from(last + 1) is some(id) {
+    invariant next is none and last >= paging.after
+    invariant is_stretch(joining, change.joining, paging.after, last)
+    invariant is_stretch(leaving, change.leaving, paging.after, last)
+    invariant joining.size + leaving.size <= paging.limit
+    invariant joining.size + leaving.size == 0 or last > paging.after
+
+    if joining.size + leaving.size == paging.limit {
+      next = last
       break
     }
 
-    ids.push(id)
+    if change.joining.has(id) { joining.push(id) } else { leaving.push(id) }
+    last = id
   }
 
   ListPreview {
     list: change.list,
     joining_count: change.joining.count(),
     leaving_count: change.leaving.count(),
-    joining: ids.filter(id => change.joining.has(id)),
-    leaving: ids.filter(id => change.leaving.has(id)),
+    joining,
+    leaving,
     next,
   }
 }

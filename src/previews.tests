@@ -1,4 +1,6 @@
+import random
 import server/scenarios
+import ./samples { everyone, model_has, name_at }
 import ./scenes { add_list, add_user, edit_list, preview_edit, reached_by, with_server }
 
 with scenarios
@@ -53,4 +55,31 @@ test "a long preview comes in pages, with whole counts" {
     expect preview_edit(ann, "a", `{"people":[1,3]}`, "?list=b&limit=1&after=2").json_at("lists")
       == `[{"list":"b","joining_count":2,"leaving_count":1,"joining":[3],"leaving":[]}]`
   })
+}
+
+// The proof takes a bit set's count on trust, so this compares it with the model's.
+test "following a list's pages gives each change once, and as many as its counts say" (seed: u64) {
+  var rng = random.new(seed)
+  before = Catalog.of(samples.random_lists(edit rng))
+  at = rng.below(before.lists.size)
+  after = Catalog.redefined(before.lists, name_at(at), samples.random_definition(edit rng, at))
+  limit = PageSize(1 + rng.below(3))
+
+  for first in pages(before, after, name_at(at), Paging { limit }) {
+    list = ListName(first.list)
+    was = everyone.filter(id => model_has(before.lists, :list(list), id))
+    now = everyone.filter(id => model_has(after.lists, :list(list), id))
+
+    var joining = copy first.joining, leaving = copy first.leaving, next = first.next
+    while next is some(last) {
+      [page] = pages(before, after, name_at(at), Paging { after: last, limit, list })
+        else panic("one list was asked for")
+      joining += page.joining
+      leaving += page.leaving
+      next = page.next
+    }
+
+    expect joining == now.filter(id => not was.has(id)) and first.joining_count == joining.size
+    expect leaving == was.filter(id => not now.has(id)) and first.leaving_count == leaving.size
+  }
 }
