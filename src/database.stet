@@ -88,5 +88,32 @@ pub Migrations is db.Schema {
       "audience",
       "size = (select count(*) from recipient where audience_id = audience.id)",
     ),
+
+    // Loading a list, finding its dependents and refusing a circle all go by list_use.
+    db_rules.always(
+      "uses_match_definition",
+      "mailing_list",
+      """
+        array(select used from list_use where list = mailing_list.name order by 1)
+          = array(
+            select distinct jsonb_path_query(definition::jsonb, 'strict $.**.list', silent => true) #>> '\{}'
+            order by 1)
+        """,
+    ),
+
+    // So uses only change along with their list's row. `always` would follow every list's uses on
+    // each edit.
+    db_rules.on_insert("new_list_has_no_circle", "mailing_list", is_on_no_circle),
+    db_rules.on_update("edited_list_has_no_circle", "mailing_list", is_on_no_circle),
   ]
 }
+
+// This is part of two steps, so don't edit it.
+const is_on_no_circle: Literal = """
+  not exists (
+    with recursive below (name) as (
+      select list_use.used from list_use where list_use.list = new.name
+      union
+      select list_use.used from list_use join below on list_use.list = below.name)
+    select 1 from below where below.name = new.name)
+  """

@@ -52,8 +52,11 @@ def fill():
         definition = {"union": [below] * 196 + [{"overlap": [below, {"people": everyone[n::100]}]}]}
         rows.append(f"('l{n}', 1, '{json.dumps(definition)}')")
     sql(f"""
+        begin;
         insert into mailing_list (name, owner_id, definition) values {",".join(rows)};
         insert into list_use select 'l' || n, 'l' || n - 1 from generate_series(1, {LISTS - 1}) n;
+        analyze list_use;
+        commit;
         insert into opt_out (list, person_id)
         select 'l' || n, id from generate_series(0, 9) n, person where id % 10 = 0;
         analyze person, mailing_list, list_use, opt_out""")

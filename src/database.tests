@@ -1,0 +1,81 @@
+// No route should be able to break these rules, so the tests send plain statements.
+import sql
+import server/db { Db }
+import server/scenarios
+import server/test_db
+import ./main
+import ./scenes { add_list, add_user, reached_by, with_server }
+
+with scenarios
+
+fn commit(statements: [sql.Statement]) {
+  with db.Pool = db.new_pool(), Db = test_db.of_scene() {
+    db.transaction(tx => {
+      for statement in statements { tx.execute(statement) }
+    })
+  }
+}
+
+// c is made from b, and b from a.
+fn with_chain(scene: fn()) {
+  with_server(() => {
+    ann = add_user("ann")
+    _ = add_list("a", ann, `{"people":[2]}`)
+    _ = add_list("b", ann, `{"list":"a"}`)
+    _ = add_list("c", ann, `{"list":"b"}`)
+    scene()
+  })
+}
+
+test "the database refuses a definition and its uses unless they agree" {
+  with_chain(() => {
+    redefine: sql.Statement = `update mailing_list set definition = '{"except":{"from":{"list":"b"},"without":{"union":[{"overlap":[{"list":"a"}]},{"list":"b"}]}}}' where name = 'c'`
+    record: sql.Statement = "insert into list_use values ('c', 'a')"
+    expect commit([redefine]) fails _
+    expect commit([record]) fails _
+    expect commit(["delete from list_use where list = 'c'"]) fails _
+    expect commit(["update list_use set used = 'a' where list = 'c'"]) fails _
+    expect commit([`insert into mailing_list values ('d', 1, 1, '{"list":"a"}')`]) fails _
+    expect reached_by("c") == [2]
+
+    commit([redefine, record])
+    expect reached_by("c") == []
+  })
+}
+
+test "the database refuses a circle" {
+  with_chain(() => {
+    close: [sql.Statement] = [
+      `update mailing_list set definition = '{"list":"c"}' where name = 'a'`,
+      "insert into list_use values ('a', 'c')",
+    ]
+    expect commit(close) fails _
+    expect commit([
+      `insert into mailing_list values ('d', 1, 1, '{"list":"e"}'), ('e', 1, 1, '{"list":"d"}')`,
+      "insert into list_use values ('d', 'e'), ('e', 'd')",
+    ]) fails _
+
+    commit([
+      `update mailing_list set definition = '{"people":[1]}' where name = 'c'`,
+      "delete from list_use where list = 'c'",
+    ])
+    commit(close)
+    expect reached_by("b") == [1]
+  })
+}
+
+test "the rules are added to a database that already has lists" {
+  test_db.run(
+    main.main,
+    Migrations.steps[..11],
+    settings: ["ADMIN_TOKEN={scenes.admin_token}"],
+    inserts: [
+      `insert into mailing_list values ('a', 1, 1, '{"people":[1]}'), ('b', 1, 1, '{"union":[{"list":"a"},{"list":"a"}]}')`,
+      "insert into list_use values ('b', 'a')",
+    ],
+    () => {
+      expect reached_by("b") == [1]
+      expect commit(["delete from list_use"]) fails _
+    },
+  )
+}
