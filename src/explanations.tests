@@ -70,3 +70,154 @@ test "each standing agrees with the model, and each list that's named is explain
     expect explanation.standing != :opted_out or said.contains("they opted out of")
   }
 }
+
+// ## Reading an explanation as its user does, from the words alone
+
+// Returns the definition and each part inside it, under the name that a reason gives it.
+fn places_in(definition: Definition, path: Str = "") -> List<(Text, Definition)> {
+  own: Text = if path.is_empty() { "the definition" } else { path[1..] }
+  [(own, copy definition)]
+    + steps_into(definition).flat_map(((step, part)) => places_in(part, "{path}.{step}"))
+}
+
+fn steps_into(definition: Definition) -> List<(Text, Definition)> {
+  match definition {
+    :people(_) | :list(_) => []
+    :union(parts) => List.filled_by(parts.size, i => ("union[{i}]", copy parts[i]))
+    :overlap(parts) => List.filled_by(parts.size, i => ("overlap[{i}]", copy parts[i]))
+    :except(exclusion) => [
+      ("except.from", copy exclusion.from),
+      ("except.without", copy exclusion.without),
+    ]
+  }
+}
+
+// What the reasons have said about each list, and each place that names people.
+type Facts = Map<Text, Standing>
+
+// Returns the worst and the best standing that someone could have, for all that the facts say.
+fn bounds(definition: Definition, path: Str, facts: Facts) -> (Int, Int) {
+  inner = steps_into(definition).map(((step, part)) => bounds(part, "{path}.{step}", facts))
+  (worst, best) = (inner.map(each => each.0), inner.map(each => each.1))
+  match definition {
+    :people(_) => bounds_of(facts.get(places_in(definition, path)[0].0))
+    :list(name) => bounds_of(facts.get(name))
+    :union(_) => (worst.max() else 0, best.max() else 0)
+    :overlap(_) => (worst.min() else 2, best.min() else 2)
+    :except(_) => (if best[1] == 0 { worst[0] } else { 0 }, if worst[1] == 0 { best[0] } else { 0 })
+  }
+}
+
+table bounds_of(standing: Standing?) -> (Int, Int) {
+  some(:left_out)  => (0, 0)
+  some(:opted_out) => (1, 1)
+  some(:included)  => (2, 2)
+  none             => (0, 2)
+}
+
+// Splits at each "; " that isn't in parentheses.
+fn split_reasons(text: Str) -> List<Text> {
+  var reasons = List<Text>(), open = List<Text>()
+  for piece in text.split_text("; ") {
+    open.push(piece)
+    reason = open.join("; ")
+    if reason.count("(") == reason.count(")") {
+      reasons.push(reason)
+      open.clear()
+    }
+  }
+
+  expect open.is_empty()
+  reasons
+}
+
+fn between(text: Str, start: Str, end: Str) -> Str? {
+  (try text.strip_prefix(start)).strip_suffix(end)
+}
+
+// Expects each reason to be one that's known here, and true in the model. Returns what they say.
+fn read_reasons(
+  because: [Text],
+  definition: Definition,
+  lists: [MailingList],
+  person: PersonId,
+) -> Facts {
+  places = Map.of_pairs(places_in(definition))
+  var facts = Facts()
+  for reason in because {
+    var readings = 0
+    for (start, end, said) in [
+      ("they are named in ", "", Standing.included),
+      ("they aren't named in ", "", Standing.left_out),
+    ] {
+      place = between(reason, start, end) else continue
+      expect places[place] is :people(ids) and ids.has(person) == (said == :included)
+      facts[place] = said
+      readings += 1
+    }
+
+    for (start, end, said) in [
+      ("they are in ", "", Standing.included),
+      ("they are in ", ", but an opt-out stops its mail", Standing.opted_out),
+      ("they aren't in ", "", Standing.left_out),
+    ] {
+      name = ListName.of(between(reason, start, end) else continue) else continue
+      expect places.any((_, part) => part == :list(name))
+      expect model_standing(lists, :list(name), person) == said
+      facts[name] = said
+      readings += 1
+    }
+
+    for (start, end, said) in [
+      ("they are excluded (", ")", Standing.included),
+      ("they are excluded (", "), and opting out doesn't lift an exclusion", Standing.opted_out),
+      ("they aren't excluded (", ")", Standing.left_out),
+    ] {
+      // The reasons in parentheses have to settle one of the exclusions by themselves.
+      inner = read_reasons(
+        split_reasons(between(reason, start, end) else continue),
+        definition,
+        lists,
+        person,
+      )
+      expect places.any((place, part) => {
+        place.ends_with("except.without") and bounds(part, ".{place}", inner) == bounds_of(said)
+      })
+
+      for subject, standing in inner { facts[subject] = standing }
+      readings += 1
+    }
+
+    if between(reason, "", " is an empty union") is some(place) {
+      expect places[place] == :union([])
+      readings += 1
+    }
+
+    expect readings == 1
+  }
+
+  facts
+}
+
+test "each reason is true, and together they settle the answer" (seed: u64) {
+  var rng = random.new(seed)
+  lists = samples.random_lists(edit rng)
+  to = samples.random_definition(edit rng, lists.size, 3)
+  for person in everyone {
+    explanation = explain(Catalog.of(lists), to, person)
+    facts = read_reasons(explanation.because, to, lists, person)
+    expect bounds(to, "", facts) == bounds_of(explanation.standing)
+
+    for entry in explanation.lists {
+      list = lists.first_where(each => each.name == entry.list) else panic("there's no such list")
+      opt_out = "they opted out of {list.name}"
+      expect entry.because.has(opt_out) == list.opted_out.has(person)
+
+      others = entry.because.filter(reason => reason != opt_out)
+      (worst, best) =
+        bounds(list.definition, "", read_reasons(others, list.definition, lists, person))
+      most = if entry.because.has(opt_out) { 1 } else { 2 }
+      expect (min(worst, most), min(best, most)) == bounds_of(entry.standing)
+    }
+  }
+}

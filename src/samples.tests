@@ -26,6 +26,7 @@ pub fn random_definition(edit rng: random.Rng, list_count: Size, levels: Int = 2
   if kind == 0 or (kind < 3 and list_count == 0) { return :people(some_people(edit rng, 2)) }
   if kind < 3 { return :list(name_at(rng.below(list_count))) }
 
+  if kind == 6 and rng.below(8) == 0 { return :union([]) }
   part_count = if kind == 3 { 2 } else { 1 + rng.below(3) }
   parts = List.filled_by(part_count, _ => random_definition(edit rng, list_count, levels - 1))
   match kind {
