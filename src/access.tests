@@ -1,11 +1,22 @@
 import server/access_test { Customer }
-import server/scenarios
+import server/request_search
+import server/scenarios { anonymous }
 import server/test_db
 import ./scenes {
-  add_list, add_user, admin, edit_list, preview_edit, request_audience, with_server,
+  User, add_list, add_user, admin, edit_list, preview_edit, request_audience, with_server,
 }
 
 with scenarios
+
+fn each_case(list: Str) -> List<Text> {
+  [
+    `{"list":"` + list + `"}`,
+    `{"people":[1]}`,
+    `{"union":[{"people":[1]}]}`,
+    `{"overlap":[{"people":[1]}]}`,
+    `{"except":{"from":{"people":[1]},"without":{"people":[]}}}`,
+  ]
+}
 
 fn set_up(name: Str) -> Customer {
   (owner, member, sender) =
@@ -15,19 +26,15 @@ fn set_up(name: Str) -> Customer {
   _ = preview_edit(owner, list, `{"people":[1]}`)
   _ = edit_list(owner, list, "\{\"people\":[{owner.id},{member.id}]}")
   _ = owner.client.put("/lists/{list}/owner", "\{\"owner_id\":{owner.id}}")
-  for i, definition in [
-    `{"list":"` + list + `"}`,
-    `{"people":[1]}`,
-    `{"union":[{"people":[1]}]}`,
-    `{"overlap":[{"people":[1]}]}`,
-    `{"except":{"from":{"people":[1]},"without":{"people":[]}}}`,
-  ] {
+  for i, definition in each_case(list) {
     _ = add_list("{list}-{i}", owner, definition)
     _ = preview_edit(owner, "{list}-{i}", definition)
     _ = edit_list(owner, "{list}-{i}", definition)
     _ = request_audience(sender.client, definition)
   }
 
+  others = "{list}-of-admin"
+  _ = add_list(others, User { id: 1, client: admin() }, `{"people":[1]}`)
   _ = member.client.put("/lists/{list}/opt-out", "")
   id = request_audience(sender.client, "\{\"list\":\"{list}\"}").int_at("id")
   _ = sender.client.get("/audiences/{id}/why/{owner.id}")
@@ -37,17 +44,69 @@ fn set_up(name: Str) -> Customer {
     people: [sender.client, owner.client, member.client],
     staff: [admin()],
     staff_only: ["POST /people", "PATCH /people/:id", "POST /people/:id/token", "POST /lists"],
+    refused: [
+      (member.client, "/* except /me /me/opt-outs /lists /lists/:name/opt-out /healthz"),
+      (owner.client, "/audiences/* except /audiences/:id/why/:person_id"),
+    ],
     never_changes: [
       ([sender.client, member.client], "select * from mailing_list"),
-      ([sender.client, owner.client], "select * from opt_out where person_id = {member.id}"),
+      ([owner.client], "select * from mailing_list where name = {others}"),
+      (
+        [sender.client, owner.client, admin()],
+        "select * from opt_out where person_id = {member.id}",
+      ),
+      ([sender.client, owner.client, member.client], "select person::text from person"),
       ([owner.client, member.client], "select id from audience"),
     ],
     never_sees: [([member.client], "select email from person where id <> {member.id}")],
   }
 }
 
-// This finds each route by itself, including any that are added later.
+// This finds each route by itself, including any that are added later. It makes up its own
+// definitions, and can't make one that has parts, so it notes four routes as not tested with those
+// cases. The next test sends them.
 test "no route lets someone do more than their role allows" {
   set_time_limit(5m)
   access_test.run(scene => with_server(scene), set_up, [:shared("/*")], read_rows: test_db.rows)
+}
+
+test "each case of a definition is accepted from just the roles that may send it" {
+  definition = each(each_case("base"))
+  with_server(() => {
+    (member, sender, neighbor, owner, staff) = (
+      add_user("bo"),
+      add_user("sam", "sender"),
+      add_user("ned"),
+      add_user("ann"),
+      add_user("sue", "staff"),
+    )
+    _ = add_list("base", neighbor, `{"people":[2]}`)
+    _ = add_list("news", owner, `{"people":[]}`)
+    users = [User { id: 0, client: anonymous() }, member, sender, neighbor, owner, staff]
+
+    expect users.map(user => preview_edit(user, "news", definition).status())
+      == [401, 403, 403, 403, 200, 200]
+    expect users.map(user => request_audience(user.client, definition).status())
+      == [401, 403, 201, 403, 403, 201]
+    expect users.map(user => {
+      version = admin().get("/lists/news").int_at("version")
+      edit_list(user, "news", definition, version).status()
+    }) == [401, 403, 403, 403, 200, 200]
+
+    new_list = `{"name":"new","owner_id":1,"definition":` + definition + "}"
+    expect users.map(user => user.client.post("/lists", new_list).status())
+      == [401, 403, 403, 403, 403, 201]
+
+    // Nothing that was refused was saved.
+    expect test_db.rows("select name, version from mailing_list order by name")
+      == [["base", "1"], ["new", "1"], ["news", "3"]]
+    expect test_db.rows("select sender_id from audience order by id")
+      == [["{sender.id}"], ["{staff.id}"]]
+  })
+}
+
+// The database's rules about uses, circles and frozen audiences fail a request with 500.
+test "no request breaks a rule, panics or gets a 500" (seed: request_search.Seed) {
+  set_time_limit(5m)
+  request_search.run(scene => with_server(scene), seed, set_up, requests: 150)
 }
