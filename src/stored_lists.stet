@@ -30,7 +30,8 @@ pub fn check_definition(edit tx: Tx, definition: Definition, own_name: Str? = no
 
 data StoredList is Row { name: Text, definition: Text, opted_out: List<PersonId> }
 
-// Returns these lists and all that they're made from, in no order.
+// Returns these lists and all that they're made from, in order of name. That decides the order of
+// an explanation, and the table's own order would show a member which list was edited last.
 fn load(edit tx: Tx, names: [Text]) -> List<MailingList> {
   rows = tx.all<StoredList>("""
     with recursive needed (name) as (
@@ -39,7 +40,7 @@ fn load(edit tx: Tx, names: [Text]) -> List<MailingList> {
       select list_use.used from {access.list_uses()} join needed on list_use.list = needed.name)
     select name, definition,
       array(select person_id from {access.all_opt_outs()} where list = mailing_list.name) as opted_out
-    from {access.lists()} where name in (select name from needed)
+    from {access.lists()} where name in (select name from needed) order by name
     """)
   rows.map(row => MailingList {
     name: row.name,

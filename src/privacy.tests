@@ -1,0 +1,86 @@
+// Who is in a list, and who has opted out, is private. Each test plays a scene with and without a
+// secret about Cy, and then has a member try every route. They must be sent the same bytes in both.
+import server/scenarios { anonymous }
+import server/two_worlds
+import ./scenes { User, add_list, add_user, admin, edit_list, request_audience, with_server }
+
+with scenarios
+
+data Office { ann: User, bo: User, cy: User }
+
+// Ann (2) owns the lists, and Bo (3) and Cy (4) are members.
+fn set_up() -> Office {
+  (ann, bo, cy) = (add_user("ann"), add_user("bo"), add_user("cy"))
+  _ = add_list("north", ann, `{"people":[3]}`)
+  _ = add_list("south", ann, `{"people":[4]}`)
+  _ = add_list("temps", ann, `{"people":[]}`)
+  _ = add_list(
+    "staff",
+    ann,
+    `{"except":{"from":{"union":[{"list":"north"},{"list":"south"}]},"without":{"list":"temps"}}}`,
+  )
+  _ = add_list("news", ann, `{"union":[{"list":"south"},{"list":"temps"}]}`)
+  Office { ann, bo, cy }
+}
+
+fn explanations() -> List<Text> {
+  [
+    "/lists/north", "/lists/south", "/lists/temps", "/lists/staff", "/lists/news", "/audiences/1",
+  ].flat_map(path => [3, 4].map(person => "{path}/why/{person}"))
+}
+
+test "a member can't tell who else is in a list" {
+  set_time_limit(5m)
+  (list, definition) =
+    each(("north", `{"people":[3,4]}`), ("south", `{"people":[]}`), ("temps", `{"people":[4]}`))
+  two_worlds.run(
+    scene => with_server(scene),
+    worlds => {
+      office = set_up()
+      _ = worlds.secretly(
+        owner: office.ann.client,
+        outsiders: [office.bo.client, anonymous()],
+        () => edit_list(office.ann, list, definition),
+      )
+      _ = request_audience(admin(), `{"list":"staff"}`)
+      _ = office.bo.client.put("/lists/{list}/opt-out", "")
+      worlds.also_get(explanations())
+    },
+  )
+}
+
+test "a member can't tell who else has opted out" {
+  set_time_limit(5m)
+  list = each("south", "staff")
+  two_worlds.run(
+    scene => with_server(scene),
+    worlds => {
+      office = set_up()
+      _ = worlds.secretly(
+        owner: office.cy.client,
+        outsiders: [office.bo.client, anonymous()],
+        () => office.cy.client.put("/lists/{list}/opt-out", ""),
+      )
+      _ = request_audience(admin(), `{"list":"staff"}`)
+      _ = office.bo.client.put("/lists/{list}/opt-out", "")
+      worlds.also_get(explanations())
+    },
+  )
+}
+
+test "a member can't tell whom else a message was sent to" {
+  set_time_limit(5m)
+  two_worlds.run(
+    scene => with_server(scene),
+    worlds => {
+      office = set_up()
+      _ = worlds.secretly_either(
+        owner: admin(),
+        outsiders: [office.bo.client, anonymous()],
+        () => request_audience(admin(), `{"people":[2,4]}`),
+        () => request_audience(admin(), `{"people":[]}`),
+      )
+      worlds.also_get(explanations())
+    },
+  )
+}
