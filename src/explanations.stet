@@ -2,6 +2,7 @@
 import json { Json }
 import ./catalogs { Catalog, MailingList, has_name, is_made_from, lists_are_covered }
 import ./definitions { Definition, ListName, PersonId }
+import ./privacy { agree_on, lists_agree_on, own_catalog, own_definition }
 import ./standings { Standing, are_standings, is_standing, standing_in, standings_of }
 
 // `lists` goes on to explain each list that a reason names, from the outermost inward. Each is
@@ -17,6 +18,51 @@ pub data ListExplanation is Json { list: Text, standing: Standing, because: List
 pub fn explain(catalog: Catalog, to: Definition, person: PersonId) -> Explanation {
   require catalog.covers(to)
   claim never panics except ["deep recursion"]
+  claim is_standing(result.standing, catalog.lists, to, person)
+  claim every each in result.lists { is_right(each, catalog.lists, person) }
+
+  (own, own_to) = (own_catalog(catalog, person), own_definition(to, person))
+  proof privacy.agreeing_is_made_from(person, catalog.lists, own.lists, to, own_to)
+  proof privacy.agreeing_stands_alike(person, catalog.lists, own.lists, to, own_to)
+  prove every name: ListName {
+    privacy.stands_alike(person, catalog.lists, own.lists, :list(name), :list(name))
+  } by {
+    privacy.agreeing_stands_alike(person, catalog.lists, own.lists, :list(name), :list(name))
+  }
+
+  explain_own(own, own_to, person)
+}
+
+// No word of an explanation depends on who else is named in a list, or who else has opted out.
+pub proof fn others_are_hidden(
+  a: Catalog,
+  b: Catalog,
+  to_a: Definition,
+  to_b: Definition,
+  person: PersonId,
+) {
+  require a.covers(to_a), b.covers(to_b)
+  require lists_agree_on(person, a.lists, b.lists), agree_on(person, to_a, to_b)
+  claim explain(a, to_a, person) == explain(b, to_b, person)
+
+  privacy.own_lists_are_equal(
+    person,
+    a.lists,
+    b.lists,
+    own_catalog(a, person).lists,
+    own_catalog(b, person).lists,
+  )
+  privacy.own_definitions_are_equal(
+    person,
+    to_a,
+    to_b,
+    own_definition(to_a, person),
+    own_definition(to_b, person),
+  )
+}
+
+fn explain_own(catalog: Catalog, to: Definition, person: PersonId) -> Explanation {
+  proved require is_made_from(to, catalog.lists)
   claim is_standing(result.standing, catalog.lists, to, person)
   claim every each in result.lists { is_right(each, catalog.lists, person) }
 
