@@ -58,6 +58,7 @@ test "the database refuses any change to a frozen audience" {
       expect db.execute("delete from audience where size = 0") fails _
       expect db.execute("update recipient set email = 'other@example.com'") fails _
       expect db.execute("delete from recipient") fails _
+      expect db.execute("truncate audience, recipient") fails _
       expect db.execute("insert into recipient values (1, 1, 'admin', 'admin@example.com')") fails _
       expect db.execute("insert into recipient values (1, 2, 'sam', 'other@example.com')") fails _
     }

@@ -1,4 +1,6 @@
+import random
 import ./definitions { Exclusion, ListName }
+import ./samples
 
 fn list(name: Str, definition: Definition) -> MailingList {
   MailingList { name, definition, opted_out: [] }
@@ -46,4 +48,12 @@ test "of all the ways to link three lists, just those with a circle are refused"
 test "a catalog has no missing list, repeated name or empty overlap" {
   second = each(list("b", :list("c")), list("a", :people([2])), list("b", :union([:overlap([])])))
   expect Catalog.of_sorted([list("a", :people([1])), second]) is none
+}
+
+test "what's saved with an audience reads back the same" (seed: u64) {
+  var rng = random.new(seed)
+  catalog = Catalog.of(samples.random_lists(edit rng))
+  to = samples.random_definition(edit rng, catalog.lists.size, 3)
+  expect Catalog.decode(catalog.encode()).lists == catalog.lists
+  expect Definition.decode(to.encode()) == to
 }

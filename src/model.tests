@@ -79,7 +79,11 @@ fn toggle_opt_out(edit list: MailingList, user: User) {
   }
 }
 
-data Sent { id: Int, recipients: List<PersonId> }
+data Sent { id: Int, recipients: List<PersonId>, explanations: List<Text> }
+
+fn explanations_of(audience_id: Int, users: [User]) -> List<Text> {
+  users.map(user => Text(user.client.get("/audiences/{audience_id}/why/{user.id}").body))
+}
 
 test "the server agrees with the model" {
   set_time_limit(5m)
@@ -119,7 +123,11 @@ test "the server agrees with the model" {
           2 => {
             to = samples.random_definition(edit rng, list_count)
             id = request_audience(admin(), to.encode()).int_at("id")
-            sent.push(Sent { id, recipients: model_recipients(lists, to) })
+            sent.push(Sent {
+              id,
+              recipients: model_recipients(lists, to),
+              explanations: explanations_of(id, users),
+            })
           }
           else => toggle_opt_out(edit lists[at], users[rng.below(users.size)])
         }
@@ -133,6 +141,7 @@ test "the server agrees with the model" {
       start([])
       for audience in sent {
         expect ids_in(admin().get("/audiences/{audience.id}/recipients")) == audience.recipients
+        expect explanations_of(audience.id, users) == audience.explanations
         for user in users {
           standing = user.client.get("/audiences/{audience.id}/why/{user.id}").text_at("standing")
           expect (standing == "included") == audience.recipients.has(user.id)
