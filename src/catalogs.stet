@@ -134,10 +134,6 @@ pub fn Catalog.of_sorted(take lists: List<MailingList>) -> Catalog? {
 
   var names = Set<Text>()
   for at, list in lists {
-    invariant are_names_of(names, lists[..at])
-    invariant every i in 0..at { is_made_from(lists[i].definition, lists[..i]) }
-    invariant every i in 0..at { not has_name(lists[..i], lists[i].name) }
-
     if names.has(list.name) or not uses_only(list.definition, names, proof_only(lists[..at])) {
       return none
     }

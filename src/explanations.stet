@@ -26,8 +26,6 @@ pub fn explain(catalog: Catalog, to: Definition, person: PersonId) -> Explanatio
   proof privacy.agreeing_stands_alike(person, catalog.lists, own.lists, to, own_to)
   prove every name: ListName {
     privacy.stands_alike(person, catalog.lists, own.lists, :list(name), :list(name))
-  } by {
-    privacy.agreeing_stands_alike(person, catalog.lists, own.lists, :list(name), :list(name))
   }
 
   explain_own(own, own_to, person)
@@ -75,8 +73,6 @@ fn explain_own(catalog: Catalog, to: Definition, person: PersonId) -> Explanatio
   // A list comes after those that it's made from, so going backward finds each that's cited.
   var lists = List<ListExplanation>()
   for list in reverse catalog.lists {
-    invariant every each in lists { is_right(each, catalog.lists, person) }
-
     if cited.has(list.name) { lists.push(explainer.explain_list(list, edit cited)) }
   }
 

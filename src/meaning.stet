@@ -258,7 +258,6 @@ pub proof fn a_list_is_its_definition(
   claim follows_definition(lists, list, name, person)
 
   end = lists.size - 1
-  earlier_are_in_order(lists)
   if lists[end] != list {
     lists_are_covered(lists[..end])
     a_list_is_its_definition(lists[..end], list, name, person)

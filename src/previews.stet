@@ -120,7 +120,6 @@ fn page_of(change: Change, paging: Paging) -> ListPreview {
     invariant next is none and last >= paging.after
     invariant is_stretch(joining, change.joining, paging.after, last)
     invariant is_stretch(leaving, change.leaving, paging.after, last)
-    invariant joining.size + leaving.size <= paging.limit
     invariant joining.size + leaving.size == 0 or last > paging.after
 
     if joining.size + leaving.size == paging.limit {
