@@ -16,6 +16,7 @@
 5. A frozen audience never changes, and nor does its explanation.
 6. An explanation agrees with the audience, and a preview agrees with what the edit then does.
 7. Only a list's owner or staff can change it, and only I can opt myself out or back in.
+8. A member who owns no list learns nothing about who else is in a list or an audience, or who else has opted out.
 
 ## Other rules
 
@@ -25,6 +26,7 @@
 - An empty union has nobody in it. An empty overlap is refused, since it could as well mean everyone.
 - An audience may be empty, and asking twice for the same `message` makes two audiences, unless the requests have the same `idempotency-key`.
 - Anyone can ask about themselves in any audience. That shows them the names of the lists behind it, but not its message.
-- A preview includes dependent lists that wouldn't change, and those of other owners. Its `version` only covers the list that's edited, so an opt-out or another list's edit in between can still change the outcome.
+- Someone's own explanation shows them how the lists that it names are put together, but not whom else they name.
+- A preview shows the edited list first, and then the others in order of name. It includes dependent lists that wouldn't change, and those of other owners. Its `version` only covers the list that's edited, so an opt-out or another list's edit in between can still change the outcome.
 - Addresses are ASCII, and two that differ only in case are the same person's.
 - Person 1 is the admin, who is always staff and whom `ADMIN_TOKEN` signs in. Their address is a placeholder until staff change it.

@@ -80,18 +80,30 @@ Each takes a bearer token. A person's role is `member`, `sender` or `staff`, and
 
 ## What's proved, and what isn't
 
-src/meaning.stet says what a definition means for one person. Given the lists and opt-outs that were loaded, these are **proved** for every call that returns:
+src/meaning.stet says what a definition means for one person. The proofs start from the definitions and opt-outs that a request has read from the database, and end before it saves anything or writes its JSON. Between those points, these are **proved** for every call that returns:
 
+- Putting the lists in order loses and changes nothing, and trying an edit changes just that list's definition. Neither their order nor loading more of them changes whom a definition reaches.
 - Expansion gives exactly the people whom the definition reaches, and nobody twice.
-- Opting out of a list stops that list's mail. It never adds anyone to an audience, never changes someone else's mail, and never stops mail that doesn't draw on that list.
-- An explanation's overall `standing` is right, so it agrees with the expansion.
-- For each list that a preview compares, the sets of people who join and leave are exact.
+- Someone who opts out of a list loses the mail whose every route to them goes through that list, and keeps the mail that has another route. An opt-out never adds anyone to an audience, and never changes someone else's mail.
+- An explanation's `standing` is right, both overall and for each list that it shows, so it agrees with the expansion.
+- No word of an explanation depends on which other people the definitions name, or on who else has opted out. That takes the lists in the same order, and loading them in a fixed one is only tested.
+- Of the lists that were loaded, a preview compares just the edited one and those that are made from it, and nobody joins or leaves any other. The sets of people who join and leave are exact.
+- A preview's page has each of those people from past `after` up to its `next`, once and in order, and no more than `limit`. It has a `next` just when someone is left. Its counts are the bit set library's counts of the whole sets, and that library's counting is only tested.
+- Once `to` has passed the check below, expanding or explaining it can't panic, short of running out of stack or memory.
 
 These are **checked at run time**:
 
-- Lists have no circle. That's checked whenever they're loaded, and before an edit is saved.
+- Whenever lists are loaded, and before an edit is saved, the server checks that they have no circle, missing list or empty overlap. It checks `to` against them in the same way.
+- The database refuses a commit that puts a list on a circle, or leaves `list_use` saying anything but the lists that each definition names.
 - The database refuses to change or delete a frozen audience, or to add, change or remove a recipient. It also refuses a second row for one person in an audience.
 
-The rest is **only tested**: loading and saving, finding a list's dependents and applying a proposed edit, paging, an explanation's words and its entries for each list, who may do what, and that owners who edit at once can't make a circle. The tests compare the whole server with a slow model, inject faults while an audience is frozen, and race two real copies.
+The rest is **only tested**:
+
+- Loading and saving, which includes finding the dependent lists to load, and that a frozen audience's explanation reads back the same. The tests compare the whole server with a slow model, inject faults while an audience is frozen, and race two real copies.
+- That a valid request is accepted, and that lists are only called circular when they are. A search sends generated requests, and none may get a 500.
+- An explanation's reasons, and which lists it shows. On drawn lists, a test reads the words back, and checks that each reason is true and that together they settle the answer.
+- A preview's order, its `?list=` and its `people`, and the paging of other routes.
+- Who may do what. The access test tries every route as every role. It can't make up a definition that has parts, so it notes four routes as "Not tested" with those, and the test beside it sends each case to them as each role.
+- That none of a member's replies or refusals depends on who else is in a list, has opted out or was sent a message (src/privacy.tests). How long a reply takes isn't compared.
 
 With 100,000 people and a chain of 1,000 lists (test/largest.py), freezing an audience of everyone took about 5 s, and other requests under 1.5 s. A request loads every list that it depends on, and has 256 MiB for that. Lists that named 10 million people between them fitted, and with 20 million an edit failed with 500.
