@@ -1,5 +1,5 @@
-import server/scenarios { anonymous }
-import ./scenes { add_user, admin, with_server }
+import server/scenarios { anonymous, start }
+import ./scenes { add_user, admin, with_server, with_token }
 
 with scenarios
 
@@ -21,6 +21,19 @@ test "only staff hand out tokens, and a new token ends the last one" {
     expect admin().post("/people/{ann.id}/token", "").status() == 201
     expect ann.client.get("/me").status() == 401
     expect admin().post("/people/99/token", "").status() == 404
+  })
+}
+
+test "someone who has left the staff can't go on as the admin" {
+  with_server(() => {
+    sue = add_user("sue", "staff")
+    asked = sue.client.post("/people/1/token", "")
+    kept = with_token("sue", if asked.status() == 201 { asked.text_at("token") } else { "none" })
+
+    expect admin().patch("/people/{sue.id}", `{"role":"member"}`).status() == 204
+    expect admin().post("/people/{sue.id}/token", "").status() == 201
+    start(["ADMIN_TOKEN=a token that Sue never saw"])
+    expect kept.get("/people").status() == 401
   })
 }
 
