@@ -1,5 +1,5 @@
 import server/scenarios { anonymous, start }
-import ./scenes { add_user, admin, with_server, with_token }
+import ./scenes { add_user, admin, admin_token, with_server, with_token }
 
 with scenarios
 
@@ -34,6 +34,39 @@ test "someone who has left the staff can't go on as the admin" {
     expect admin().post("/people/{sue.id}/token", "").status() == 201
     start(["ADMIN_TOKEN=a token that Sue never saw"])
     expect kept.get("/people").status() == 401
+  })
+}
+
+type Someone = Int where 1 <= it <= 3
+type Renewal = new_setting | new_token(Someone)
+
+// If a person could have two tokens, replacing one wouldn't shut out whoever has the other.
+test "however tokens are replaced, only a person's newest one works" (renewals: [Renewal; 4]) {
+  with_server(() => {
+    for (name, role) in [("sue", "staff"), ("bo", "member")] { _ = add_user(name, role) }
+    var setting = Text(admin_token)
+    var issued: List<(Int, Text)> = [(1, copy setting)]
+
+    for step, renewal in renewals {
+      match renewal {
+        :new_setting => {
+          setting = "{admin_token} {step}"
+          start(["ADMIN_TOKEN={setting}"])
+          issued.push((1, copy setting))
+        }
+        :new_token(id) => {
+          reply = with_token("admin", setting).post("/people/{id}/token", "")
+          expect reply.status() == 201 or id == access.admin_id
+          if reply.status() == 201 { issued.push((id, Text(reply.text_at("token")))) }
+        }
+      }
+
+      for at, (id, token) in issued {
+        is_newest = issued[at + 1..].all(later => later.0 != id)
+        me = with_token("holder", token).get("/me")
+        expect if is_newest { me.int_at("id") == id } else { me.status() == 401 }
+      }
+    }
   })
 }
 
