@@ -17,6 +17,7 @@
 6. An explanation agrees with the audience, and a preview agrees with what the edit then does.
 7. Only a list's owner or staff can change it, and only I can opt myself out or back in.
 8. A member who owns no list learns nothing about who else is in a list or an audience, or who else has opted out.
+9. Nobody has more than one token that works, so replacing it shuts out whoever had the last.
 
 ## Other rules
 
@@ -29,4 +30,4 @@
 - Someone's own explanation shows them how the lists that it names are put together, but not whom else they name.
 - A preview shows the edited list first, and then the others in order of name. It includes dependent lists that wouldn't change, and those of other owners. Its `version` only covers the list that's edited, so an opt-out or another list's edit in between can still change the outcome.
 - Addresses are ASCII, and two that differ only in case are the same person's.
-- Person 1 is the admin, who is always staff and whom `ADMIN_TOKEN` signs in. Their address is a placeholder until staff change it.
+- Person 1 is the admin, who is always staff and whom only `ADMIN_TOKEN` signs in, so asking for their token gets 409. Their address is a placeholder until staff change it.

@@ -56,7 +56,7 @@ Each takes a bearer token. A person's role is `member`, `sender` or `staff`, and
 | Route | Who | What it does |
 |-|-|-|
 | `POST /people`, `PATCH /people/:id` | Staff | Adds or changes a person's `name`, `email` and `role` |
-| `POST /people/:id/token` | Staff | Returns a new token, and ends the last |
+| `POST /people/:id/token` | Staff | Returns a new token, and ends the last. The admin only has `ADMIN_TOKEN` |
 | `GET /people` | Organizers | The directory, or with `?email=` one person |
 | `GET /me`, `GET /me/opt-outs` | Anyone | The caller, and their opt-outs |
 | `GET /lists` | Anyone | Each list's name and owner |

@@ -105,6 +105,15 @@ pub Migrations is db.Schema {
     // each edit.
     db_rules.on_insert("new_list_has_no_circle", "mailing_list", is_on_no_circle),
     db_rules.on_update("edited_list_has_no_circle", "mailing_list", is_on_no_circle),
+
+    // A stored token would outlast a change of ADMIN_TOKEN.
+    db.step(
+      "admin_has_no_stored_token",
+      """
+        update person set token_hash = null where id = 1;
+        alter table person add constraint admin_has_no_stored_token check (id <> 1 or token_hash is null)
+        """,
+    ).ignorable(),
   ]
 }
 

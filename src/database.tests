@@ -4,7 +4,7 @@ import server/db { Db }
 import server/scenarios
 import server/test_db
 import ./main
-import ./scenes { add_list, add_user, reached_by, with_server }
+import ./scenes { add_list, add_user, reached_by, with_server, with_token }
 
 with scenarios
 
@@ -76,6 +76,23 @@ test "the rules are added to a database that already has lists" {
     () => {
       expect reached_by("b") == [1]
       expect commit(["delete from list_use"]) fails _
+    },
+  )
+}
+
+test "a token that was stored for the admin stops working, and anyone else's goes on" {
+  test_db.run(
+    main.main,
+    Migrations.steps[..14],
+    settings: ["ADMIN_TOKEN={scenes.admin_token}"],
+    inserts: [
+      "insert into person (name, email, role) values ('sue', 'sue@example.com', 'staff')",
+      "update person set token_hash = sha256(repeat(id::text, 32)::bytea)",
+    ],
+    () => {
+      expect with_token("holder", "1".repeat(32)).get("/me").status() == 401
+      expect with_token("sue", "2".repeat(32)).get("/me").int_at("id") == 2
+      expect commit(["update person set token_hash = 'x' where id = 1"]) fails _
     },
   )
 }

@@ -98,7 +98,11 @@ test "the server agrees with the model" {
     () => {
       users = everyone.map(id => User {
         id,
-        client: with_token("p{id}", admin().post("/people/{id}/token", "").text_at("token")),
+        client: if id == 1 {
+          admin()
+        } else {
+          with_token("p{id}", admin().post("/people/{id}/token", "").text_at("token"))
+        },
       })
 
       var lists = List.filled_by(

@@ -57,8 +57,12 @@ fn email_taken() -> error.Error {
   error.conflict("someone already has that address", code: "email_taken")
 }
 
-// The person's last token stops working.
+// The person's last token stops working. No request can end the admin's, so they get no other.
 fn replace_token(staff: Staff<Text>, edit tx: Tx, id: Int) -> http.Response {
+  if id == access.admin_id {
+    fail error.conflict("the admin's token is the ADMIN_TOKEN setting", code: "admin_token")
+  }
+
   token = auth.new_token()
   tx.must_change(
     "update {access.people_for_staff(staff)} set token_hash = {token.hash} where id = {id}"

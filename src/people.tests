@@ -24,16 +24,12 @@ test "only staff hand out tokens, and a new token ends the last one" {
   })
 }
 
-test "someone who has left the staff can't go on as the admin" {
+test "staff can't get a token that signs them in as the admin" {
   with_server(() => {
     sue = add_user("sue", "staff")
     asked = sue.client.post("/people/1/token", "")
-    kept = with_token("sue", if asked.status() == 201 { asked.text_at("token") } else { "none" })
-
-    expect admin().patch("/people/{sue.id}", `{"role":"member"}`).status() == 204
-    expect admin().post("/people/{sue.id}/token", "").status() == 201
-    start(["ADMIN_TOKEN=a token that Sue never saw"])
-    expect kept.get("/people").status() == 401
+    expect asked.status() == 409 and asked.text_at("code") == "admin_token"
+    expect admin().get("/me").int_at("id") == 1
   })
 }
 
@@ -56,7 +52,7 @@ test "however tokens are replaced, only a person's newest one works" (renewals: 
         }
         :new_token(id) => {
           reply = with_token("admin", setting).post("/people/{id}/token", "")
-          expect reply.status() == 201 or id == access.admin_id
+          expect reply.status() == if id == access.admin_id { 409 } else { 201 }
           if reply.status() == 201 { issued.push((id, Text(reply.text_at("token")))) }
         }
       }
