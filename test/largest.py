@@ -1,50 +1,16 @@
 #!/usr/bin/env python3
 # Runs the built server on a large organization: 100,000 people, and 1,000 lists in one chain.
-import json, os, secrets, subprocess, time, urllib.error, urllib.request
+import json
+from harness import add_people, call, serving, sql
 
 PEOPLE, LISTS = 100_000, 1_000
-URL, TOKEN = os.environ["URL"], secrets.token_hex(16)
 everyone = list(range(1, PEOPLE + 1))
-
-
-def call(method, path, body=None, status=200, timed=True):
-    request = urllib.request.Request(
-        URL + path,
-        method=method,
-        data=None if body is None else json.dumps(body).encode(),
-        headers={"authorization": f"Bearer {TOKEN}", "content-type": "application/json"},
-    )
-    started = time.monotonic()
-    try:
-        reply = urllib.request.urlopen(request, timeout=60)
-    except urllib.error.HTTPError as refusal:
-        reply = refusal
-    text = reply.read()
-    if timed:
-        print(f"{time.monotonic() - started:6.2f} s  {method} {path}", flush=True)
-    assert reply.status == status, (method, path, reply.status, text[:300])
-    return json.loads(text) if text else None
-
-
-def sql(statement):
-    subprocess.run(["psql", "-qv", "ON_ERROR_STOP=1", os.environ["DATABASE_URL"]], input=statement.encode(), check=True)
-
-
-def wait_until_up():
-    for _ in range(300):
-        try:
-            return urllib.request.urlopen(URL + "/healthz")
-        except OSError:
-            time.sleep(0.1)
-    raise SystemExit("the server didn't start")
 
 
 # l0 names everyone. Each later list is made from the one before, in a definition with the most parts
 # that one can have, and names 1,000 people too. One person in ten has opted out of each of l0 to l9.
 def fill():
-    sql(f"""
-        insert into person (name, email, role)
-        select 'Person ' || n, 'p' || n || '@example.com', 'member' from generate_series(2, {PEOPLE}) n""")
+    add_people(PEOPLE)
     call("POST", "/lists", {"name": "l0", "owner_id": 1, "definition": {"people": everyone}}, 201)
     rows = []
     for n in range(1, LISTS):
@@ -93,11 +59,6 @@ def check():
     call("PUT", f"/lists/{top}/definition", {"version": 1, "definition": {"list": f"l{LISTS - 2}"}})
 
 
-server = subprocess.Popen([os.environ["PROGRAM"]], env={**os.environ, "ADMIN_TOKEN": TOKEN})
-try:
-    wait_until_up()
+with serving():
     fill()
     check()
-finally:
-    server.terminate()
-    server.wait()

@@ -1,33 +1,11 @@
 #!/usr/bin/env python3
 # Runs two copies of the built server on one database, and has their callers act at the same time.
-import json, os, secrets, subprocess, time, urllib.error, urllib.request
 from concurrent.futures import ThreadPoolExecutor
-
-PORTS = [int(os.environ["PORT"]) + i for i in range(2)]
-TOKEN = secrets.token_hex(16)
+from harness import PORT, send, serving
 
 
 def call(copy, method, path, body=None):
-    request = urllib.request.Request(
-        f"http://127.0.0.1:{PORTS[copy % 2]}{path}",
-        method=method,
-        data=None if body is None else json.dumps(body).encode(),
-        headers={"authorization": f"Bearer {TOKEN}", "content-type": "application/json"},
-    )
-    try:
-        reply = urllib.request.urlopen(request, timeout=60)
-    except urllib.error.HTTPError as refusal:
-        reply = refusal
-    return reply.status, json.loads(reply.read() or "null")
-
-
-def wait_until_up(port):
-    for _ in range(300):
-        try:
-            return urllib.request.urlopen(f"http://127.0.0.1:{port}/healthz")
-        except OSError:
-            time.sleep(0.1)
-    raise SystemExit("the server didn't start")
+    return send(method, path, body, PORT + copy % 2)
 
 
 def add_list(name, definition):
@@ -68,18 +46,7 @@ def freeze_during_edits(pool):
     flipping.result()
 
 
-servers = [
-    subprocess.Popen([os.environ["PROGRAM"]], env={**os.environ, "ADMIN_TOKEN": TOKEN, "PORT": str(port)})
-    for port in PORTS
-]
-try:
-    for port in PORTS:
-        wait_until_up(port)
-    with ThreadPoolExecutor(8) as pool:
-        for ring in range(21):
-            close_a_ring(pool, ring, 2 + ring % 7)
-        freeze_during_edits(pool)
-finally:
-    for server in servers:
-        server.terminate()
-        server.wait()
+with serving(copies=2), ThreadPoolExecutor(8) as pool:
+    for ring in range(21):
+        close_a_ring(pool, ring, 2 + ring % 7)
+    freeze_during_edits(pool)

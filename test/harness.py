@@ -1,0 +1,73 @@
+# What the scripts share. It has no #! line, so it isn't run by itself.
+import contextlib, json, os, secrets, subprocess, time, urllib.error, urllib.request
+
+PORT, TOKEN = int(os.environ["PORT"]), secrets.token_hex(16)
+PSQL = ["psql", "-qAtv", "ON_ERROR_STOP=1", os.environ["DATABASE_URL"]]
+
+
+# Sends a request as the admin, and returns the reply's status and JSON.
+def send(method, path, body=None, port=PORT):
+    request = urllib.request.Request(
+        f"http://127.0.0.1:{port}{path}",
+        method=method,
+        data=None if body is None else json.dumps(body).encode(),
+        headers={"authorization": f"Bearer {TOKEN}", "content-type": "application/json"},
+    )
+    try:
+        reply = urllib.request.urlopen(request, timeout=60)
+    except urllib.error.HTTPError as refusal:
+        reply = refusal
+    return reply.status, json.loads(reply.read() or "null")
+
+
+# Like `send`, for a request that has to get this status.
+def call(method, path, body=None, status=200, timed=True):
+    started = time.monotonic()
+    got, reply = send(method, path, body)
+    if timed:
+        print(f"{time.monotonic() - started:6.2f} s  {method} {path}", flush=True)
+    assert got == status, (method, path, got, str(reply)[:300])
+    return reply
+
+
+def sql(statement):
+    return subprocess.run(PSQL, input=statement, text=True, check=True, stdout=subprocess.PIPE).stdout.strip()
+
+
+# Adds members, so that the ids go from 1 to `count`.
+def add_people(count):
+    sql(f"""
+        insert into person (name, email, role)
+        select 'Person ' || n, 'p' || n || '@example.com', 'member' from generate_series(2, {count}) n""")
+
+
+def wait_until(is_ready, what):
+    for _ in range(300):
+        if is_ready():
+            return
+        time.sleep(0.1)
+    raise SystemExit(f"gave up waiting for {what}")
+
+
+def is_up(port):
+    try:
+        return urllib.request.urlopen(f"http://127.0.0.1:{port}/healthz").status == 200
+    except OSError:
+        return False
+
+
+# Runs copies of the built server, on PORT and the ports after it.
+@contextlib.contextmanager
+def serving(copies=1):
+    ports = range(PORT, PORT + copies)
+    servers = [
+        subprocess.Popen([os.environ["PROGRAM"]], env={**os.environ, "ADMIN_TOKEN": TOKEN, "PORT": str(port)})
+        for port in ports
+    ]
+    try:
+        wait_until(lambda: all(map(is_up, ports)), "the server to start")
+        yield
+    finally:
+        for server in servers:
+            server.terminate()
+            server.wait()
