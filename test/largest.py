@@ -1,6 +1,7 @@
 #!/usr/bin/env python3
 # Runs the built server on a large organization: 100,000 people, and 1,000 lists in one chain.
 import json
+from concurrent.futures import ThreadPoolExecutor, wait
 from harness import add_people, call, serving, sql
 
 PEOPLE, LISTS = 100_000, 1_000
@@ -59,6 +60,17 @@ def check():
     call("PUT", f"/lists/{top}/definition", {"version": 1, "definition": {"list": f"l{LISTS - 2}"}})
 
 
+# Staff give the newest people their tokens, one a second, while a message goes to everyone.
+def freeze_during_welcomes():
+    with ThreadPoolExecutor(1) as pool:
+        freezing = pool.submit(call, "POST", "/audiences", {"message": "All", "to": {"people": everyone}}, 201)
+        newcomers = reversed(everyone)
+        while wait([freezing], timeout=1).not_done:
+            call("POST", f"/people/{next(newcomers)}/token", status=201, timed=False)
+        assert freezing.result()["size"] == PEOPLE
+
+
 with serving():
     fill()
     check()
+    freeze_during_welcomes()
