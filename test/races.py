@@ -1,7 +1,8 @@
 #!/usr/bin/env python3
 # Runs two copies of the built server on one database, and has their callers act at the same time.
+import contextlib, subprocess
 from concurrent.futures import ThreadPoolExecutor
-from harness import PORT, send, serving
+from harness import PORT, PSQL, add_people, send, serving, sql, wait_until
 
 
 def call(copy, method, path, body=None):
@@ -46,7 +47,56 @@ def freeze_during_edits(pool):
     flipping.result()
 
 
+# Holds up any freeze once it has read the lists, and before it saves its recipients.
+@contextlib.contextmanager
+def recipients_locked():
+    with subprocess.Popen(PSQL, stdin=subprocess.PIPE, stdout=subprocess.PIPE, text=True) as session:
+        print("begin; lock recipient in share mode; select 'locked';", file=session.stdin, flush=True)
+        assert session.stdout.readline() == "locked\n"
+        yield
+
+
+def is_freeze_waiting():
+    return sql("""
+        select count(*) from pg_locks join pg_database on database = pg_database.oid
+        where datname = current_database() and relation = 'recipient'::regclass and not granted""") == "1"
+
+
+# A large freeze takes seconds, so a write that made it start over could keep it from ever ending.
+# Each other kind of write is made in the middle of one, to the sender, a recipient or the list.
+def write_during_freezes(pool):
+    add_people(2)
+    add_list("news", {"people": [1, 2]})
+
+    def freeze():
+        return call(0, "POST", "/audiences", {"message": "News", "to": {"list": "news"}})[1]
+
+    restarts = []
+    for write in [
+        ("POST", "/people", {"name": "Cy", "email": "cy@example.com"}),
+        ("PATCH", "/people/1", {"name": "Ann", "email": "ann@example.com"}),
+        ("PATCH", "/people/2", {"name": "Bo", "email": "bo@example.com", "role": "sender"}),
+        ("POST", "/people/2/token"),
+        ("POST", "/lists", {"name": "digest", "owner_id": 2, "definition": {"list": "news"}}),
+        ("PUT", "/lists/news/definition", {"version": 1, "definition": {"people": [1, 2, 3]}}),
+        ("PUT", "/lists/news/owner", {"owner_id": 2}),
+        ("PUT", "/lists/news/opt-out"),
+        ("DELETE", "/lists/news/opt-out"),
+    ]:
+        last = freeze()
+        with recipients_locked():
+            freezing = pool.submit(freeze)
+            wait_until(is_freeze_waiting, "the freeze to begin")
+            assert call(1, *write)[0] in (200, 201, 204), write
+
+        # Each try uses up an id.
+        if freezing.result()["id"] != last["id"] + 1:
+            restarts.append(write)
+    assert restarts == [], f"these made a freeze start over: {restarts}"
+
+
 with serving(copies=2), ThreadPoolExecutor(8) as pool:
     for ring in range(21):
         close_a_ring(pool, ring, 2 + ring % 7)
     freeze_during_edits(pool)
+    write_during_freezes(pool)
