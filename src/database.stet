@@ -114,6 +114,17 @@ pub Migrations is db.Schema {
         alter table person add constraint admin_has_no_stored_token check (id <> 1 or token_hash is null)
         """,
     ).ignorable(),
+
+    // A change to a column that a foreign key could refer to makes any transaction that goes on to
+    // refer to that row start over, and a freeze refers to every recipient. No foreign key can use
+    // a partial index, so give one to any unique column of person that changes.
+    db.step(
+      "token_is_not_a_key",
+      """
+        alter table person drop constraint person_token_hash_key;
+        create unique index person_token_hash_key on person (token_hash) where token_hash is not null
+        """,
+    ).ignorable(),
   ]
 }
 

@@ -96,3 +96,11 @@ test "a token that was stored for the admin stops working, and anyone else's goe
     },
   )
 }
+
+test "the database refuses one token for two people" {
+  with_server(() => {
+    (_, _) = (add_user("ann"), add_user("bo"))
+    commit(["update person set token_hash = 'x' where id = 2"])
+    expect commit(["update person set token_hash = 'x' where id = 3"]) fails _
+  })
+}
