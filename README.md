@@ -106,4 +106,11 @@ The rest is **only tested**:
 - Who may do what. The access test tries every route as every role. It can't make up a definition that has parts, so it notes four routes as "Not tested" with those, and the test beside it sends each case to them as each role.
 - That none of a member's replies or refusals depends on who else is in a list, has opted out or was sent a message (src/privacy.tests). How long a reply takes isn't compared.
 
-With 100,000 people and a chain of 1,000 lists (test/largest.py), freezing an audience of everyone took about 5 s, and other requests under 1.5 s. A request loads every list that it depends on, and has 256 MiB for that. Lists that named 10 million people between them fitted, and with 20 million an edit failed with 500.
+## Sizes
+
+With 100,000 people, in a chain of 1,000 lists (test/largest.py) or in 10,000 teams (test/teams.py), freezing an audience of everyone took 3 to 5 s, and other requests under 1.5 s.
+
+A request loads every list that it depends on, and has 256 MiB for that. Past it, a read gets 507 and a write 500.
+
+- Lists that named 10 million people between them fitted. With 12 million an audience couldn't be frozen, although edits were still accepted.
+- A large list takes up to 25 KB more, for each 100,000 people in the directory. 9,000 lists that each had 2,000 people were too many for one preview.

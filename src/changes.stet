@@ -1,13 +1,13 @@
 // Compares whom lists reach before and after an edit.
-import bitset { BitSet }
 import ./catalogs { Catalog, has_name }
 import ./definitions { Definition, ListName }
 import ./expansion
 import ./meaning {
   means_same, mentions, mentions_look_back, names_any, reaches, unaffected_means_same,
 }
+import ./packed_sets { PackedSet }
 
-pub data Change { list: ListName, joining: BitSet, leaving: BitSet }
+pub data Change { list: ListName, joining: PackedSet, leaving: PackedSet }
 
 // Returns a change for the edited list, and then for each that's made from it, in order of name.
 pub fn between(before: Catalog, after: Catalog, edited: ListName) -> List<Change> {
@@ -100,7 +100,8 @@ pub spec fn is_exact(change: Change, before: Catalog, after: Catalog) -> Bool {
   }
 }
 
-fn difference(take people: BitSet, others: BitSet) -> BitSet {
-  people.remove_all(others)
-  people
+fn difference(people: PackedSet, others: PackedSet) -> PackedSet {
+  var left = people.unpack()
+  left.remove_all(others.unpack())
+  PackedSet.of(left)
 }

@@ -3,22 +3,29 @@ import bitset { BitSet }
 import ./catalogs { Catalog, MailingList, has_name, is_made_from }
 import ./definitions { Definition, ListName, PersonId }
 import ./meaning { belongs, reaches }
+import ./packed_sets { PackedSet }
 
 // `members` ignores opt-outs, and `reached` is those of them who get the mail. An exclusion goes by
 // `members`, or opting out of the excluded list would let someone in.
-pub data Group { members: BitSet, reached: BitSet }
+data Group { members: BitSet, reached: BitSet }
 
-pub spec fn is_group_of(group: Group, lists: [MailingList], to: Definition) -> Bool {
+// How a list's group is kept, while others are worked out.
+pub data PackedGroup { members: PackedSet, reached: PackedSet }
+
+spec fn is_group_of(group: Group, lists: [MailingList], to: Definition) -> Bool {
   every person: Int {
     group.members.has(person) == belongs(lists, to, person)
       and group.reached.has(person) == reaches(lists, to, person)
   }
 }
 
-pub spec fn are_groups_of(groups: Map<Text, Group>, lists: [MailingList]) -> Bool {
+pub spec fn are_groups_of(groups: Map<Text, PackedGroup>, lists: [MailingList]) -> Bool {
   every name: ListName {
     if groups.get(name) is some(group) {
-      is_group_of(group, lists, :list(name))
+      every person: Int {
+        group.members.has(person) == belongs(lists, :list(name), person)
+          and group.reached.has(person) == reaches(lists, :list(name), person)
+      }
     } else {
       not has_name(lists, name)
     }
@@ -40,17 +47,20 @@ pub fn recipients(catalog: Catalog, to: Definition) -> List<PersonId> {
 }
 
 // Each list is expanded once, however many others are made from it.
-pub fn groups_of(catalog: Catalog) -> Map<Text, Group> {
+pub fn groups_of(catalog: Catalog) -> Map<Text, PackedGroup> {
   claim are_groups_of(result, catalog.lists)
 
   lists = catalog.lists
-  var groups = Map<Text, Group>()
+  var groups = Map<Text, PackedGroup>()
   for at, list in lists {
     invariant are_groups_of(groups, lists[..at])
 
     var group = group_of(list.definition, groups, proof_only(lists[..at]))
     group.reached.remove_all(BitSet.of(list.opted_out))
-    groups[list.name] = group
+    groups[list.name] = PackedGroup {
+      members: PackedSet.of(group.members),
+      reached: PackedSet.of(group.reached),
+    }
   }
 
   groups
@@ -58,7 +68,7 @@ pub fn groups_of(catalog: Catalog) -> Map<Text, Group> {
 
 fn group_of(
   definition: Definition,
-  groups: Map<Text, Group>,
+  groups: Map<Text, PackedGroup>,
   lists: ProofOnly<[MailingList]>,
 ) -> Group {
   proved require are_groups_of(groups, lists), is_made_from(definition, lists)
@@ -69,7 +79,10 @@ fn group_of(
       named = BitSet.of(ids)
       Group { members: named, reached: named }
     }
-    :list(name) => groups[name]
+    :list(name) => Group {
+      members: groups[name].members.unpack(),
+      reached: groups[name].reached.unpack(),
+    }
     :union(parts) => {
       var group = Group { members: BitSet.new(), reached: BitSet.new() }
       for at, part in parts {

@@ -1,5 +1,4 @@
 // An owner sees who would join or leave each list that an edit affects, and nothing is saved.
-import bitset { BitSet }
 import json { Json }
 import server/db { Tx }
 import server/http
@@ -9,6 +8,7 @@ import ./access { ListOwner }
 import ./catalogs { Catalog, Circle, has_name }
 import ./changes { Change }
 import ./definitions { Definition, ListName, PersonId }
+import ./packed_sets { PackedSet }
 import ./people { Contact }
 import ./refusals
 import ./stored_lists
@@ -86,8 +86,8 @@ fn Paging.wants(self, name: Str) -> Bool {
 spec fn is_page_of(page: ListPreview, change: Change, paging: Paging) -> Bool {
   shown = page.joining.size + page.leaving.size
   page.list == change.list
-    and page.joining_count == change.joining.count()
-    and page.leaving_count == change.leaving.count()
+    and page.joining_count == change.joining.unpack().count()
+    and page.leaving_count == change.leaving.unpack().count()
     and is_stretch(page.joining, change.joining, paging.after, page.next)
     and is_stretch(page.leaving, change.leaving, paging.after, page.next)
     // There's a next page only if this one is full and someone is left, so paging comes to an end.
@@ -101,7 +101,7 @@ spec fn is_page_of(page: ListPreview, change: Change, paging: Paging) -> Bool {
 }
 
 // Whether `ids` has each of these people from past `after` up to `last`, once and in order.
-spec fn is_stretch(ids: [PersonId], people: BitSet, after: Int, last: PersonId?) -> Bool {
+spec fn is_stretch(ids: [PersonId], people: PackedSet, after: Int, last: PersonId?) -> Bool {
   (every id: PersonId {
     ids.has(id) == (people.has(id) and id > after and id <= (last else id))
   }) and every i in 1..ids.size { ids[i - 1] < ids[i] }
@@ -111,8 +111,9 @@ fn page_of(change: Change, paging: Paging) -> ListPreview {
   proved require every id: Int { not (change.joining.has(id) and change.leaving.has(id)) }
   claim is_page_of(result, change, paging)
 
-  var changed = copy change.joining
-  changed.add_all(change.leaving)
+  (all_joining, all_leaving) = (change.joining.unpack(), change.leaving.unpack())
+  var changed = copy all_joining
+  changed.add_all(all_leaving)
 
   var joining = List<PersonId>(), leaving = List<PersonId>()
   var last = paging.after, next: PersonId? = none
@@ -127,14 +128,14 @@ fn page_of(change: Change, paging: Paging) -> ListPreview {
       break
     }
 
-    if change.joining.has(id) { joining.push(id) } else { leaving.push(id) }
+    if all_joining.has(id) { joining.push(id) } else { leaving.push(id) }
     last = id
   }
 
   ListPreview {
     list: change.list,
-    joining_count: change.joining.count(),
-    leaving_count: change.leaving.count(),
+    joining_count: all_joining.count(),
+    leaving_count: all_leaving.count(),
     joining,
     leaving,
     next,
