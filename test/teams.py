@@ -1,7 +1,7 @@
 #!/usr/bin/env python3
 # Runs the built server on a wide organization: 100,000 people in 10,000 teams and 100 departments.
 import json
-from harness import add_people, call, serving, sql
+from harness import add_people, call, serving, sql, wait_until
 
 PEOPLE, TEAMS, DEPARTMENTS = 100_000, 10_000, 100
 everyone = list(range(1, PEOPLE + 1))
@@ -48,6 +48,24 @@ def check_expansions():
     assert call("GET", "/audiences/1/why/5")["standing"] == "included"
 
 
+# Postgres adds to these counts as each connection closes.
+def opt_outs_read():
+    others = "select count(*) from pg_stat_activity where datname = current_database() and backend_type = 'client backend' and pid <> pg_backend_pid()"
+    wait_until(lambda: sql(others) == "0", "the server's connections to close")
+    return int(sql("select seq_tup_read + idx_tup_fetch from pg_stat_user_tables where relname = 'opt_out'"))
+
+
+# Thousands have opted out of one list, and nobody out of any other.
+def check_reads():
+    sql("insert into opt_out (list, person_id) select 'all', id from person where id % 20 = 0; analyze opt_out")
+    before = opt_outs_read()
+    with serving():
+        assert call("GET", "/lists/all/why/20")["standing"] == "opted_out"
+    read = opt_outs_read() - before
+    assert read <= 2 * PEOPLE // 20, f"one explanation read {read} opt-outs"
+
+
 with serving():
     fill()
     check_expansions()
+check_reads()
