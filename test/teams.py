@@ -4,6 +4,7 @@ import json
 from harness import add_people, call, serving, sql, wait_until
 
 PEOPLE, TEAMS, DEPARTMENTS = 100_000, 10_000, 100
+TABLES = ["person", "mailing_list", "list_use", "opt_out", "audience", "recipient"]
 everyone = list(range(1, PEOPLE + 1))
 
 
@@ -15,7 +16,7 @@ def union(names):
 def fill():
     teams = [f"team{n}" for n in range(TEAMS)]
     departments = {f"department{n}": teams[n::DEPARTMENTS] for n in range(DEPARTMENTS)}
-    lists = [("away", {"people": []}, []), ("all", union(departments), departments)]
+    lists = [("away", {"people": []}, []), ("top", {"people": []}, []), ("all", union(departments), departments)]
     lists += [(name, union(parts), parts) for name, parts in departments.items()]
     for n, name in enumerate(teams):
         lists.append((name, {"except": {"from": {"people": everyone[n::TEAMS]}, "without": {"list": "away"}}}, ["away"]))
@@ -48,24 +49,44 @@ def check_expansions():
     assert call("GET", "/audiences/1/why/5")["standing"] == "included"
 
 
-# Postgres adds to these counts as each connection closes.
-def opt_outs_read():
-    others = "select count(*) from pg_stat_activity where datname = current_database() and backend_type = 'client backend' and pid <> pg_backend_pid()"
+# Postgres adds to these counts as each connection closes, so call this while no server is running.
+def rows_read():
+    others = """
+        select count(*) from pg_stat_activity
+        where datname = current_database() and backend_type = 'client backend' and pid <> pg_backend_pid()"""
     wait_until(lambda: sql(others) == "0", "the server's connections to close")
-    return int(sql("select seq_tup_read + idx_tup_fetch from pg_stat_user_tables where relname = 'opt_out'"))
+    return int(sql("select sum(seq_tup_read + coalesce(idx_tup_fetch, 0)) from pg_stat_user_tables"))
 
 
-# Thousands have opted out of one list, and nobody out of any other.
-def check_reads():
-    sql("insert into opt_out (list, person_id) select 'all', id from person where id % 20 = 0; analyze opt_out")
-    before = opt_outs_read()
-    with serving():
-        assert call("GET", "/lists/all/why/20")["standing"] == "opted_out"
-    read = opt_outs_read() - before
-    assert read <= 2 * PEOPLE // 20, f"one explanation read {read} opt-outs"
+# Postgres picks its plans by how the rows are spread. Whichever it picks, a request that follows
+# lists has no need to read any row more than a few times.
+def check_reads(opted_out_of):
+    sql(f"""
+        delete from opt_out;
+        insert into opt_out (list, person_id) select {opted_out_of}, id from person where id % 20 = 0;
+        analyze opt_out""")
+    rows = int(sql("select " + " + ".join(f"(select count(*) from {table})" for table in TABLES)))
+    version = int(sql("select version from mailing_list where name = 'top'"))
+
+    excess = {}
+    for method, path, body, status in [
+        ("GET", "/lists/all/why/20", None, 200),
+        ("GET", "/lists/all/recipients", None, 200),
+        ("POST", "/lists/away/preview", {"definition": {"people": [1]}}, 200),
+        ("PUT", "/lists/top/definition", {"definition": {"list": "all"}, "version": version}, 200),
+        ("POST", "/lists", {"name": f"top{version}", "owner_id": 1, "definition": {"list": "all"}}, 201),
+        ("POST", "/audiences", {"message": "One", "to": {"overlap": [{"list": "all"}, {"people": [1]}]}}, 201),
+    ]:
+        before = rows_read()
+        with serving():
+            call(method, path, body, status)
+        if (read := rows_read() - before) > 5 * rows:
+            excess[f"{method} {path}"] = read
+    assert not excess, f"with {rows} rows, and opt-outs from {opted_out_of}, these read too many: {excess}"
 
 
 with serving():
     fill()
     check_expansions()
-check_reads()
+for opted_out_of in ["'all'", "'team' || id / 20 % 3", "'team' || id / 20"]:
+    check_reads(opted_out_of)
