@@ -53,7 +53,7 @@ fn with_gaps_filled(words: [Word]) -> List<u64> {
   for done, word in words {
     invariant every i: Int { (all.get(i) else 0) == bits_at(words[..done], i) }
 
-    all.grow_to(word.at + 1, 0)
+    if word.at >= all.size { all.grow_to(word.at + 1, 0) }
     all[word.at] = word.bits
   }
 

@@ -54,14 +54,14 @@ def check():
     assert [each["leaving_count"] for each in preview["lists"]] == [len(reached) - 1] * LISTS
     assert all(each["leaving"] == reached[1:1001] for each in preview["lists"])
 
-    # One person in 130 makes about the largest set that's kept sparse, and so the slowest to unpack.
-    preview = call("POST", "/lists/l0/preview?limit=1", {"definition": {"people": everyone[::130]}})
-    assert [each["leaving_count"] for each in preview["lists"]] == [len(reached) - len(everyone[::130])] * LISTS
-
     circle = call("PUT", "/lists/l0/definition", {"version": 1, "definition": {"list": top}}, 409)
     assert circle["error"].count("->") == LISTS
     call("PUT", "/lists/l0/definition", {"version": 1, "definition": {"people": everyone + [1]}}, 400)
     call("PUT", f"/lists/{top}/definition", {"version": 1, "definition": {"list": f"l{LISTS - 2}"}})
+
+    # One person in 130 makes about the largest set that's kept sparse, and so the slowest to unpack.
+    call("PUT", "/lists/l0/definition", {"version": 1, "definition": {"people": everyone[::130]}})
+    assert [person["id"] for person in call("GET", f"/lists/{top}/recipients")["items"]] == everyone[::130]
 
 
 # Staff give the newest people their tokens, one a second, while a message goes to everyone.
