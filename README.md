@@ -100,6 +100,7 @@ These are **checked at run time**:
 The rest is **only tested**:
 
 - Loading and saving, which includes finding the dependent lists to load, and that a frozen audience's explanation reads back the same. The tests compare the whole server with a slow model, inject faults while an audience is frozen, and race two real copies. They also make each other kind of write in the middle of a freeze, which mustn't have to start over.
+- That a list takes memory only for its own people, and that no request reads the database many times over, however the opt-outs are spread.
 - That a valid request is accepted, and that lists are only called circular when they are. A search sends generated requests, and none may get a 500.
 - An explanation's reasons, and which lists it shows. On drawn lists, a test reads the words back, and checks that each reason is true and that together they settle the answer.
 - A preview's order, its `?list=` and its `people`, and the paging of other routes.

@@ -33,14 +33,19 @@ data StoredList is Row { name: Text, definition: Text, opted_out: List<PersonId>
 // Returns these lists and all that they're made from, in order of name. That decides the order of
 // an explanation, and the table's own order would show a member which list was edited last.
 fn load(edit tx: Tx, names: [Text]) -> List<MailingList> {
+  // The opt-outs are read in one pass. If most are from one list, Postgres would scan them all for
+  // each list's subquery.
   rows = tx.all<StoredList>("""
     with recursive needed (name) as (
       select unnest({names}::text[])
       union
-      select list_use.used from {access.list_uses()} join needed on list_use.list = needed.name)
-    select name, definition,
-      array(select person_id from {access.all_opt_outs()} where list = mailing_list.name) as opted_out
-    from {access.lists()} where name in (select name from needed) order by name
+      select list_use.used from {access.list_uses()} join needed on list_use.list = needed.name),
+    opted_out as materialized (
+      select list, array_agg(person_id) as ids from {access.all_opt_outs()}
+      where list in (select name from needed) group by list)
+    select name, definition, coalesce(opted_out.ids, '\{}') as opted_out
+    from {access.lists()} left join opted_out on opted_out.list = mailing_list.name
+    where name in (select name from needed) order by name
     """)
   rows.map(row => MailingList {
     name: row.name,
