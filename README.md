@@ -96,6 +96,7 @@ These are **checked at run time**:
 - Whenever lists are loaded, and before an edit is saved, the server checks that they have no circle, missing list or empty overlap. It checks `to` against them in the same way.
 - The database refuses a commit that puts a list on a circle, or leaves `list_use` saying anything but the lists that each definition names.
 - The database refuses to change or delete a frozen audience, or to add, change or remove a recipient. It also refuses a second row for one person in an audience.
+- The database refuses to store a token for the admin, or one token for two people.
 
 The rest is **only tested**:
 
@@ -104,12 +105,15 @@ The rest is **only tested**:
 - That a valid request is accepted, and that lists are only called circular when they are. A search sends generated requests, and none may get a 500.
 - An explanation's reasons, and which lists it shows. On drawn lists, a test reads the words back, and checks that each reason is true and that together they settle the answer.
 - A preview's order, its `?list=` and its `people`, and the paging of other routes.
+- That only a person's newest token works.
 - Who may do what. The access test tries every route as every role. It can't make up a definition that has parts, so it notes four routes as "Not tested" with those, and the test beside it sends each case to them as each role.
 - That none of a member's replies or refusals depends on who else is in a list, has opted out or was sent a message (src/privacy.tests). How long a reply takes isn't compared.
 
 ## Sizes
 
 With 100,000 people, in a chain of 1,000 lists (test/largest.py) or in 10,000 teams (test/teams.py), freezing an audience of everyone took 3 to 5 s, and other requests under 1.5 s.
+
+Two such audiences at once can get in each other's way while people opt out. With some 30 other writes a second, up to one in three got 503. That saves nothing, so ask again.
 
 A request loads every list that it depends on, and has 256 MiB for that. Past it, a read gets 507 and a write 500.
 
