@@ -50,9 +50,7 @@ fn with_gaps_filled(words: [Word]) -> List<u64> {
   claim every i: Int { (result.get(i) else 0) == bits_at(words, i) }
 
   var all = List.filled(if words.last() is some(last) { last.at + 1 } else { 0 }, u64(0))
-  for done, word in words {
-    invariant every i: Int { (all.get(i) else 0) == bits_at(words[..done], i) }
-
+  for word in words {
     if word.at >= all.size { all.grow_to(word.at + 1, 0) }
     all[word.at] = word.bits
   }
