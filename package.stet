@@ -8,4 +8,5 @@ limits src/main.stet
   // One file says which rows a statement can reach. Plain SQL can reach any.
   only src/access may use server/tables
   only src/stored_lists may use src/access.list_uses, src/access.all_opt_outs
+  only src/access, src/stored_attributes may use src/access.current_attributes, src/access.attribute_sets_for_staff
   nobody may use db.unchecked

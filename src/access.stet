@@ -2,7 +2,7 @@
 // functions, so a handler can't forget a rule.
 
 import error
-import json { Json }
+import json { AsText, Json }
 import keys
 import sql { Row }
 import server/auth
@@ -10,6 +10,7 @@ import server/db { Tx }
 import server/http { SignedIn, Staff }
 import server/tables
 import server/verbs
+import ./attributes { Attributes }
 import ./definitions { ListName, PersonId }
 
 // ## Callers
@@ -118,6 +119,43 @@ pub fn unknown_person(edit tx: Tx, ids: [Size]) -> Int? {
     select wanted.id from unnest({ids}::bigint[]) as wanted (id)
     where not exists (select 1 from {People.rows()} where person.id = wanted.id) limit 1
     """)
+}
+
+pub type AttributeSets {}
+AttributeSets is tables.Shared { name = "attribute_set" }
+
+// These people, each with the attributes that they have now.
+pub fn with_attributes(people: sql.Rows<People>) -> sql.Rows<Profile> {
+  """
+    select id, name, email, role, coalesce(
+      (select attributes from {current_attributes()} where attribute_set.person_id = person.id),
+      '\{}') as attributes
+    from {people}
+    """
+}
+
+pub data Profile is Json, Row {
+  id: PersonId,
+  name: Text,
+  email: Text,
+  role: Role,
+  attributes: AsText<Attributes>,
+}
+
+// package.stet lets only stored_attributes.stet call these two.
+pub fn current_attributes() -> sql.Rows<AttributeSets> {
+  AttributeSets.rows().where("until is null").read_only()
+}
+
+pub fn attribute_sets_for_staff(_: Staff<Text>) -> sql.Writable<AttributeSets, sql.Everyone> {
+  AttributeSets.rows()
+}
+
+pub type Revision {}
+Revision is tables.Shared { name = "directory" }
+
+pub fn revision_for_staff(_: Staff<Text>) -> sql.Writable<Revision, sql.Everyone> {
+  Revision.rows()
 }
 
 pub type Lists {}

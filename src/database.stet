@@ -125,6 +125,33 @@ pub Migrations is db.Schema {
         create unique index person_token_hash_key on person (token_hash) where token_hash is not null
         """,
     ).ignorable(),
+    db.step(
+      "create_attribute_set",
+      """
+        -- Its one row counts the changes to anyone's attributes.
+        create table directory (revision bigint not null);
+        create unique index directory_has_one_row on directory ((true));
+        insert into directory values (0);
+
+        -- All of a person's attributes, from the revision `since` until just before `until`.
+        create table attribute_set (
+          person_id bigint not null references person,
+          since bigint not null,
+          until bigint check (until > since),
+          attributes jsonb not null,
+          primary key (person_id, since));
+        create unique index one_current_set on attribute_set (person_id) where until is null
+        """,
+    ),
+    db_rules.on_delete("attribute_set_is_kept", "attribute_set", "false"),
+    db_rules.on_update(
+      "attribute_set_only_ends",
+      "attribute_set",
+      """
+        old.until is null and new.until = (select revision from directory)
+          and (new.person_id, new.since, new.attributes) = (old.person_id, old.since, old.attributes)
+        """,
+    ),
   ]
 }
 

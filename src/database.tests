@@ -4,7 +4,7 @@ import server/db { Db }
 import server/scenarios
 import server/test_db
 import ./main
-import ./scenes { add_list, add_user, reached_by, with_server, with_token }
+import ./scenes { add_list, add_user, reached_by, set_attributes, with_server, with_token }
 
 with scenarios
 
@@ -102,5 +102,21 @@ test "the database refuses one token for two people" {
     (_, _) = (add_user("ann"), add_user("bo"))
     commit(["update person set token_hash = 'x' where id = 2"])
     expect commit(["update person set token_hash = 'x' where id = 3"]) fails _
+  })
+}
+
+test "the database keeps the attributes that people had, and refuses to change them" {
+  with_server(() => {
+    for office in ["north", "north", "south"] {
+      _ = set_attributes(1, `{"office":"` + office + `"}`)
+    }
+
+    expect commit(["update attribute_set set attributes = '\{}' where until is null"]) fails _
+    expect commit(["update attribute_set set until = 3 where until = 2"]) fails _
+    expect commit(["delete from attribute_set where until = 2"]) fails _
+    expect commit(["insert into attribute_set values (1, 3, null, '\{}')"]) fails _
+    expect test_db.rows(
+      "select since, coalesce(until, 0), attributes ->> 'office' from attribute_set order by since"
+    ) == [["1", "2", "north"], ["2", "0", "south"]]
   })
 }

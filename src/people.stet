@@ -9,11 +9,19 @@ import server/http { Created, SignedIn, Staff }
 import server/owned
 import server/row
 import server/verbs { Verbs }
-import ./access { Organizer, Role }
+import ./access { Organizer, Profile, Role }
+import ./attributes { AttributeChanges, Attributes }
+import ./definitions { PersonId }
+import ./refusals
+import ./stored_attributes
 
 pub fn add_routes(edit router: http.Router<Text>) {
-  router.change("POST /people", add_person)
-  router.change("PATCH /people/:id", change_person)
+  // Fifty attributes take up to 125 KB, if the client escapes every character.
+  router.with(http.Options { max_body: 256 << 10 }, group => {
+    group.change("POST /people", add_person)
+    group.change("PATCH /people/:id", change_person)
+  })
+
   router.query("GET /people", list_people)
   router.read("GET /me", show_me)
 
@@ -27,30 +35,53 @@ type Email = Text where smtp.Address.parse(it) is not none, "must be an email ad
 data Details is Json, Row { name: Name, email: Email, role: Role = :member }
 data Added is Json, Row { id: Int }
 
-fn add_person(staff: Staff<Text>, edit tx: Tx, new: Details) -> Created<Added> {
-  Created(
-    tx.execute_one<Added>("""
-      insert into {access.people_for_staff(staff)} (name, email, role)
-      values ({new.name}, {new.email}, {new.role})
-      on conflict do nothing returning id
-      """)
-      else fail email_taken()
-  )
+data Given is Json {
+  name: Name,
+  email: Email,
+  role: Role = :member,
+  attributes: AttributeChanges = Map(),
+}
+
+fn add_person(staff: Staff<Text>, edit tx: Tx, new: Given) -> Created<Added> {
+  added = tx.execute_one<Added>("""
+    insert into {access.people_for_staff(staff)} (name, email, role)
+    values ({new.name}, {new.email}, {new.role})
+    on conflict do nothing returning id
+    """)
+    else fail email_taken()
+
+  change_attributes(edit tx, staff, added.id, new.attributes)
+  Created(added)
 }
 
 data Editable is Row { id: Int, details: Details }
 
-fn change_person(staff: Staff<Text>, edit tx: Tx, id: Int, patch: http.Patch<Details>) {
+fn change_person(staff: Staff<Text>, edit tx: Tx, id: Int, patch: http.Patch<Given>) {
   people = access.people_for_staff(staff)
   current = error.found(tx.find<Editable>(people, id))
-  details = patch.applied_to(current.details)
-  if id == access.admin_id and details.role != :staff {
+  Details { name, email, role } = current.details
+  given = patch.applied_to(Given { name, email, role })
+  if id == access.admin_id and given.role != :staff {
     fail error.conflict("the admin is always staff", code: "admin_is_staff")
   }
 
-  holder = tx.one<Int>("select id from {people} where lower(email) = lower({details.email})")
+  holder = tx.one<Int>("select id from {people} where lower(email) = lower({given.email})")
   if holder is some(other) and other != id { fail email_taken() }
+
+  change_attributes(edit tx, staff, id, given.attributes)
+  details = Details { name: given.name, email: given.email, role: given.role }
   tx.save(people, current, Editable { id, details })
+}
+
+fn change_attributes(edit tx: Tx, staff: Staff<Text>, id: Int, changes: AttributeChanges) {
+  if changes.is_empty() { return }
+
+  before = stored_attributes.current(edit tx, id)
+  after = attributes.changed(before, changes)
+  if after.size > attributes.max_attributes { fail refusals.too_many_attributes("attributes") }
+  if after != before {
+    stored_attributes.save(edit tx, staff, [(PersonId(id), after)])
+  }
 }
 
 fn email_taken() -> error.Error {
@@ -73,10 +104,8 @@ fn replace_token(staff: Staff<Text>, edit tx: Tx, id: Int) -> http.Response {
 // How a person is shown in a list.
 pub data Contact is Json, Row { id: Int, name: Text, email: Text }
 
-data Person is Json, Row { id: Int, name: Text, email: Text, role: Role }
-
-fn show_me(caller: SignedIn<Text>) -> Person {
-  row.required(db.one<Person>("select id, name, email, role from {access.own_person(caller)}"))
+fn show_me(caller: SignedIn<Text>) -> Profile {
+  row.required(db.one<Profile>("select * from {access.with_attributes(access.own_person(caller))}"))
 }
 
 data Search is http.Query { email: Text? = none }
@@ -86,8 +115,8 @@ fn list_people(
   edit tx: Tx,
   search: Search,
   paging: owned.Wanted<1_000>,
-) -> Page<Person> {
+) -> Page<Profile> {
   var people = access.directory(organizer)
   if search.email is some(email) { people = people.where("lower(email) = lower({email})") }
-  tx.page<Person>(people, "id", paging.page())
+  tx.page<Profile>(access.with_attributes(people), "id", paging.page())
 }

@@ -1,5 +1,6 @@
+import json
 import server/scenarios { anonymous, start }
-import ./scenes { add_user, admin, admin_token, with_server, with_token }
+import ./scenes { add_user, admin, admin_token, set_attributes, with_server, with_token }
 
 with scenarios
 
@@ -78,5 +79,64 @@ test "staff change a person's address or role" {
     me = ann.client.get("/me")
     expect me.text_at("role") == "sender" and me.text_at("email") == "Ann@example.com"
     expect admin().patch("/people/1", `{"role":"member"}`).text_at("code") == "admin_is_staff"
+  })
+}
+
+test "a change sets the attributes that it gives, removes the nulls and keeps the rest" {
+  with_server(() => {
+    ann = add_user("ann")
+    expect ann.client.get("/me").json_at("attributes") == "\{}"
+    expect set_attributes(ann.id, `{"team":"a","grade":"one","office":"north"}`).status() == 204
+    expect set_attributes(ann.id, `{"team":"b","grade":null,"other":null}`).status() == 204
+    expect admin().patch("/people/{ann.id}", `{"name":"Ann"}`).status() == 204
+    expect ann.client.get("/me").json_at("attributes") == `{"team":"b","office":"north"}`
+    expect ann.client.patch("/people/{ann.id}", `{"attributes":{"team":"c"}}`).status() == 403
+
+    bo = `{"name":"Bo","email":"bo@example.com","attributes":{"office":"south","team":null}}`
+    expect admin().post("/people", bo).status() == 201
+    directory = admin().get("/people")
+    expect [0, 1, 2].map(i => Text(directory.json_at("items.{i}.attributes")))
+      == ["\{}", `{"team":"b","office":"north"}`, `{"office":"south"}`]
+  })
+}
+
+test "an attribute with a bad name or value is refused" {
+  with_server(() => {
+    for bad in [
+      Text(`{"office":""}`),
+      `{"office":"` + "x".repeat(201) + `"}`,
+      `{"office":"a\u0000"}`,
+      `{"office":1}`,
+      `{"office":{}}`,
+      `{"Office":"north"}`,
+      `{"":"north"}`,
+      `{"` + "a".repeat(65) + `":"north"}`,
+      "[]",
+      "null",
+    ] {
+      expect set_attributes(1, bad).status() == 400
+      new = `{"name":"Ann","email":"ann@example.com","attributes":` + bad + "}"
+      expect admin().post("/people", new).status() == 400
+    }
+
+    expect admin().get("/people").int_at("items.size") == 1
+  })
+}
+
+test "a person can have fifty attributes of the largest size, and no more" {
+  with_server(() => {
+    value = `"` + `\ud83d\ude00`.repeat(200) + `"`
+    fifty = List.filled_by(50, i => "\"{i.zero_pad(64)}\":{value}").join(",")
+    new = `{"name":"Ann","email":"ann@example.com","attributes":{` + fifty
+    expect admin().post("/people", new + `,"more":"x"}}`).text_at("code") == "too_many_attributes"
+    id = admin().post("/people", new + "}}").int_at("id")
+
+    refused = admin().patch("/people/{id}", `{"name":"Anne","attributes":{"more":"x"}}`)
+    expect refused.status() == 400 and refused.text_at("field") == "attributes"
+    expect set_attributes(id, `{"more":"x","` + 0.zero_pad(64) + `":null}`).status() == 204
+
+    ann = admin().get("/people?email=ann@example.com")
+    expect ann.text_at("items.0.name") == "Ann"
+    expect json.decode<Map<Text, Text>>(ann.json_at("items.0.attributes")).size == 50
   })
 }

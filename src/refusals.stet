@@ -2,6 +2,7 @@
 import error { Error }
 import json
 import server/http
+import ./attributes
 import ./catalogs { Circle }
 import ./definitions { Flaw }
 
@@ -18,6 +19,14 @@ pub fn flawed(flaw: Flaw) -> Error {
 
 pub fn unknown_person(id: Int) -> Error {
   error.bad_request("there is no person {id}", code: "unknown_person")
+}
+
+pub fn too_many_attributes(field: Str) -> Error {
+  refusal = error.bad_request(
+    "a person can have at most {attributes.max_attributes} attributes",
+    code: "too_many_attributes",
+  )
+  error.with_field(refusal, field)
 }
 
 pub fn unknown_list(name: Str) -> Error {

@@ -37,6 +37,10 @@ pub fn add_user(name: Str, role: Str = "member") -> User {
   }
 }
 
+pub fn set_attributes(person: Int, changes: Str) -> Reply {
+  admin().patch("/people/{person}", json.object().raw("attributes", changes).finish())
+}
+
 pub fn add_list(name: Str, owner: User, definition: Str) -> Reply {
   admin().post(
     "/lists",

@@ -1,0 +1,29 @@
+// What the personnel records say about someone, such as {"office": "north"}.
+import ./definitions { ListName }
+
+pub type AttributeName = ListName
+
+// Postgres can't store a NUL.
+pub type AttributeValue = Text
+  where 1 <= it.char_count() <= 200 and not it.has('\0'), "must be 1 to 200 characters, with no NUL"
+
+pub type Attributes = Map<AttributeName, AttributeValue>
+
+// In JSON, none is null.
+pub type AttributeChanges = Map<AttributeName, AttributeValue?>
+
+pub const max_attributes = 50
+
+// Sets those that are given, removes those that are given as none, and keeps the rest.
+pub fn changed(take attributes: Attributes, changes: AttributeChanges) -> Attributes {
+  claim every name: AttributeName {
+    result.get(name)
+      == if changes.get(name) is some(value) { value } else { (old attributes).get(name) }
+  }
+
+  for name, change in changes {
+    if change is some(value) { attributes[name] = value } else { _ = attributes.swap_remove(name) }
+  }
+
+  attributes
+}
