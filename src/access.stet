@@ -151,8 +151,14 @@ pub fn attribute_sets_for_staff(_: Staff<Text>) -> sql.Writable<AttributeSets, s
   AttributeSets.rows()
 }
 
+pub fn attribute_sets_to_explain(inquirer: Inquirer) -> sql.Rows<AttributeSets> {
+  AttributeSets.rows().where("person_id = {inquirer.about}").read_only()
+}
+
 pub type Revision {}
 Revision is tables.Shared { name = "directory" }
+
+pub fn revision() -> sql.Rows<Revision> { Revision.rows().read_only() }
 
 pub fn revision_for_staff(_: Staff<Text>) -> sql.Writable<Revision, sql.Everyone> {
   Revision.rows()

@@ -3,7 +3,8 @@ import server/request_search
 import server/scenarios { anonymous }
 import server/test_db
 import ./scenes {
-  User, add_list, add_user, admin, edit_list, preview_edit, request_audience, with_server,
+  User, add_list, add_user, admin, edit_list, preview_edit, request_audience, set_attributes,
+  with_server,
 }
 
 with scenarios
@@ -12,6 +13,7 @@ fn each_case(list: Str) -> List<Text> {
   [
     `{"list":"` + list + `"}`,
     `{"people":[1]}`,
+    `{"having":{"attribute":"office","values":["north"]}}`,
     `{"union":[{"people":[1]}]}`,
     `{"overlap":[{"people":[1]}]}`,
     `{"except":{"from":{"people":[1]},"without":{"people":[]}}}`,
@@ -21,6 +23,7 @@ fn each_case(list: Str) -> List<Text> {
 fn set_up(name: Str) -> Customer {
   (owner, member, sender) =
     (add_user("{name}-owner"), add_user("{name}-member"), add_user("{name}-sender", "sender"))
+  _ = set_attributes(owner.id, `{"office":"north"}`)
   list = name.lower_ascii()
   _ = add_list(list, owner, "\{\"people\":[{member.id}]}")
   _ = preview_edit(owner, list, `{"people":[1]}`)
@@ -56,6 +59,10 @@ fn set_up(name: Str) -> Customer {
         "select * from opt_out where person_id = {member.id}",
       ),
       ([sender.client, owner.client, member.client], "select person::text from person"),
+      (
+        [sender.client, owner.client, member.client],
+        "select attribute_set::text from attribute_set",
+      ),
       ([owner.client, member.client], "select id from audience"),
     ],
     never_sees: [([member.client], "select email from person where id <> {member.id}")],

@@ -27,3 +27,12 @@ pub fn changed(take attributes: Attributes, changes: AttributeChanges) -> Attrib
 
   attributes
 }
+
+pub data Attribute { name: Text, value: Text }
+
+// All that a definition can go by.
+pub data Person { id: Int, attributes: List<Attribute> }
+
+pub fn Person.of(id: Int, attributes: Attributes) -> Person {
+  Person { id, attributes: attributes.map((name, value) => Attribute { name, value }) }
+}

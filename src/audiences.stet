@@ -10,6 +10,7 @@ import server/verbs { Verbs }
 import ./access { Sender }
 import ./definitions { Definition }
 import ./expansion
+import ./stored_attributes
 import ./stored_lists
 
 pub fn add_routes(edit router: http.Router<Text>) {
@@ -25,16 +26,16 @@ type Message = Text where 1 <= it.char_count() <= 1_000
 data NewAudience is Json { message: Message, to: Definition }
 data Receipt is Json, Row { id: Int, size: Int, frozen_at: Moment }
 
-// The lists and opt-outs are saved too, as they are now, so that the audience can still be
-// explained once they've changed.
+// The lists and opt-outs are saved too, as they are now, along with the directory's revision, so
+// that the audience can still be explained once they've changed.
 fn freeze(sender: Sender, edit tx: Tx, new: NewAudience) -> Created<Receipt> {
   catalog = stored_lists.catalog(edit tx, stored_lists.check_definition(edit tx, new.to))
-  ids = expansion.recipients(catalog, new.to)
+  ids = expansion.recipients(catalog, stored_attributes.directory(edit tx, catalog, new.to), new.to)
 
   receipt = row.required(tx.execute_one<Receipt>("""
-    insert into {access.audiences(sender)} (sender_id, message, size, sent_to, lists)
+    insert into {access.audiences(sender)} (sender_id, message, size, sent_to, lists, revision)
     values ({access.id_of(sender.caller)}, {new.message}, {ids.size},
-      {new.to.encode()}::json, {catalog.encode()}::json)
+      {new.to.encode()}::json, {catalog.encode()}::json, (select revision from {access.revision()}))
     returning id, size, frozen_at
     """))
   tx.execute("""

@@ -1,6 +1,7 @@
 // Some lists, along with all that they're made from, in an order that shows there's no circle.
 import graph
 import json { Json }
+import ./attributes { Attribute }
 import ./definitions { Definition, PersonId }
 
 pub data MailingList { name: Text, definition: Definition, opted_out: List<PersonId> }
@@ -23,7 +24,7 @@ pub spec fn has_name(lists: [MailingList], name: Str) -> Bool {
 // Whether the definition needs no other lists. An empty overlap isn't made from anything.
 pub spec fn is_made_from(definition: Definition, lists: [MailingList]) -> Bool {
   match definition {
-    :people(_) => true
+    :people(_) | :having(_) => true
     :list(name) => has_name(lists, name)
     :union(parts) => every part in parts { is_made_from(part, lists) }
     :overlap(parts) => parts.size > 0 and every part in parts { is_made_from(part, lists) }
@@ -46,7 +47,7 @@ pub proof fn more_lists_cover(definition: Definition, few: [MailingList], more: 
   claim is_made_from(definition, more)
 
   match definition {
-    :people(_) | :list(_) => {}
+    :people(_) | :having(_) | :list(_) => {}
     :union(parts) | :overlap(parts) => {
       prove every part in parts { is_made_from(part, more) } by {
         more_lists_cover(part, few, more)
@@ -167,13 +168,20 @@ fn uses_only(definition: Definition, names: Set<Text>, lists: ProofOnly<[Mailing
   claim result == is_made_from(definition, lists)
 
   match definition {
-    :people(_) => true
+    :people(_) | :having(_) => true
     :list(name) => names.has(name)
     :union(parts) => parts.all(part => uses_only(part, names, lists))
     :overlap(parts) => not parts.is_empty() and parts.all(part => uses_only(part, names, lists))
     :except(exclusion) =>
       uses_only(exclusion.from, names, lists) and uses_only(exclusion.without, names, lists)
   }
+}
+
+// Returns each value that one of the lists selects by.
+pub fn Catalog.selected(self) -> Set<Attribute> {
+  var selected = Set<Attribute>()
+  for list in @lists { list.definition.add_selected(edit selected) }
+  selected
 }
 
 pub fn Catalog.encode(self) -> Text {

@@ -1,6 +1,7 @@
 // Compares whom lists reach before and after an edit.
 import ./catalogs { Catalog, has_name }
 import ./definitions { Definition, ListName }
+import ./directories { Directory }
 import ./expansion
 import ./meaning {
   means_same, mentions, mentions_look_back, names_any, reaches, unaffected_means_same,
@@ -10,30 +11,40 @@ import ./packed_sets { PackedSet }
 pub data Change { list: ListName, joining: PackedSet, leaving: PackedSet }
 
 // Returns a change for the edited list, and then for each that's made from it, in order of name.
-pub fn between(before: Catalog, after: Catalog, edited: ListName) -> List<Change> {
+pub fn between(
+  before: Catalog,
+  after: Catalog,
+  directory: Directory,
+  edited: ListName,
+) -> List<Change> {
   require before.covers(:list(edited))
   proved require has_name(after.lists, edited)
   proved require every list in before.lists { list.name == edited or after.lists.has(list) }
   claim result.map(change => Text(change.list)) == affected_by(before, edited)
-  claim every change in result { is_exact(change, before, after) }
+  claim every change in result { is_exact(change, before, after, directory) }
 
   // Nobody joins or leaves a list that's left out.
   claim every name: ListName {
-    if has_name(before.lists, name) and is_changed(name, before, after) {
+    if has_name(before.lists, name) and is_changed(name, before, after, directory) {
       any change in result { change.list == name }
     }
   }
 
   names = affected_by(before, edited)
   prove every name: ListName {
-    if has_name(before.lists, name) and not names.has(name) { not is_changed(name, before, after) }
+    if has_name(before.lists, name) and not names.has(name) {
+      not is_changed(name, before, after, directory)
+    }
   } by {
-    prove every person: Int { means_same(before.lists, after.lists, :list(name), person) } by {
-      unaffected_means_same(before.lists, after.lists, names, :list(name), person)
+    prove every id: Int {
+      means_same(before.lists, after.lists, :list(name), directory.person(id))
+    } by {
+      unaffected_means_same(before.lists, after.lists, names, :list(name), directory.person(id))
     }
   }
 
-  (old_groups, new_groups) = (expansion.groups_of(before), expansion.groups_of(after))
+  (old_groups, new_groups) =
+    (expansion.groups_of(before, directory), expansion.groups_of(after, directory))
   names.map(name => Change {
     list: ListName(name),
     joining: difference(new_groups[name].reached, old_groups[name].reached),
@@ -41,9 +52,15 @@ pub fn between(before: Catalog, after: Catalog, edited: ListName) -> List<Change
   })
 }
 
-pub spec fn is_changed(name: ListName, before: Catalog, after: Catalog) -> Bool {
-  any person: Int {
-    reaches(before.lists, :list(name), person) != reaches(after.lists, :list(name), person)
+pub spec fn is_changed(
+  name: ListName,
+  before: Catalog,
+  after: Catalog,
+  directory: Directory,
+) -> Bool {
+  any id: Int {
+    reaches(before.lists, :list(name), directory.person(id))
+      != reaches(after.lists, :list(name), directory.person(id))
   }
 }
 
@@ -84,19 +101,24 @@ fn uses_any(definition: Definition, names: Set<Text>) -> Bool {
   claim result == any name in names { mentions(definition, name) }
 
   match definition {
-    :people(_) => false
+    :people(_) | :having(_) => false
     :list(name) => names.has(name)
     :union(parts) | :overlap(parts) => parts.any(part => uses_any(part, names))
     :except(exclusion) => uses_any(exclusion.from, names) or uses_any(exclusion.without, names)
   }
 }
 
-pub spec fn is_exact(change: Change, before: Catalog, after: Catalog) -> Bool {
-  every person: Int {
-    was_reached = reaches(before.lists, :list(change.list), person)
-    is_reached = reaches(after.lists, :list(change.list), person)
-    change.joining.has(person) == (is_reached and not was_reached)
-      and change.leaving.has(person) == (was_reached and not is_reached)
+pub spec fn is_exact(
+  change: Change,
+  before: Catalog,
+  after: Catalog,
+  directory: Directory,
+) -> Bool {
+  every id: Int {
+    was_reached = reaches(before.lists, :list(change.list), directory.person(id))
+    is_reached = reaches(after.lists, :list(change.list), directory.person(id))
+    change.joining.has(id) == (is_reached and not was_reached)
+      and change.leaving.has(id) == (was_reached and not is_reached)
   }
 }
 

@@ -1,5 +1,6 @@
 import random
 import tasks
+import ./attributes { Person }
 import ./catalogs { MailingList }
 import ./definitions { PersonId }
 import ./explanations
@@ -11,6 +12,7 @@ fn far_id(id: PersonId) -> PersonId { id * id * id / 8 }
 fn spread_out(definition: Definition) -> Definition {
   match definition {
     :people(ids) => :people(ids.map(id => far_id(id)))
+    :having(selection) => :having(selection)
     :list(name) => :list(name)
     :union(parts) => :union(parts.map(spread_out))
     :overlap(parts) => :overlap(parts.map(spread_out))
@@ -31,10 +33,13 @@ test "a list takes memory for its own people, and not for the whole directory" (
   to = spread_out(samples.random_definition(edit rng, lists.size))
   before = Catalog.of(lists)
   after = Catalog.redefined(lists, name_at(0), spread_out(samples.random_definition(edit rng, 0)))
+  people = samples.random_people(edit rng)
+    .map(person => Person { id: far_id(PersonId(person.id)), attributes: person.attributes })
+  directory = samples.directory_of(people)
 
   tasks.isolated(limits: tasks.Limits { memory: 4 << 20 }, () => {
-    _ = expansion.recipients(before, to)
-    _ = explanations.explain(before, to, 1_000_000)
-    _ = between(before, after, name_at(0))
+    _ = expansion.recipients(before, directory, to)
+    _ = explanations.explain(before, to, people[4])
+    _ = between(before, after, directory, name_at(0))
   })
 }

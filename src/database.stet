@@ -152,6 +152,12 @@ pub Migrations is db.Schema {
           and (new.person_id, new.since, new.attributes) = (old.person_id, old.since, old.attributes)
         """,
     ),
+
+    // An audience is explained by the attribute sets of its revision.
+    db.step(
+      "add_audience_revision",
+      "alter table audience add column revision bigint not null default 0",
+    ),
   ]
 }
 

@@ -1,5 +1,6 @@
 // What an owner writes to say who is in a list.
 import json { Json }
+import ./attributes { Attribute, AttributeName, AttributeValue }
 
 pub type PersonId = Size
 
@@ -18,8 +19,15 @@ pub type Definition =
   | union(List<Definition>)
   | overlap(List<Definition>)
   | except(Exclusion)
+  | having(Selection)
 
 pub data Exclusion { from: Definition, without: Definition }
+
+pub type Values = List<AttributeValue> where 1 <= it.size <= 100, "must have 1 to 100 values"
+
+// Everyone whose attribute has one of the values.
+pub data Selection { attribute: AttributeName, values: Values }
+
 pub Definition is Json { is_saved = true }
 
 // These limit one definition. Lists can be made from lists to any depth.
@@ -47,6 +55,7 @@ fn Outline.add(edit self, definition: Definition, level: Int) {
   @nesting = max(@nesting, level)
   match definition {
     :people(ids) => @people.extend(ids)
+    :having(_) => {}
     :list(name) => @lists.add(name)
     :union(parts) => for part in parts { @add(part, level + 1) }
     :overlap(parts) => {
@@ -56,6 +65,21 @@ fn Outline.add(edit self, definition: Definition, level: Int) {
     :except(exclusion) => {
       @add(exclusion.from, level + 1)
       @add(exclusion.without, level + 1)
+    }
+  }
+}
+
+// Adds each value that the definition itself selects by, even in an exclusion.
+pub fn Definition.add_selected(self, edit selected: Set<Attribute>) {
+  match self {
+    :people(_) | :list(_) => {}
+    :having(selection) => for value in selection.values {
+      selected.add(Attribute { name: selection.attribute, value })
+    }
+    :union(parts) | :overlap(parts) => for part in parts { part.add_selected(edit selected) }
+    :except(exclusion) => {
+      exclusion.from.add_selected(edit selected)
+      exclusion.without.add_selected(edit selected)
     }
   }
 }

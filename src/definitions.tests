@@ -19,8 +19,19 @@ test "what isn't a definition is refused" {
     `{"people":[-1]}`,
     `{"list":"a","people":[1]}`,
     `{"except":{"from":{"list":"a"}}}`,
+    `{"having":{"attribute":"office"}}`,
+    `{"having":{"attribute":"office","values":[]}}`,
+    `{"having":{"attribute":"office","values":[""]}}`,
+    `{"having":{"attribute":"office","values":["a\u0000"]}}`,
+    `{"having":{"attribute":"Office","values":["north"]}}`,
   )
   expect parse(text) fails json.Error { .. }
+}
+
+test "a selection takes up to 100 values, and is one part" {
+  start = `{"having":{"attribute":"office","values":["a"` + `,"b"`.repeat(99)
+  expect parse(start + "]}}").outline().parts == 1
+  expect parse(start + `,"c"]}}`) fails json.Error { .. }
 }
 
 fn nested(levels: Int) -> Definition {

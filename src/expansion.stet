@@ -2,6 +2,7 @@
 import bitset { BitSet }
 import ./catalogs { Catalog, MailingList, has_name, is_made_from }
 import ./definitions { Definition, ListName, PersonId }
+import ./directories { Directory }
 import ./meaning { belongs, reaches }
 import ./packed_sets { PackedSet }
 
@@ -12,19 +13,28 @@ data Group { members: BitSet, reached: BitSet }
 // How a list's group is kept, while others are worked out.
 pub data PackedGroup { members: PackedSet, reached: PackedSet }
 
-spec fn is_group_of(group: Group, lists: [MailingList], to: Definition) -> Bool {
-  every person: Int {
-    group.members.has(person) == belongs(lists, to, person)
-      and group.reached.has(person) == reaches(lists, to, person)
+spec fn is_group_of(
+  group: Group,
+  lists: [MailingList],
+  directory: Directory,
+  to: Definition,
+) -> Bool {
+  every id: Int {
+    group.members.has(id) == belongs(lists, to, directory.person(id))
+      and group.reached.has(id) == reaches(lists, to, directory.person(id))
   }
 }
 
-pub spec fn are_groups_of(groups: Map<Text, PackedGroup>, lists: [MailingList]) -> Bool {
+pub spec fn are_groups_of(
+  groups: Map<Text, PackedGroup>,
+  lists: [MailingList],
+  directory: Directory,
+) -> Bool {
   every name: ListName {
     if groups.get(name) is some(group) {
-      every person: Int {
-        group.members.has(person) == belongs(lists, :list(name), person)
-          and group.reached.has(person) == reaches(lists, :list(name), person)
+      every id: Int {
+        group.members.has(id) == belongs(lists, :list(name), directory.person(id))
+          and group.reached.has(id) == reaches(lists, :list(name), directory.person(id))
       }
     } else {
       not has_name(lists, name)
@@ -33,29 +43,31 @@ pub spec fn are_groups_of(groups: Map<Text, PackedGroup>, lists: [MailingList]) 
 }
 
 // Returns who gets a message that's sent to `to`, in order of id.
-pub fn recipients(catalog: Catalog, to: Definition) -> List<PersonId> {
+pub fn recipients(catalog: Catalog, directory: Directory, to: Definition) -> List<PersonId> {
   require catalog.covers(to)
   claim never panics except ["deep recursion"]
-  claim every person: PersonId { result.has(person) == reaches(catalog.lists, to, person) }
+  claim every id: PersonId {
+    result.has(id) == reaches(catalog.lists, to, directory.person(id))
+  }
 
   // Nobody is there twice.
   claim every i in 0..result.size {
     every j in 0..i { result[j] < result[i] }
   }
 
-  group_of(to, groups_of(catalog), proof_only(catalog.lists)).reached.list()
+  group_of(to, groups_of(catalog, directory), directory, proof_only(catalog.lists)).reached.list()
 }
 
 // Each list is expanded once, however many others are made from it.
-pub fn groups_of(catalog: Catalog) -> Map<Text, PackedGroup> {
-  claim are_groups_of(result, catalog.lists)
+pub fn groups_of(catalog: Catalog, directory: Directory) -> Map<Text, PackedGroup> {
+  claim are_groups_of(result, catalog.lists, directory)
 
   lists = catalog.lists
   var groups = Map<Text, PackedGroup>()
   for at, list in lists {
-    invariant are_groups_of(groups, lists[..at])
+    invariant are_groups_of(groups, lists[..at], directory)
 
-    var group = group_of(list.definition, groups, proof_only(lists[..at]))
+    var group = group_of(list.definition, groups, directory, proof_only(lists[..at]))
     group.reached.remove_all(BitSet.of(list.opted_out))
     groups[list.name] = PackedGroup {
       members: PackedSet.of(group.members),
@@ -69,15 +81,20 @@ pub fn groups_of(catalog: Catalog) -> Map<Text, PackedGroup> {
 fn group_of(
   definition: Definition,
   groups: Map<Text, PackedGroup>,
+  directory: Directory,
   lists: ProofOnly<[MailingList]>,
 ) -> Group {
-  proved require are_groups_of(groups, lists), is_made_from(definition, lists)
-  claim is_group_of(result, lists, definition)
+  proved require are_groups_of(groups, lists, directory), is_made_from(definition, lists)
+  claim is_group_of(result, lists, directory, definition)
 
   match definition {
     :people(ids) => {
       named = BitSet.of(ids)
       Group { members: named, reached: named }
+    }
+    :having(selection) => {
+      selected = directory.selected_by(selection)
+      Group { members: selected, reached: selected }
     }
     :list(name) => Group {
       members: groups[name].members.unpack(),
@@ -86,13 +103,14 @@ fn group_of(
     :union(parts) => {
       var group = Group { members: BitSet.new(), reached: BitSet.new() }
       for at, part in parts {
-        invariant every person: Int {
-          group.members.has(person) == (any done in parts[..at] { belongs(lists, done, person) })
-            and group.reached.has(person)
-              == (any done in parts[..at] { reaches(lists, done, person) })
+        invariant every id: Int {
+          group.members.has(id)
+              == (any done in parts[..at] { belongs(lists, done, directory.person(id)) })
+            and group.reached.has(id)
+              == (any done in parts[..at] { reaches(lists, done, directory.person(id)) })
         }
 
-        other = group_of(part, groups, lists)
+        other = group_of(part, groups, directory, lists)
         group.members.add_all(other.members)
         group.reached.add_all(other.reached)
       }
@@ -100,15 +118,16 @@ fn group_of(
       group
     }
     :overlap(parts) => {
-      var group = group_of(parts[0], groups, lists)
+      var group = group_of(parts[0], groups, directory, lists)
       for at in 1..parts.size {
-        invariant every person: Int {
-          group.members.has(person) == (every done in parts[..at] { belongs(lists, done, person) })
-            and group.reached.has(person)
-              == (every done in parts[..at] { reaches(lists, done, person) })
+        invariant every id: Int {
+          group.members.has(id)
+              == (every done in parts[..at] { belongs(lists, done, directory.person(id)) })
+            and group.reached.has(id)
+              == (every done in parts[..at] { reaches(lists, done, directory.person(id)) })
         }
 
-        other = group_of(parts[at], groups, lists)
+        other = group_of(parts[at], groups, directory, lists)
         group.members.retain_all(other.members)
         group.reached.retain_all(other.reached)
       }
@@ -116,8 +135,8 @@ fn group_of(
       group
     }
     :except(exclusion) => {
-      var group = group_of(exclusion.from, groups, lists)
-      excluded = group_of(exclusion.without, groups, lists).members
+      var group = group_of(exclusion.from, groups, directory, lists)
+      excluded = group_of(exclusion.without, groups, directory, lists).members
       group.members.remove_all(excluded)
       group.reached.remove_all(excluded)
       group

@@ -1,27 +1,31 @@
 import random
-import ./samples { everyone, list, model_has, name_at, office }
+import ./samples { directory_of, list, model_recipients, name_at, office }
+
+fn reached(catalog: Catalog, to: Definition) -> List<PersonId> {
+  recipients(catalog, Directory {}, to)
+}
 
 test "someone whom several lists lead to is there once" {
-  expect recipients(office(), :list("staff")) == [1, 2, 3, 4]
-  expect recipients(office(), :union([:people([3, 3]), :list("north")])) == [2, 3]
+  expect reached(office(), :list("staff")) == [1, 2, 3, 4]
+  expect reached(office(), :union([:people([3, 3]), :list("north")])) == [2, 3]
 }
 
 test "an exclusion leaves people out, and an overlap needs every part" {
-  expect recipients(office(), :list("employees")) == [1, 2, 3]
-  expect recipients(office(), :list("north-managers")) == [2]
+  expect reached(office(), :list("employees")) == [1, 2, 3]
+  expect reached(office(), :list("north-managers")) == [2]
 }
 
 test "an opt-out stops only what comes through that list" {
   catalog = office([("north", 2), ("north", 3)])
-  expect recipients(catalog, :list("north")) == []
-  expect recipients(catalog, :list("north-managers")) == []
-  expect recipients(catalog, :list("employees")) == [1, 2]  // Bo is a manager too.
-  expect recipients(office([("staff", 1)]), :list("managers")) == [1, 2]
+  expect reached(catalog, :list("north")) == []
+  expect reached(catalog, :list("north-managers")) == []
+  expect reached(catalog, :list("employees")) == [1, 2]  // Bo is a manager too.
+  expect reached(office([("staff", 1)]), :list("managers")) == [1, 2]
 }
 
 test "opting out of an excluded list doesn't let someone in" {
   catalog = office([("contractors", 1), ("contractors", 4)])
-  expect recipients(catalog, samples.except(:people([1, 4]), :list("contractors"))) == [1]
+  expect reached(catalog, samples.except(:people([1, 4]), :list("contractors"))) == [1]
 }
 
 test "a long chain whose routes double at each step is expanded" {
@@ -31,7 +35,7 @@ test "a long chain whose routes double at each step is expanded" {
     lists.push(list(name_at(i), :union([below, below])))
   }
 
-  expect recipients(Catalog.of(lists.reversed()), :list(name_at(1_999))) == [1]
+  expect reached(Catalog.of(lists.reversed()), :list(name_at(1_999))) == [1]
 }
 
 test "expansion agrees with following every route" (seed: u64) {
@@ -39,6 +43,7 @@ test "expansion agrees with following every route" (seed: u64) {
   var lists = samples.random_lists(edit rng)
   to = samples.random_definition(edit rng, lists.size)
   rng.shuffle(edit lists)
-  expect recipients(Catalog.of(lists), to)
-    == everyone.filter(person => model_has(lists, to, person))
+  people = samples.random_people(edit rng)
+  expect recipients(Catalog.of(lists), directory_of(people), to)
+    == model_recipients(lists, people, to)
 }

@@ -1,7 +1,8 @@
 // Says in words why a person is in or out.
 import json { Json }
+import ./attributes { Person }
 import ./catalogs { Catalog, MailingList, has_name, is_made_from, lists_are_covered }
-import ./definitions { Definition, ListName, PersonId }
+import ./definitions { Definition, ListName }
 import ./privacy { agree_on, lists_agree_on, own_catalog, own_definition }
 import ./standings { Standing, are_standings, is_standing, standing_in, standings_of }
 
@@ -15,14 +16,14 @@ pub data Explanation is Json {
 
 pub data ListExplanation is Json { list: Text, standing: Standing, because: List<Text> }
 
-pub fn explain(catalog: Catalog, to: Definition, person: PersonId) -> Explanation {
+pub fn explain(catalog: Catalog, to: Definition, person: Person) -> Explanation {
   require catalog.covers(to)
   claim never panics except ["deep recursion"]
   claim is_standing(result.standing, catalog.lists, to, person)
   claim every each in result.lists { is_right(each, catalog.lists, person) }
 
-  (own, own_to) = (own_catalog(catalog, person), own_definition(to, person))
-  proof privacy.agreeing_is_made_from(person, catalog.lists, own.lists, to, own_to)
+  (own, own_to) = (own_catalog(catalog, person.id), own_definition(to, person.id))
+  proof privacy.agreeing_is_made_from(person.id, catalog.lists, own.lists, to, own_to)
   proof privacy.agreeing_stands_alike(person, catalog.lists, own.lists, to, own_to)
   prove every name: ListName {
     privacy.stands_alike(person, catalog.lists, own.lists, :list(name), :list(name))
@@ -31,35 +32,36 @@ pub fn explain(catalog: Catalog, to: Definition, person: PersonId) -> Explanatio
   explain_own(own, own_to, person)
 }
 
-// No word of an explanation depends on who else is named in a list, or who else has opted out.
+// No word of an explanation depends on who else is named in a list, or who else has opted out. Nor
+// can it depend on their attributes, since `explain` is only given this person's.
 pub proof fn others_are_hidden(
   a: Catalog,
   b: Catalog,
   to_a: Definition,
   to_b: Definition,
-  person: PersonId,
+  person: Person,
 ) {
   require a.covers(to_a), b.covers(to_b)
-  require lists_agree_on(person, a.lists, b.lists), agree_on(person, to_a, to_b)
+  require lists_agree_on(person.id, a.lists, b.lists), agree_on(person.id, to_a, to_b)
   claim explain(a, to_a, person) == explain(b, to_b, person)
 
   privacy.own_lists_are_equal(
-    person,
+    person.id,
     a.lists,
     b.lists,
-    own_catalog(a, person).lists,
-    own_catalog(b, person).lists,
+    own_catalog(a, person.id).lists,
+    own_catalog(b, person.id).lists,
   )
   privacy.own_definitions_are_equal(
-    person,
+    person.id,
     to_a,
     to_b,
-    own_definition(to_a, person),
-    own_definition(to_b, person),
+    own_definition(to_a, person.id),
+    own_definition(to_b, person.id),
   )
 }
 
-fn explain_own(catalog: Catalog, to: Definition, person: PersonId) -> Explanation {
+fn explain_own(catalog: Catalog, to: Definition, person: Person) -> Explanation {
   proved require is_made_from(to, catalog.lists)
   claim is_standing(result.standing, catalog.lists, to, person)
   claim every each in result.lists { is_right(each, catalog.lists, person) }
@@ -83,14 +85,14 @@ fn explain_own(catalog: Catalog, to: Definition, person: PersonId) -> Explanatio
   }
 }
 
-pub spec fn is_right(entry: ListExplanation, lists: [MailingList], person: Int) -> Bool {
+pub spec fn is_right(entry: ListExplanation, lists: [MailingList], person: Person) -> Bool {
   has_name(lists, entry.list) and every name: ListName {
     if name == entry.list { is_standing(entry.standing, lists, :list(name), person) }
   }
 }
 
 type Explainer {
-  person: PersonId,
+  person: Person,
   standings: Map<Text, Standing>,
   all_lists: ProofOnly<[MailingList]>,
 }
@@ -107,7 +109,7 @@ fn Explainer.explain_list(self, list: MailingList, edit cited: Set<Text>) -> Lis
   claim result.list == list.name and result.standing == @standings[list.name]
 
   var because = @reasons(list.definition, "", edit cited)
-  if list.opted_out.has(@person) { because.push("they opted out of {list.name}") }
+  if list.opted_out.any(id => id == @person.id) { because.push("they opted out of {list.name}") }
   ListExplanation { list: list.name, standing: @standings[list.name], because }
 }
 
@@ -126,6 +128,12 @@ fn Explainer.reasons(self, definition: Definition, path: Str, edit cited: Set<Te
         "they aren't named in {place}"
       },
     ]
+    :having(selection) => {
+      own = @person.attributes.first_where(attribute => attribute.name == selection.attribute)
+        else return ["they have no {selection.attribute}"]
+      verb = if standing == :included { "selects" } else { "doesn't select" }
+      ["their {own.name} is {own.value}, which {place} {verb}"]
+    }
     :list(name) => {
       cited.add(name)
       [

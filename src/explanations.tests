@@ -1,8 +1,11 @@
 import random
-import ./samples { everyone, except, model_has, office }
+import ./attributes { Attribute }
+import ./samples { except, having, model_has, office }
 
-fn lines(catalog: Catalog, list: ListName, person: PersonId) -> List<Text> {
-  explain(catalog, :list(list), person).lists
+fn plain(id: Int) -> Person { Person { id, attributes: [] } }
+
+fn lines(catalog: Catalog, list: ListName, id: Int) -> List<Text> {
+  explain(catalog, :list(list), plain(id)).lists
     .map(each => "{each.list}: {each.standing}: {each.because.join("; ")}")
 }
 
@@ -33,15 +36,26 @@ test "an opt-out is traced to its list, and the other routes are ruled out" {
 
 test "an exclusion is named, even if the person opted out of the excluded list" {
   to = except(:union([:people([1]), :people([4])]), :list("contractors"))
-  expect explain(office(), to, 4).because
+  expect explain(office(), to, plain(4)).because
     == ["they are named in except.from.union[1]", "they are excluded (they are in contractors)"]
-  expect explain(office([("contractors", 4)]), to, 4).because[1]
+  expect explain(office([("contractors", 4)]), to, plain(4)).because[1]
     == "they are excluded (they are in contractors, but an opt-out stops its mail), and opting out doesn't lift an exclusion"
 }
 
-expect explain(office(), :union([]), 1).because == ["the definition is an empty union"]
+expect explain(office(), :union([]), plain(1)).because == ["the definition is an empty union"]
 
-fn model_standing(lists: [MailingList], to: Definition, person: PersonId) -> Standing {
+test "a selection gives the person's own value, and its place" {
+  person = Person { id: 9, attributes: [Attribute { name: "office", value: "south" }] }
+  to = except(:union([:people([1]), having("office", ["north", "south"])]), having("grade", ["a"]))
+  expect explain(office(), to, person).because == [
+    "their office is south, which except.from.union[1] selects",
+    "they aren't excluded (they have no grade)",
+  ]
+  expect explain(office(), having("office", ["South"]), person).because
+    == ["their office is south, which the definition doesn't select"]
+}
+
+fn model_standing(lists: [MailingList], to: Definition, person: Person) -> Standing {
   if model_has(lists, to, person) { return :included }
   if model_has(lists, to, person, heeds_opt_outs: false) { :opted_out } else { :left_out }
 }
@@ -50,7 +64,7 @@ test "each standing agrees with the model, and each list that's named is explain
   var rng = random.new(seed)
   lists = samples.random_lists(edit rng)
   to = samples.random_definition(edit rng, lists.size)
-  for person in everyone {
+  for person in samples.random_people(edit rng) {
     explanation = explain(Catalog.of(lists), to, person)
     expect explanation.standing == model_standing(lists, to, person)
     expect not explanation.because.is_empty()
@@ -82,7 +96,7 @@ fn places_in(definition: Definition, path: Str = "") -> List<(Text, Definition)>
 
 fn steps_into(definition: Definition) -> List<(Text, Definition)> {
   match definition {
-    :people(_) | :list(_) => []
+    :people(_) | :having(_) | :list(_) => []
     :union(parts) => List.filled_by(parts.size, i => ("union[{i}]", copy parts[i]))
     :overlap(parts) => List.filled_by(parts.size, i => ("overlap[{i}]", copy parts[i]))
     :except(exclusion) => [
@@ -92,7 +106,7 @@ fn steps_into(definition: Definition) -> List<(Text, Definition)> {
   }
 }
 
-// What the reasons have said about each list, and each place that names people.
+// What the reasons have said about each list, and each place that names or selects people.
 type Facts = Map<Text, Standing>
 
 // Returns the worst and the best standing that someone could have, for all that the facts say.
@@ -100,7 +114,7 @@ fn bounds(definition: Definition, path: Str, facts: Facts) -> (Int, Int) {
   inner = steps_into(definition).map(((step, part)) => bounds(part, "{path}.{step}", facts))
   (worst, best) = (inner.map(each => each.0), inner.map(each => each.1))
   match definition {
-    :people(_) => bounds_of(facts.get(places_in(definition, path)[0].0))
+    :people(_) | :having(_) => bounds_of(facts.get(places_in(definition, path)[0].0))
     :list(name) => bounds_of(facts.get(name))
     :union(_) => (worst.max() else 0, best.max() else 0)
     :overlap(_) => (worst.min() else 2, best.min() else 2)
@@ -140,7 +154,7 @@ fn read_reasons(
   because: [Text],
   definition: Definition,
   lists: [MailingList],
-  person: PersonId,
+  person: Person,
 ) -> Facts {
   places = Map.of_pairs(places_in(definition))
   var facts = Facts()
@@ -151,7 +165,7 @@ fn read_reasons(
       ("they aren't named in ", "", Standing.left_out),
     ] {
       place = between(reason, start, end) else continue
-      expect places[place] is :people(ids) and ids.has(person) == (said == :included)
+      expect places[place] is :people(ids) and ids.has(Size(person.id)) == (said == :included)
       facts[place] = said
       readings += 1
     }
@@ -188,6 +202,30 @@ fn read_reasons(
       readings += 1
     }
 
+    for place, part in places {
+      :having(selection) = part else continue
+      name = selection.attribute
+      for (verb, said) in [("selects", Standing.included), ("doesn't select", Standing.left_out)] {
+        value = between(reason, "their {name} is ", ", which {place} {verb}") else continue
+        expect person.attributes.has(Attribute { name, value })
+        expect selection.values.any(each => each == value) == (said == :included)
+        facts[place] = said
+        readings += 1
+      }
+    }
+
+    // This settles each place that selects by that attribute.
+    if reason.strip_prefix("they have no ") is some(name) {
+      expect person.attributes.all(attribute => attribute.name != name)
+      settled = places.filter_map((place, part) => {
+        if part is :having(selection) and selection.attribute == name { copy place } else { none }
+      })
+
+      expect not settled.is_empty()
+      for place in settled { facts[place] = :left_out }
+      readings += 1
+    }
+
     if between(reason, "", " is an empty union") is some(place) {
       expect places[place] == :union([])
       readings += 1
@@ -203,7 +241,7 @@ test "each reason is true, and together they settle the answer" (seed: u64) {
   var rng = random.new(seed)
   lists = samples.random_lists(edit rng)
   to = samples.random_definition(edit rng, lists.size, 3)
-  for person in everyone {
+  for person in samples.random_people(edit rng) {
     explanation = explain(Catalog.of(lists), to, person)
     facts = read_reasons(explanation.because, to, lists, person)
     expect bounds(to, "", facts) == bounds_of(explanation.standing)
@@ -211,7 +249,7 @@ test "each reason is true, and together they settle the answer" (seed: u64) {
     for entry in explanation.lists {
       list = lists.first_where(each => each.name == entry.list) else panic("there's no such list")
       opt_out = "they opted out of {list.name}"
-      expect entry.because.has(opt_out) == list.opted_out.has(person)
+      expect entry.because.has(opt_out) == list.opted_out.has(Size(person.id))
 
       others = entry.because.filter(reason => reason != opt_out)
       (worst, best) =

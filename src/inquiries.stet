@@ -5,9 +5,11 @@ import server/db { Tx }
 import server/http
 import server/verbs { Verbs }
 import ./access { Inquirer }
+import ./attributes { Person }
 import ./catalogs { Catalog }
 import ./definitions { Definition, ListName }
 import ./explanations { Explanation }
+import ./stored_attributes
 import ./stored_lists
 
 pub fn add_routes(edit router: http.Router<Text>) {
@@ -17,21 +19,23 @@ pub fn add_routes(edit router: http.Router<Text>) {
 
 fn explain_list(inquirer: Inquirer, edit tx: Tx, name: ListName) -> Explanation {
   stored_lists.check_exists(edit tx, name)
-  explanations.explain(stored_lists.catalog(edit tx, [name]), :list(name), inquirer.about)
+  person = Person.of(inquirer.about, stored_attributes.current(edit tx, inquirer.about))
+  explanations.explain(stored_lists.catalog(edit tx, [name]), :list(name), person)
 }
 
-data Basis is Row { sent_to: Text, lists: Text }
+data Basis is Row { sent_to: Text, lists: Text, revision: Int }
 
-// This goes by what was saved with the audience, and not by the lists as they are now.
+// This goes by what was saved with the audience, and not by the lists or attributes as they are
+// now.
 fn explain_audience(inquirer: Inquirer, edit tx: Tx, id: Int) -> Explanation {
   basis = error.found(
     tx.one<Basis>(
-      "select sent_to, lists from {access.audiences_to_explain(inquirer)} where id = {id}"
+      "select sent_to, lists, revision from {access.audiences_to_explain(inquirer)} where id = {id}"
     )
   )
   explanations.explain(
     Catalog.decode(basis.lists),
     Definition.decode(basis.sent_to),
-    inquirer.about,
+    Person.of(inquirer.about, stored_attributes.as_of(edit tx, inquirer, basis.revision)),
   )
 }

@@ -1,5 +1,7 @@
 import server/scenarios
-import ./scenes { add_list, add_user, admin, edit_list, request_audience, with_server }
+import ./scenes {
+  add_list, add_user, admin, edit_list, request_audience, set_attributes, with_server,
+}
 
 with scenarios
 
@@ -22,6 +24,27 @@ test "a list's explanation follows changes, and an audience's doesn't" {
     expect ann.client.get("/lists/staff/why/2").text_at("standing") == "left_out"
     expect sam.client.get("/audiences/1/why/3").body == then.body
     expect sam.client.get("/audiences/1/why/2").text_at("standing") == "included"
+  })
+}
+
+test "an audience is explained by the values that people had when it was frozen" {
+  with_server(() => {
+    offices = [`"north"`, `"south"`, "null", `"north"`]
+    for office in offices {
+      _ = set_attributes(1, `{"office":` + office + "}")
+      _ = request_audience(admin(), `{"having":{"attribute":"office","values":["north"]}}`)
+    }
+
+    ann = add_user("ann")
+    _ = set_attributes(ann.id, `{"office":"north"}`)
+    expect [1, 2, 3, 4].map(id => Text(admin().get("/audiences/{id}/why/1").text_at("because.0")))
+      == [
+        "their office is north, which the definition selects",
+        "their office is south, which the definition doesn't select",
+        "they have no office",
+        "their office is north, which the definition selects",
+      ]
+    expect ann.client.get("/audiences/4/why/2").text_at("because.0") == "they have no office"
   })
 }
 

@@ -2,15 +2,24 @@
 // slow and plain. `lists` is a catalog's, so a list's own definition looks only at earlier ones.
 part proofs/meaning
 
+import ./attributes { Person }
 import ./catalogs { MailingList, has_name, is_in_order, is_made_from, lists_are_covered }
-import ./definitions { Definition, ListName }
+import ./definitions { Definition, ListName, Selection }
+
+pub spec fn is_selected(selection: Selection, person: Person) -> Bool {
+  any attribute in person.attributes {
+    attribute.name == selection.attribute
+      and any value in selection.values { value == attribute.value }
+  }
+}
 
 // Whether the definitions lead to the person, whatever they've opted out of.
-pub spec fn belongs(lists: [MailingList], to: Definition, person: Int) -> Bool {
+pub spec fn belongs(lists: [MailingList], to: Definition, person: Person) -> Bool {
   decreases (lists.size, part_count(to))
 
   match to {
-    :people(ids) => any id in ids { id == person }
+    :people(ids) => any id in ids { id == person.id }
+    :having(selection) => is_selected(selection, person)
     :list(name) => {
       last = lists.last() else return false
       belongs(lists[..lists.size - 1], if last.name == name { last.definition } else { to }, person)
@@ -27,16 +36,17 @@ pub spec fn has_opted_out(list: MailingList, person: Int) -> Bool {
 }
 
 // Whether a message that's sent to `to` gets to the person.
-pub spec fn reaches(lists: [MailingList], to: Definition, person: Int) -> Bool {
+pub spec fn reaches(lists: [MailingList], to: Definition, person: Person) -> Bool {
   decreases (lists.size, part_count(to))
 
   match to {
-    :people(ids) => any id in ids { id == person }
+    :people(ids) => any id in ids { id == person.id }
+    :having(selection) => is_selected(selection, person)
     :list(name) => {
       last = lists.last() else return false
       earlier = lists[..lists.size - 1]
       if last.name != name { return reaches(earlier, to, person) }
-      not has_opted_out(last, person) and reaches(earlier, last.definition, person)
+      not has_opted_out(last, person.id) and reaches(earlier, last.definition, person)
     }
     :union(parts) => any part in parts { reaches(lists, part, person) }
     :overlap(parts) => every part in parts { reaches(lists, part, person) }
@@ -50,7 +60,7 @@ pub spec fn part_count(definition: Definition) -> Int {
   claim result >= 1
 
   match definition {
-    :people(_) | :list(_) => 1
+    :people(_) | :having(_) | :list(_) => 1
     :union(parts) | :overlap(parts) => 1 + parts.sum(part => part_count(part))
     :except(exclusion) => 1 + part_count(exclusion.from) + part_count(exclusion.without)
   }
@@ -63,7 +73,7 @@ spec fn draws_on(lists: [MailingList], to: Definition, source: Str) -> Bool {
   decreases (lists.size, part_count(to))
 
   match to {
-    :people(_) => false
+    :people(_) | :having(_) => false
     :list(name) => {
       last = lists.last() else return false
       earlier = lists[..lists.size - 1]
@@ -93,14 +103,14 @@ spec fn is_harmless(
   left: Str,
   who: Int,
   to: Definition,
-  person: Int,
+  person: Person,
 ) -> Bool {
   // It lifts no exclusion, and brings nobody more mail.
   if belongs(after, to, person) != belongs(before, to, person) { return false }
   if reaches(after, to, person) { return reaches(before, to, person) }
 
   // Only they lose any mail, and only mail that draws on that list.
-  not reaches(before, to, person) or (person == who and draws_on(before, to, left))
+  not reaches(before, to, person) or (person.id == who and draws_on(before, to, left))
 }
 
 pub proof fn opting_out_does_no_harm(
@@ -109,17 +119,19 @@ pub proof fn opting_out_does_no_harm(
   left: Str,
   who: Int,
   to: Definition,
-  person: Int,
+  person: Person,
 ) {
   require is_opt_out(before, after, left, who)
   decreases (before.size, part_count(to))
   claim is_harmless(before, after, left, who, to, person)
 
   // The list itself no longer reaches them.
-  claim if to is :list(name) and name == left and person == who { not reaches(after, to, person) }
+  claim if to is :list(name) and name == left and person.id == who {
+    not reaches(after, to, person)
+  }
 
   match to {
-    :people(_) => {}
+    :people(_) | :having(_) => {}
     :list(name) => if before.last() is some(last) {
       end = before.size - 1
       next = if last.name == name { last.definition } else { to }
@@ -140,29 +152,30 @@ pub proof fn opting_out_does_no_harm(
 // ## An opt-out stops just what comes only through that list
 
 // One way for mail to get to a person. It takes one part of a union, but all of an overlap's.
-spec type Route = named | through(Text, Route) | all_of(List<Route>)
+spec type Route = named | selected | through(Text, Route) | all_of(List<Route>)
 
 spec fn goes_through(route: Route, list: Str) -> Bool {
   match route {
-    :named => false
+    :named | :selected => false
     :through(name, rest) => name == list or goes_through(rest, list)
     :all_of(branches) => any branch in branches { goes_through(branch, list) }
   }
 }
 
 // Whether a message that's sent to `to` gets to the person by this route.
-spec fn is_route(route: Route, lists: [MailingList], to: Definition, person: Int) -> Bool {
+spec fn is_route(route: Route, lists: [MailingList], to: Definition, person: Person) -> Bool {
   decreases (lists.size, part_count(to))
 
   match to {
-    :people(ids) => route is :named and any id in ids { id == person }
+    :people(ids) => route is :named and any id in ids { id == person.id }
+    :having(selection) => route is :selected and is_selected(selection, person)
     :list(name) => {
       last = lists.last() else return false
       earlier = lists[..lists.size - 1]
       if last.name != name { return is_route(route, earlier, to, person) }
       :through(first, rest) = route else return false
       first == name
-        and not has_opted_out(last, person)
+        and not has_opted_out(last, person.id)
         and is_route(rest, earlier, last.definition, person)
     }
     :union(parts) => any part in parts { is_route(route, lists, part, person) }
@@ -180,10 +193,10 @@ pub proof fn opting_out_stops_just_that_list(
   before: [MailingList],
   after: [MailingList],
   left: Str,
-  who: Int,
+  who: Person,
   to: Definition,
 ) {
-  require is_opt_out(before, after, left, who)
+  require is_opt_out(before, after, left, who.id)
 
   // They lose all that reached them only through that list.
   claim if every route: Route {
@@ -214,7 +227,7 @@ pub proof fn opting_out_stops_just_that_list(
 // Whether the definition itself names this list, even in an exclusion.
 pub spec fn mentions(definition: Definition, list: Str) -> Bool {
   match definition {
-    :people(_) => false
+    :people(_) | :having(_) => false
     :list(name) => name == list
     :union(parts) | :overlap(parts) => any part in parts { mentions(part, list) }
     :except(exclusion) => mentions(exclusion.from, list) or mentions(exclusion.without, list)
@@ -229,7 +242,7 @@ pub spec fn means_same(
   lists: [MailingList],
   other_lists: [MailingList],
   to: Definition,
-  person: Int,
+  person: Person,
 ) -> Bool {
   belongs(lists, to, person) == belongs(other_lists, to, person)
     and reaches(lists, to, person) == reaches(other_lists, to, person)
@@ -240,18 +253,18 @@ pub spec fn follows_definition(
   lists: [MailingList],
   list: MailingList,
   name: ListName,
-  person: Int,
+  person: Person,
 ) -> Bool {
   belongs(lists, :list(name), person) == belongs(lists, list.definition, person)
     and reaches(lists, :list(name), person)
-      == (reaches(lists, list.definition, person) and not has_opted_out(list, person))
+      == (reaches(lists, list.definition, person) and not has_opted_out(list, person.id))
 }
 
 pub proof fn a_list_is_its_definition(
   lists: [MailingList],
   list: MailingList,
   name: ListName,
-  person: Int,
+  person: Person,
 ) {
   require is_in_order(lists), lists.has(list), list.name == name
   decreases lists.size
@@ -272,7 +285,7 @@ pub proof fn loading_makes_no_difference(
   few: [MailingList],
   more: [MailingList],
   to: Definition,
-  person: Int,
+  person: Person,
 ) {
   require is_in_order(few), is_in_order(more), is_made_from(to, few)
   require every list in few { more.has(list) }

@@ -9,6 +9,7 @@ import ./access { Organizer }
 import ./definitions { ListName }
 import ./expansion
 import ./people { Contact }
+import ./stored_attributes
 import ./stored_lists
 
 pub fn add_routes(edit router: http.Router<Text>) {
@@ -46,6 +47,8 @@ fn list_recipients(
   paging: owned.Wanted<1_000>,
 ) -> Page<Contact> {
   stored_lists.check_exists(edit tx, name)
-  ids = expansion.recipients(stored_lists.catalog(edit tx, [name]), :list(name))
+  catalog = stored_lists.catalog(edit tx, [name])
+  directory = stored_attributes.directory(edit tx, catalog, :list(name))
+  ids = expansion.recipients(catalog, directory, :list(name))
   tx.page<Contact>(access.directory(organizer).where("id = any({ids})"), "id", paging.page())
 }

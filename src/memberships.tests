@@ -1,5 +1,5 @@
 import server/scenarios
-import ./scenes { add_list, add_user, edit_list, reached_by, with_server }
+import ./scenes { add_list, add_user, edit_list, reached_by, set_attributes, with_server }
 
 with scenarios
 
@@ -46,5 +46,22 @@ test "a list's recipients come in pages, and only for an organizer" {
     expect bo.client.get("/lists/news/recipients").status() == 403
     expect ann.client.get("/lists/olds/recipients").status() == 404
     expect bo.client.put("/lists/olds/opt-out", "").status() == 404
+  })
+}
+
+test "being selected is a route of its own, and no change of attributes undoes an opt-out" {
+  with_server(() => {
+    ann = add_user("ann")
+    north = `{"having":{"attribute":"office","values":["north"]}}`
+    _ = add_list("north", ann, north)
+    _ = add_list("news", ann, `{"union":[{"list":"north"},` + north + "]}")
+    expect reached_by("news") == []
+
+    _ = ann.client.put("/lists/north/opt-out", "")
+    for office in [`"north"`, "null", `"north"`] {
+      expect set_attributes(ann.id, `{"office":` + office + "}").status() == 204
+    }
+
+    expect reached_by("north") == [] and reached_by("news") == [ann.id]
   })
 }

@@ -1,13 +1,15 @@
-// Runs random edits, opt-outs and sends on both the server and the slow model in samples.tests.
+// Runs random edits, opt-outs, changes of attributes and sends on both the server and the slow
+// model in samples.tests.
 import json
 import random
 import server/scenarios { Reply, kill, start }
+import ./attributes { Attribute, AttributeChanges, Person }
 import ./catalogs { MailingList }
 import ./definitions { Definition, PersonId }
-import ./samples { everyone, model_has, name_at }
+import ./samples { attribute_names, attribute_values, everyone, model_recipients, name_at }
 import ./scenes {
-  User, add_list, admin, edit_list, ids_in, preview_edit, reached_by, request_audience, with_server,
-  with_token,
+  User, add_list, admin, edit_list, ids_in, preview_edit, reached_by, request_audience,
+  set_attributes, with_server, with_token,
 }
 
 with scenarios
@@ -17,7 +19,7 @@ const list_count = 4
 // Whether following `definition` comes to the list called `name`.
 fn leads_to(lists: [MailingList], definition: Definition, name: Str) -> Bool {
   match definition {
-    :people(_) => false
+    :people(_) | :having(_) => false
     :list(next) => next == name
       or lists.any(each => each.name == next and leads_to(lists, each.definition, name))
     :union(parts) | :overlap(parts) => parts.any(part => leads_to(lists, part, name))
@@ -26,11 +28,13 @@ fn leads_to(lists: [MailingList], definition: Definition, name: Str) -> Bool {
   }
 }
 
-fn model_recipients(lists: [MailingList], to: Definition) -> List<PersonId> {
-  everyone.filter(person => model_has(lists, to, person))
-}
-
-fn check_preview(shown: Reply, before: [MailingList], after: [MailingList], edited: Int) {
+fn check_preview(
+  shown: Reply,
+  before: [MailingList],
+  after: [MailingList],
+  people: [Person],
+  edited: Int,
+) {
   others = List
     .filled_by(list_count, i => name_at(i))
     .filter(name => name != name_at(edited) and leads_to(before, :list(name), name_at(edited)))
@@ -38,7 +42,8 @@ fn check_preview(shown: Reply, before: [MailingList], after: [MailingList], edit
 
   var changed = Set<PersonId>()
   for i, name in [name_at(edited)] + others {
-    (was, now) = (model_recipients(before, :list(name)), model_recipients(after, :list(name)))
+    (was, now) =
+      (model_recipients(before, people, :list(name)), model_recipients(after, people, :list(name)))
     expect shown.text_at("lists.{i}.list") == name
     (joining, leaving) = (now.filter(id => not was.has(id)), was.filter(id => not now.has(id)))
     expect shown.json_at("lists.{i}.joining") == json.encode(joining)
@@ -52,7 +57,13 @@ fn check_preview(shown: Reply, before: [MailingList], after: [MailingList], edit
   for i, id in changed.keys().sorted() { expect shown.int_at("people.{i}.id") == id }
 }
 
-fn edit_both(edit lists: List<MailingList>, owner: User, at: Int, definition: Definition) {
+fn edit_both(
+  edit lists: List<MailingList>,
+  people: [Person],
+  owner: User,
+  at: Int,
+  definition: Definition,
+) {
   name = name_at(at)
   version = owner.client.get("/lists/{name}").int_at("version")
   shown = preview_edit(owner, name, definition.encode())
@@ -65,7 +76,7 @@ fn edit_both(edit lists: List<MailingList>, owner: User, at: Int, definition: De
   before = copy lists
   lists[at].definition = definition
   expect saved.status() == 200
-  check_preview(shown, before, lists, at)
+  check_preview(shown, before, lists, people, at)
 }
 
 fn toggle_opt_out(edit list: MailingList, user: User) {
@@ -77,6 +88,29 @@ fn toggle_opt_out(edit list: MailingList, user: User) {
     expect user.client.put(path, "").status() == 204
     list.opted_out.push(user.id)
   }
+}
+
+fn random_changes(edit rng: random.Rng) -> AttributeChanges {
+  var changes = AttributeChanges()
+  for name in attribute_names {
+    if rng.below(3) > 0 {
+      changes[name] = attribute_values.get(rng.below(4)).map(value => copy value)
+    }
+  }
+
+  changes
+}
+
+fn model_change(edit person: Person, changes: AttributeChanges) {
+  for name, change in changes {
+    person.attributes.retain(attribute => attribute.name != name)
+    if change is some(value) { person.attributes.push(Attribute { name, value }) }
+  }
+}
+
+fn change_both(edit person: Person, changes: AttributeChanges) {
+  expect set_attributes(person.id, json.encode(changes)).status() == 204
+  model_change(edit person, changes)
 }
 
 data Sent { id: Int, recipients: List<PersonId>, explanations: List<Text> }
@@ -113,13 +147,17 @@ test "the server agrees with the model" {
         expect add_list(list.name, users[1], list.definition.encode()).status() == 201
       }
 
+      var people = everyone.map(id => Person { id, attributes: [] })
+      for edit person in people { change_both(edit person, random_changes(edit rng)) }
+
       var sent = List<Sent>()
-      for _ in 0..30 {
+      for _ in 0..42 {
         at = rng.below(list_count)
-        match rng.below(5) {
-          0 => edit_both(edit lists, users[1], at, samples.random_definition(edit rng, at))
+        match rng.below(7) {
+          0 => edit_both(edit lists, people, users[1], at, samples.random_definition(edit rng, at))
           1 => edit_both(
             edit lists,
+            people,
             users[1],
             at,
             samples.random_definition(edit rng, list_count, 1),
@@ -129,15 +167,19 @@ test "the server agrees with the model" {
             id = request_audience(admin(), to.encode()).int_at("id")
             sent.push(Sent {
               id,
-              recipients: model_recipients(lists, to),
+              recipients: model_recipients(lists, people, to),
               explanations: explanations_of(id, users),
             })
+          }
+          3 | 4 => {
+            who = rng.below(people.size)
+            change_both(edit people[who], random_changes(edit rng))
           }
           else => toggle_opt_out(edit lists[at], users[rng.below(users.size)])
         }
 
         for i in 0..list_count {
-          expect reached_by(name_at(i)) == model_recipients(lists, :list(name_at(i)))
+          expect reached_by(name_at(i)) == model_recipients(lists, people, :list(name_at(i)))
         }
       }
 

@@ -8,9 +8,11 @@ import ./access { ListOwner }
 import ./catalogs { Catalog, Circle, has_name }
 import ./changes { Change }
 import ./definitions { Definition, ListName, PersonId }
+import ./directories { Directory }
 import ./packed_sets { PackedSet }
 import ./people { Contact }
 import ./refusals
+import ./stored_attributes
 import ./stored_lists
 
 pub fn add_routes(edit router: http.Router<Text>) {
@@ -45,7 +47,8 @@ fn preview(owner: ListOwner, edit tx: Tx, proposal: Proposal, paging: Paging) ->
     fail refusals.circular(circle)
   }
 
-  lists = pages(before, after, owner.list, paging)
+  directory = stored_attributes.directory(edit tx, before, proposal.definition)
+  lists = pages(before, after, directory, owner.list, paging)
 
   var shown = Set<PersonId>()
   for list in lists { shown.extend(list.joining + list.leaving) }
@@ -61,20 +64,26 @@ fn preview(owner: ListOwner, edit tx: Tx, proposal: Proposal, paging: Paging) ->
 }
 
 // Returns a page of each change that's asked for, and no others.
-fn pages(before: Catalog, after: Catalog, edited: ListName, paging: Paging) -> List<ListPreview> {
+fn pages(
+  before: Catalog,
+  after: Catalog,
+  directory: Directory,
+  edited: ListName,
+  paging: Paging,
+) -> List<ListPreview> {
   require before.covers(:list(edited))
   proved require has_name(after.lists, edited)
   proved require every list in before.lists { list.name == edited or after.lists.has(list) }
-  claim every change in changes.between(before, after, edited) {
+  claim every change in changes.between(before, after, directory, edited) {
     if paging.wants(change.list) {
       any page in result { is_page_of(page, change, paging) }
     }
   }
 
   claim result.size
-    == changes.between(before, after, edited).count(change => paging.wants(change.list))
+    == changes.between(before, after, directory, edited).count(change => paging.wants(change.list))
 
-  changes.between(before, after, edited)
+  changes.between(before, after, directory, edited)
     .filter(change => paging.wants(change.list))
     .map(change => page_of(change, paging))
 }

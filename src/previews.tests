@@ -1,6 +1,6 @@
 import random
 import server/scenarios
-import ./samples { everyone, model_has, name_at }
+import ./samples { model_recipients, name_at }
 import ./scenes { add_list, add_user, edit_list, preview_edit, reached_by, with_server }
 
 with scenarios
@@ -64,15 +64,17 @@ test "following a list's pages gives each change once, and as many as its counts
   at = rng.below(before.lists.size)
   after = Catalog.redefined(before.lists, name_at(at), samples.random_definition(edit rng, at))
   limit = PageSize(1 + rng.below(3))
+  people = samples.random_people(edit rng)
+  directory = samples.directory_of(people)
 
-  for first in pages(before, after, name_at(at), Paging { limit }) {
+  for first in pages(before, after, directory, name_at(at), Paging { limit }) {
     list = ListName(first.list)
-    was = everyone.filter(id => model_has(before.lists, :list(list), id))
-    now = everyone.filter(id => model_has(after.lists, :list(list), id))
+    was = model_recipients(before.lists, people, :list(list))
+    now = model_recipients(after.lists, people, :list(list))
 
     var joining = copy first.joining, leaving = copy first.leaving, next = first.next
     while next is some(last) {
-      [page] = pages(before, after, name_at(at), Paging { after: last, limit, list })
+      [page] = pages(before, after, directory, name_at(at), Paging { after: last, limit, list })
         else panic("one list was asked for")
       joining += page.joining
       leaving += page.leaving

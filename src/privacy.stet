@@ -2,6 +2,7 @@
 // can't give away who else is in a list, or who else has opted out.
 part proofs/privacy
 
+import ./attributes { Person }
 import ./catalogs { Catalog, MailingList, is_in_order, is_made_from }
 import ./definitions { Definition, Exclusion, PersonId }
 import ./meaning { belongs, has_opted_out, part_count, reaches }
@@ -11,6 +12,7 @@ pub spec fn agree_on(person: Int, a: Definition, b: Definition) -> Bool {
   match a {
     :people(ids) => b is :people(others)
       and (any id in ids { id == person }) == (any id in others { id == person })
+    :having(selection) => b is :having(other) and selection == other
     :list(name) => b is :list(other) and name == other
     :union(parts) => b is :union(others)
       and parts.size == others.size
@@ -40,7 +42,7 @@ spec fn is_just(person: Int, ids: [PersonId]) -> Bool {
 pub spec fn names_just(person: Int, definition: Definition) -> Bool {
   match definition {
     :people(ids) => is_just(person, ids)
-    :list(_) => true
+    :having(_) | :list(_) => true
     :union(parts) | :overlap(parts) => every part in parts { names_just(person, part) }
     :except(exclusion) =>
       names_just(person, exclusion.from) and names_just(person, exclusion.without)
@@ -53,7 +55,7 @@ pub spec fn lists_name_just(person: Int, lists: [MailingList]) -> Bool {
   }
 }
 
-pub fn own_catalog(catalog: Catalog, person: PersonId) -> Catalog {
+pub fn own_catalog(catalog: Catalog, person: Int) -> Catalog {
   claim lists_agree_on(person, catalog.lists, result.lists)
     and lists_name_just(person, result.lists)
 
@@ -67,11 +69,12 @@ pub fn own_catalog(catalog: Catalog, person: PersonId) -> Catalog {
   Catalog.of_sorted(lists) else panic("leaving people out doesn't change the order")
 }
 
-pub fn own_definition(definition: Definition, person: PersonId) -> Definition {
+pub fn own_definition(definition: Definition, person: Int) -> Definition {
   claim agree_on(person, definition, result) and names_just(person, result)
 
   match definition {
     :people(ids) => :people(own_ids(ids, person))
+    :having(selection) => :having(selection)
     :list(name) => :list(name)
     :union(parts) => :union(parts.map(part => own_definition(part, person)))
     :overlap(parts) => :overlap(parts.map(part => own_definition(part, person)))
@@ -82,6 +85,6 @@ pub fn own_definition(definition: Definition, person: PersonId) -> Definition {
   }
 }
 
-fn own_ids(ids: [PersonId], person: PersonId) -> List<PersonId> {
-  if ids.has(person) { [person] } else { [] }
+fn own_ids(ids: [PersonId], person: Int) -> List<PersonId> {
+  if ids.first_where(id => id == person) is some(id) { [id] } else { [] }
 }

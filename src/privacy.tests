@@ -1,8 +1,11 @@
-// Who is in a list, and who has opted out, is private. Each test plays a scene with and without a
-// secret about Cy, and then has a member try every route. They must be sent the same bytes in both.
+// Who is in a list, who has opted out, and what attributes they have are private. Each test plays a
+// scene with and without a secret about Cy, and then has a member try every route. They must be
+// sent the same bytes in both.
 import server/scenarios { anonymous }
 import server/two_worlds
-import ./scenes { User, add_list, add_user, admin, edit_list, request_audience, with_server }
+import ./scenes {
+  User, add_list, add_user, admin, edit_list, request_audience, set_attributes, with_server,
+}
 
 with scenarios
 
@@ -80,6 +83,25 @@ test "a member can't tell whom else a message was sent to" {
         () => request_audience(admin(), `{"people":[2,4]}`),
         () => request_audience(admin(), `{"people":[]}`),
       )
+      worlds.also_get(explanations())
+    },
+  )
+}
+
+test "a member can't tell what attributes anyone else has" {
+  set_time_limit(5m)
+  two_worlds.run(
+    scene => with_server(scene),
+    worlds => {
+      office = set_up()
+      _ = edit_list(office.ann, "north", `{"having":{"attribute":"office","values":["north"]}}`)
+      _ = worlds.secretly(
+        owner: admin(),
+        outsiders: [office.bo.client, anonymous()],
+        () => set_attributes(office.cy.id, `{"office":"north","grade":"manager"}`),
+      )
+      _ = set_attributes(office.bo.id, `{"office":"north"}`)
+      _ = request_audience(admin(), `{"list":"staff"}`)
       worlds.also_get(explanations())
     },
   )

@@ -1,7 +1,11 @@
 // Small catalogs for the tests, and a slow model that they compare with.
+import bitset { BitSet }
 import random
+import ./attributes { Attribute, AttributeName, AttributeValue, Attributes, Person }
 import ./catalogs { Catalog, MailingList }
-import ./definitions { Definition, Exclusion, ListName, PersonId }
+import ./definitions { Definition, Exclusion, ListName, PersonId, Selection, Values }
+import ./directories { Directory }
+import ./packed_sets { PackedSet }
 
 pub fn list(name: Str, definition: Definition, opted_out: List<PersonId> = []) -> MailingList {
   MailingList { name, definition, opted_out }
@@ -9,6 +13,10 @@ pub fn list(name: Str, definition: Definition, opted_out: List<PersonId> = []) -
 
 pub fn except(from: Definition, without: Definition) -> Definition {
   :except(Exclusion { from, without })
+}
+
+pub fn having(attribute: AttributeName, values: Values) -> Definition {
+  :having(Selection { attribute, values })
 }
 
 // These fall on both sides of a bit set's words.
@@ -20,10 +28,48 @@ fn some_people(edit rng: random.Rng, one_in: Size) -> List<PersonId> {
   everyone.filter(_ => rng.below(one_in) == 0)
 }
 
+// Each attribute can have each value, and two values differ only in case.
+pub const attribute_names: List<AttributeName> = ["office", "team"]
+pub const attribute_values: List<AttributeValue> = ["north", "North", "é \"2\""]
+
+// Each of `everyone`, with some attributes.
+pub fn random_people(edit rng: random.Rng) -> List<Person> {
+  everyone.map(id => {
+    var own = Attributes()
+    for name in attribute_names {
+      if attribute_values.get(rng.below(4)) is some(value) { own[name] = value }
+    }
+
+    Person.of(id, own)
+  })
+}
+
+pub fn directory_of(people: [Person]) -> Directory {
+  var holders = Map<Attribute, PackedSet>()
+  for attribute in people.flat_map(person => copy person.attributes) {
+    ids = people.filter(person => person.attributes.has(attribute)).map(person => Size(person.id))
+    holders[attribute] = PackedSet.of(BitSet.of(ids))
+  }
+
+  Directory { holders }
+}
+
+fn random_selection(edit rng: random.Rng) -> Definition {
+  values = List.filled_by(1 + rng.below(2), _ => copy attribute_values[rng.below(3)])
+  having(attribute_names[rng.below(2)], Values(values))
+}
+
 // It may be made from the first `list_count` lists.
 pub fn random_definition(edit rng: random.Rng, list_count: Size, levels: Int = 2) -> Definition {
   kind = rng.below(if levels == 0 { 3 } else { 7 })
-  if kind == 0 or (kind < 3 and list_count == 0) { return :people(some_people(edit rng, 2)) }
+  if kind == 0 or (kind < 3 and list_count == 0) {
+    return if rng.below(2) == 0 {
+      :people(some_people(edit rng, 2))
+    } else {
+      random_selection(edit rng)
+    }
+  }
+
   if kind < 3 { return :list(name_at(rng.below(list_count))) }
 
   if kind == 6 and rng.below(8) == 0 { return :union([]) }
@@ -47,14 +93,17 @@ pub fn random_lists(edit rng: random.Rng, count: Size = 6) -> List<MailingList> 
 pub fn model_has(
   lists: [MailingList],
   to: Definition,
-  person: Int,
+  person: Person,
   heeds_opt_outs: Bool = true,
 ) -> Bool {
   match to {
-    :people(ids) => ids.any(id => id == person)
+    :people(ids) => ids.any(id => id == person.id)
+    :having(selection) => selection.values.any(value => {
+      person.attributes.has(Attribute { name: selection.attribute, value })
+    })
     :list(name) => lists.any(each => {
       each.name == name
-        and not (heeds_opt_outs and each.opted_out.any(id => id == person))
+        and not (heeds_opt_outs and each.opted_out.any(id => id == person.id))
         and model_has(lists, each.definition, person, heeds_opt_outs)
     })
     :union(parts) => parts.any(part => model_has(lists, part, person, heeds_opt_outs))
@@ -62,6 +111,10 @@ pub fn model_has(
     :except(exclusion) => model_has(lists, exclusion.from, person, heeds_opt_outs)
       and not model_has(lists, exclusion.without, person, false)
   }
+}
+
+pub fn model_recipients(lists: [MailingList], people: [Person], to: Definition) -> List<PersonId> {
+  people.filter(person => model_has(lists, to, person)).map(person => PersonId(person.id))
 }
 
 // Ann (1) and Bo (2) are managers, Bo and Cy (3) are in the north, and Di (4) is a contractor.

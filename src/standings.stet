@@ -1,7 +1,8 @@
 // Works out where one person stands with each list, which is what an explanation is made from.
 import json { Json }
+import ./attributes { Person }
 import ./catalogs { MailingList, has_name, is_in_order, is_made_from }
-import ./definitions { Definition, ListName, PersonId }
+import ./definitions { Definition, ListName }
 import ./meaning { belongs, reaches }
 
 // Someone is `opted_out` if they would be included, but for their opt-outs.
@@ -12,7 +13,7 @@ pub spec fn is_standing(
   standing: Standing,
   lists: [MailingList],
   to: Definition,
-  person: Int,
+  person: Person,
 ) -> Bool {
   (standing == :included) == reaches(lists, to, person)
     and (standing != :left_out) == belongs(lists, to, person)
@@ -21,7 +22,7 @@ pub spec fn is_standing(
 pub spec fn are_standings(
   standings: Map<Text, Standing>,
   lists: [MailingList],
-  person: Int,
+  person: Person,
 ) -> Bool {
   every name: ListName {
     if standings.get(name) is some(standing) {
@@ -32,7 +33,7 @@ pub spec fn are_standings(
   }
 }
 
-pub fn standings_of(lists: [MailingList], person: PersonId) -> Map<Text, Standing> {
+pub fn standings_of(lists: [MailingList], person: Person) -> Map<Text, Standing> {
   proved require is_in_order(lists)
   claim never panics except ["deep recursion"]
   claim are_standings(result, lists, person)
@@ -40,7 +41,7 @@ pub fn standings_of(lists: [MailingList], person: PersonId) -> Map<Text, Standin
   var standings = Map<Text, Standing>()
   for at, list in lists {
     standing = standing_in(list.definition, standings, person, proof_only(lists[..at]))
-    is_stopped = standing == :included and list.opted_out.has(person)
+    is_stopped = standing == :included and list.opted_out.any(id => id == person.id)
     standings[list.name] = if is_stopped { :opted_out } else { standing }
   }
 
@@ -50,7 +51,7 @@ pub fn standings_of(lists: [MailingList], person: PersonId) -> Map<Text, Standin
 pub fn standing_in(
   definition: Definition,
   standings: Map<Text, Standing>,
-  person: PersonId,
+  person: Person,
   lists: ProofOnly<[MailingList]>,
 ) -> Standing {
   proved require are_standings(standings, lists, person), is_made_from(definition, lists)
@@ -58,7 +59,15 @@ pub fn standing_in(
   claim is_standing(result, lists, definition, person)
 
   match definition {
-    :people(ids) => if ids.has(person) { :included } else { :left_out }
+    :people(ids) => if ids.any(id => id == person.id) { :included } else { :left_out }
+    :having(selection) => {
+      is_selected = person.attributes.any(attribute => {
+        attribute.name == selection.attribute
+          and selection.values.any(value => value == attribute.value)
+      })
+
+      if is_selected { :included } else { :left_out }
+    }
     :list(name) => standings[name]
     :union(parts) => {
       var best = Standing.left_out

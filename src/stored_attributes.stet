@@ -1,19 +1,55 @@
 // Takes people's attributes to and from the database. Each change makes a new revision of the
 // directory, and what it replaces is kept.
+import bitset { BitSet }
 import json { AsText }
 import sql { Row }
 import server/db { Tx }
 import server/http { Staff }
 import server/row
-import ./access
-import ./attributes { Attributes }
-import ./definitions { PersonId }
+import ./access { Inquirer }
+import ./attributes { Attribute, Attributes }
+import ./catalogs { Catalog }
+import ./definitions { Definition, PersonId }
+import ./directories { Directory }
+import ./packed_sets { PackedSet }
 
 pub fn current(edit tx: Tx, id: Int) -> Attributes {
   stored = tx.one<AsText<Attributes>>(
     "select attributes from {access.current_attributes()} where person_id = {id}"
   )
   if stored is some(found) { found.value } else { Attributes() }
+}
+
+// Returns the attributes that the person who's asked about had at that revision.
+pub fn as_of(edit tx: Tx, inquirer: Inquirer, revision: Int) -> Attributes {
+  stored = tx.one<AsText<Attributes>>("""
+    select attributes from {access.attribute_sets_to_explain(inquirer)}
+    where since <= {revision} order by since desc limit 1
+    """)
+  if stored is some(found) { found.value } else { Attributes() }
+}
+
+data Holders is Row { attribute: Attribute, ids: List<PersonId> }
+
+// Returns who now has each value that these lists or `other` select by.
+pub fn directory(edit tx: Tx, catalog: Catalog, other: Definition) -> Directory {
+  var selected = catalog.selected()
+  other.add_selected(edit selected)
+  if selected.is_empty() { return Directory {} }
+
+  // Postgres looks a value up in this object, where a join might compare it with each.
+  var wanted = Map<Text, Map<Text, Bool>>()
+  for attribute in selected {
+    wanted.get_or_insert(attribute.name, Map())[attribute.value] = true
+  }
+
+  rows = tx.all<Holders>("""
+    select name, attributes ->> name as value, array_agg(person_id) as ids
+    from {access.current_attributes()}, unnest({wanted.keys()}::text[]) as selected (name)
+    where (select {AsText(wanted)}::jsonb) #> array[name, attributes ->> name] is not null
+    group by 1, 2
+    """)
+  Directory { holders: Map.of(rows, row => (copy row.attribute, PackedSet.of(BitSet.of(row.ids)))) }
 }
 
 // The counter stays locked until the commit, so revisions are committed in order.

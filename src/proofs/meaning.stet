@@ -2,11 +2,12 @@
 part of meaning
 
 // A route to the person, if there's any.
-spec fn some_route(lists: [MailingList], to: Definition, person: Int) -> Route {
+spec fn some_route(lists: [MailingList], to: Definition, person: Person) -> Route {
   decreases (lists.size, part_count(to), 0)
 
   match to {
     :people(_) => :named
+    :having(_) => :selected
     :list(name) => {
       last = lists.last() else return :named
       earlier = lists[..lists.size - 1]
@@ -22,7 +23,7 @@ spec fn some_route(lists: [MailingList], to: Definition, person: Int) -> Route {
   }
 }
 
-spec fn some_routes(lists: [MailingList], parts: [Definition], person: Int) -> [Route] {
+spec fn some_routes(lists: [MailingList], parts: [Definition], person: Person) -> [Route] {
   decreases (lists.size, parts.sum(part => part_count(part)), 1)
   claim result.size == parts.size
   claim every i in 0..parts.size { result[i] == some_route(lists, parts[i], person) }
@@ -35,10 +36,10 @@ proof fn remaining_route_avoids(
   before: [MailingList],
   after: [MailingList],
   left: Str,
-  who: Int,
+  who: Person,
   to: Definition,
 ) {
-  require is_opt_out(before, after, left, who)
+  require is_opt_out(before, after, left, who.id)
   decreases (before.size, part_count(to))
   claim if reaches(after, to, who) {
     is_route(some_route(after, to, who), before, to, who)
@@ -46,7 +47,7 @@ proof fn remaining_route_avoids(
   }
 
   match to {
-    :people(_) => {}
+    :people(_) | :having(_) => {}
     :list(name) => if before.last() is some(last) {
       end = before.size - 1
       next = if last.name == name { last.definition } else { to }
@@ -64,7 +65,7 @@ proof fn remaining_route_avoids(
     }
     :except(exclusion) => {
       remaining_route_avoids(before, after, left, who, exclusion.from)
-      opting_out_does_no_harm(before, after, left, who, exclusion.without, who)
+      opting_out_does_no_harm(before, after, left, who.id, exclusion.without, who)
     }
   }
 }
@@ -73,17 +74,17 @@ proof fn other_route_remains(
   before: [MailingList],
   after: [MailingList],
   left: Str,
-  who: Int,
+  who: Person,
   to: Definition,
   route: Route,
 ) {
-  require is_opt_out(before, after, left, who)
+  require is_opt_out(before, after, left, who.id)
   require is_route(route, before, to, who), not goes_through(route, left)
   decreases (before.size, part_count(to))
   claim reaches(after, to, who)
 
   match to {
-    :people(_) => {}
+    :people(_) | :having(_) => {}
     :list(name) => if before.last() is some(last) {
       end = before.size - 1
       if last.name != name {
@@ -106,7 +107,7 @@ proof fn other_route_remains(
     }
     :except(exclusion) => {
       other_route_remains(before, after, left, who, exclusion.from, route)
-      opting_out_does_no_harm(before, after, left, who, exclusion.without, who)
+      opting_out_does_no_harm(before, after, left, who.id, exclusion.without, who)
     }
   }
 }
@@ -116,12 +117,12 @@ proof fn earlier_are_in_order(lists: [MailingList]) {
   claim is_in_order(lists[..lists.size - 1])
 }
 
-proof fn last_is_unused(lists: [MailingList], to: Definition, person: Int) {
+proof fn last_is_unused(lists: [MailingList], to: Definition, person: Person) {
   require is_in_order(lists), lists.size > 0, is_made_from(to, lists[..lists.size - 1])
   claim means_same(lists, lists[..lists.size - 1], to, person)
 
   match to {
-    :people(_) | :list(_) => {}
+    :people(_) | :having(_) | :list(_) => {}
     :union(parts) | :overlap(parts) => {
       prove every part in parts { means_same(lists, lists[..lists.size - 1], part, person) } by {
         last_is_unused(lists, part, person)
@@ -140,7 +141,7 @@ pub proof fn unaffected_means_same(
   other: [MailingList],
   affected: [Text],
   to: Definition,
-  person: Int,
+  person: Person,
 ) {
   require is_in_order(lists),
     is_in_order(other),
@@ -154,7 +155,7 @@ pub proof fn unaffected_means_same(
   claim means_same(lists, other, to, person)
 
   match to {
-    :people(_) => {}
+    :people(_) | :having(_) => {}
     :list(name) => if lists.last() is some(last) {
       earlier = lists[..lists.size - 1]
       earlier_are_in_order(lists)

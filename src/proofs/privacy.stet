@@ -12,7 +12,7 @@ pub proof fn agreeing_is_made_from(
   claim is_made_from(to_b, b)
 
   match to_a {
-    :people(_) | :list(_) => {}
+    :people(_) | :having(_) | :list(_) => {}
     :union(parts) | :overlap(parts) => if to_b is :union(others) | :overlap(others) {
       prove every i in 0..parts.size { is_made_from(others[i], b) } by {
         agreeing_is_made_from(person, a, b, parts[i], others[i])
@@ -35,7 +35,7 @@ proof fn agreeing_lists_are_in_order(person: Int, a: [MailingList], b: [MailingL
 }
 
 pub spec fn stands_alike(
-  person: Int,
+  person: Person,
   a: [MailingList],
   b: [MailingList],
   to_a: Definition,
@@ -46,18 +46,18 @@ pub spec fn stands_alike(
 }
 
 pub proof fn agreeing_stands_alike(
-  person: Int,
+  person: Person,
   a: [MailingList],
   b: [MailingList],
   to_a: Definition,
   to_b: Definition,
 ) {
-  require lists_agree_on(person, a, b), agree_on(person, to_a, to_b)
+  require lists_agree_on(person.id, a, b), agree_on(person.id, to_a, to_b)
   decreases (a.size, part_count(to_a))
   claim stands_alike(person, a, b, to_a, to_b)
 
   match to_a {
-    :people(_) => {}
+    :people(_) | :having(_) => {}
     :list(name) => if a.last() is some(last) {
       end = a.size - 1
       if last.name == name {
@@ -91,7 +91,7 @@ pub proof fn own_definitions_are_equal(
   claim own_a == own_b
 
   match a {
-    :people(_) | :list(_) => {}
+    :people(_) | :having(_) | :list(_) => {}
     :union(parts) | :overlap(parts) => {
       if b is :union(others) | :overlap(others)
           and own_a is :union(own_parts) | :overlap(own_parts)

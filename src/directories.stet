@@ -1,0 +1,36 @@
+// Who has each value of an attribute, so that selecting people doesn't go through everyone.
+import bitset { BitSet }
+import ./attributes { Attribute, Person }
+import ./definitions { Selection }
+import ./meaning
+import ./packed_sets { PackedSet }
+
+// A request only loads the values that its definitions select.
+pub data Directory { holders: Map<Attribute, PackedSet> = Map() }
+
+pub spec fn Directory.has(self, id: Int, attribute: Attribute) -> Bool {
+  @holders.get(attribute) is some(people) and people.has(id)
+}
+
+// All that the directory says about one person.
+pub spec fn Directory.person(self, id: Int) -> Person {
+  claim result.id == id
+  claim every attribute: Attribute { result.attributes.has(attribute) == @has(id, attribute) }
+
+  Person { id, attributes: @holders.keys().filter(attribute => @has(id, attribute)) }
+}
+
+pub fn Directory.selected_by(self, selection: Selection) -> BitSet {
+  claim every id: Int {
+    result.has(id) == meaning.is_selected(selection, @person(id))
+  }
+
+  var selected = BitSet.new()
+  for value in selection.values {
+    if @holders.get(Attribute { name: selection.attribute, value }) is some(people) {
+      selected.add_all(people.unpack())
+    }
+  }
+
+  selected
+}
