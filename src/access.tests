@@ -3,8 +3,8 @@ import server/request_search
 import server/scenarios { anonymous }
 import server/test_db
 import ./scenes {
-  User, add_list, add_user, admin, edit_list, preview_edit, request_audience, set_attributes,
-  with_server,
+  User, add_list, add_user, admin, edit_list, import_rows, preview_edit, request_audience, row,
+  set_attributes, with_server,
 }
 
 with scenarios
@@ -24,6 +24,7 @@ fn set_up(name: Str) -> Customer {
   (owner, member, sender) =
     (add_user("{name}-owner"), add_user("{name}-member"), add_user("{name}-sender", "sender"))
   _ = set_attributes(owner.id, `{"office":"north"}`)
+  _ = import_rows([row("{name}-member", "{name}-member", `{"office":"south"}`)])
   list = name.lower_ascii()
   _ = add_list(list, owner, "\{\"people\":[{member.id}]}")
   _ = preview_edit(owner, list, `{"people":[1]}`)
@@ -46,7 +47,13 @@ fn set_up(name: Str) -> Customer {
   Customer {
     people: [sender.client, owner.client, member.client],
     staff: [admin()],
-    staff_only: ["POST /people", "PATCH /people/:id", "POST /people/:id/token", "POST /lists"],
+    staff_only: [
+      "POST /people",
+      "PATCH /people/:id",
+      "POST /people/:id/token",
+      "POST /people/import",
+      "POST /lists",
+    ],
     refused: [
       (member.client, "/* except /me /me/opt-outs /lists /lists/:name/opt-out /healthz"),
       (owner.client, "/audiences/* except /audiences/:id/why/:person_id"),

@@ -11,6 +11,7 @@ import server/http
 import ./access { Role }
 import ./audiences
 import ./database
+import ./imports
 import ./inquiries
 import ./lists
 import ./memberships
@@ -29,6 +30,11 @@ fn add_routes(edit router: http.Router<Text>) {
     memberships.add_routes(edit group)
     audiences.add_routes(edit group)
     inquiries.add_routes(edit group)
+  })
+
+  // The largest import has a million attributes.
+  router.with(http.Options { max_body: 8 << 20, cpu: 3s }, group => {
+    imports.add_routes(edit group)
   })
 
   router.health("/healthz", () => true)

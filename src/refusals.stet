@@ -29,6 +29,11 @@ pub fn too_many_attributes(field: Str) -> Error {
   error.with_field(refusal, field)
 }
 
+pub fn repeated_address(field: Str) -> Error {
+  refusal = error.bad_request("an earlier row has that address", code: "repeated_address")
+  error.with_field(refusal, field)
+}
+
 pub fn unknown_list(name: Str) -> Error {
   naming(error.bad_request(code: "unknown_list"), "there is no list called", name)
 }

@@ -74,3 +74,18 @@ pub fn preview_edit(user: User, name: Str, definition: Str, query: Str = "") -> 
     json.object().raw("definition", definition).finish(),
   )
 }
+
+// A row of an import, for `user` at example.com.
+pub fn row(name: Str, user: Str, attributes: Str? = none) -> Text {
+  start = json.object().text("name", name).text("email", "{user}@example.com")
+  if attributes is some(given) { start.raw("attributes", given).finish() } else { start.finish() }
+}
+
+pub fn import_body(rows: [Text]) -> Text { `{"people":[` + rows.join(",") + "]}" }
+
+pub fn import_rows(rows: [Text]) -> Reply { admin().post("/people/import", import_body(rows)) }
+
+pub fn counts_in(reply: Reply) -> List<Int> {
+  expect reply.status() == 200
+  [reply.int_at("added"), reply.int_at("changed"), reply.int_at("unchanged")]
+}

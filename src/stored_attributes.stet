@@ -53,7 +53,7 @@ pub fn directory(edit tx: Tx, catalog: Catalog, other: Definition) -> Directory 
 }
 
 // The counter stays locked until the commit, so revisions are committed in order.
-fn next_revision(edit tx: Tx, staff: Staff<Text>) -> Int {
+pub fn next_revision(edit tx: Tx, staff: Staff<Text>) -> Int {
   row.required(
     tx.execute_one<Int>(
       "update {access.revision_for_staff(staff)} set revision = revision + 1 returning revision"

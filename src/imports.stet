@@ -1,0 +1,137 @@
+// Staff load the personnel records into the directory, in one transaction.
+import error
+import json { Json }
+import sql { Row }
+import server/db { Tx }
+import server/http { Staff }
+import server/verbs { Verbs }
+import ./access { Profile }
+import ./attributes { AttributeChanges, Attributes }
+import ./definitions { PersonId }
+import ./people { Email, Name }
+import ./refusals
+import ./stored_attributes
+
+pub fn add_routes(edit router: http.Router<Text>) {
+  router.change("POST /people/import", import_people)
+}
+
+// The database would refuse a NUL too, but without naming the row, and not in a preview.
+type RowName = Name where not it.has('\0'), "can't have a NUL"
+
+data ImportRow is Json { email: Email, name: RowName, attributes: AttributeChanges = Map() }
+
+type ImportRows = List<ImportRow> where it.size <= 20_000, "can have at most 20,000 rows"
+
+pub type Import { people: ImportRows }
+pub Import is Json
+
+pub data Counts is Json { added: Int = 0, changed: Int = 0, unchanged: Int = 0 }
+
+// What one row does. `id` is none for someone new, and `email` is as the directory will have it.
+pub data Step {
+  id: PersonId?,
+  email: Text,
+  name: Text,
+  is_renamed: Bool,
+  before: Attributes,
+  after: Attributes,
+}
+
+fn step_for(row: ImportRow, known: Profile?) -> Step {
+  before = known?.attributes.value else Attributes()
+  Step {
+    id: known?.id,
+    email: known?.email else row.email,
+    name: row.name,
+    is_renamed: known is some(person) and person.name != row.name,
+    before,
+    after: attributes.changed(before, row.attributes),
+  }
+}
+
+fn Counts.add(edit self, step: Step) {
+  if step.id is none {
+    @added += 1
+  } else if step.is_renamed or step.after != step.before {
+    @changed += 1
+  } else {
+    @unchanged += 1
+  }
+}
+
+// The attributes that 20,000 people already have may not fit in memory at once.
+const batch_size = 1_000
+
+// Works out what the rows do, and passes their steps to `visit` in order, a batch at a time. Fails
+// at a bad row. Both an import and its preview go through this, so that they agree.
+pub fn Import.plan(
+  self,
+  edit tx: Tx,
+  staff: Staff<Text>,
+  visit: fn(edit Tx, [Step]) fails error.Error,
+) -> Counts {
+  var counts = Counts {}, seen = Set<Text>()
+  for batch in @people.chunks(batch_size) {
+    known = known_people(edit tx, staff, batch.map(row => Text(row.email)))
+    var steps = List<Step>()
+    for row in batch {
+      (at, address) = (seen.size, row.email.lower_ascii())
+      if not seen.add(address) { fail refusals.repeated_address("people[{at}].email") }
+
+      step = step_for(row, known.get(address))
+      if step.after.size > attributes.max_attributes {
+        fail refusals.too_many_attributes("people[{at}].attributes")
+      }
+
+      counts.add(step)
+      steps.push(step)
+    }
+
+    visit(edit tx, steps)
+  }
+
+  counts
+}
+
+// Returns those who have these addresses, by their address in lower case.
+fn known_people(edit tx: Tx, staff: Staff<Text>, emails: [Text]) -> Map<Text, Profile> {
+  people =
+    access.people_for_staff(staff).where("lower(email) in (select lower(unnest({emails}::text[])))")
+  found = tx.all<Profile>("select * from {access.with_attributes(people.read_only())}")
+  Map.of(found, person => (person.email.lower_ascii(), copy person))
+}
+
+fn import_people(staff: Staff<Text>, edit tx: Tx, given: Import) -> Counts {
+  // Two imports take turns from the start, so that neither does its work only to begin again.
+  _ = stored_attributes.next_revision(edit tx, staff)
+  given.plan(edit tx, staff, (same, steps) => save(edit same, staff, steps))
+}
+
+data Added is Row { email: Text, id: PersonId }
+
+fn save(edit tx: Tx, staff: Staff<Text>, steps: [Step]) {
+  people = access.people_for_staff(staff)
+  new = steps.filter(step => step.id is none)
+  added = tx.execute_all<Added>("""
+    insert into {people} (name, email, role)
+    select name, email, 'member'
+    from unnest({new.map(step => copy step.name)}::text[], {new.map(step => copy step.email)}::text[])
+      with ordinality as given (name, email, place)
+    order by place returning email, id
+    """)
+  new_ids = Map.of(added, person => (copy person.email, person.id))
+
+  renamed = steps.filter(step => step.is_renamed)
+  ids = renamed.filter_map(step => step.id)
+  tx.execute("""
+    update {people}
+    set name = ({renamed.map(step => copy step.name)}::text[])[array_position({ids}::bigint[], id)]
+    where id = any({ids})
+    """)
+
+  sets = steps
+    .filter(step => step.after != step.before)
+    .map(step => (step.id else new_ids[step.email], copy step.after))
+  stored_attributes.save(edit tx, staff, sets)
+}
