@@ -3,8 +3,8 @@ import server/request_search
 import server/scenarios { anonymous }
 import server/test_db
 import ./scenes {
-  User, add_list, add_user, admin, edit_list, import_rows, preview_edit, request_audience, row,
-  set_attributes, with_server,
+  User, add_list, add_user, admin, edit_list, import_rows, preview_edit, preview_import,
+  request_audience, row, set_attributes, with_server,
 }
 
 with scenarios
@@ -25,6 +25,7 @@ fn set_up(name: Str) -> Customer {
     (add_user("{name}-owner"), add_user("{name}-member"), add_user("{name}-sender", "sender"))
   _ = set_attributes(owner.id, `{"office":"north"}`)
   _ = import_rows([row("{name}-member", "{name}-member", `{"office":"south"}`)])
+  _ = preview_import([row("{name}-member", "{name}-member", `{"office":"north"}`)])
   list = name.lower_ascii()
   _ = add_list(list, owner, "\{\"people\":[{member.id}]}")
   _ = preview_edit(owner, list, `{"people":[1]}`)
@@ -52,6 +53,7 @@ fn set_up(name: Str) -> Customer {
       "PATCH /people/:id",
       "POST /people/:id/token",
       "POST /people/import",
+      "POST /people/import/preview",
       "POST /lists",
     ],
     refused: [

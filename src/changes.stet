@@ -1,4 +1,4 @@
-// Compares whom lists reach before and after an edit.
+// Compares whom lists reach before and after an edit, or a change of attributes.
 import ./catalogs { Catalog, has_name }
 import ./definitions { Definition, ListName }
 import ./directories { Directory }
@@ -9,6 +9,10 @@ import ./meaning {
 import ./packed_sets { PackedSet }
 
 pub data Change { list: ListName, joining: PackedSet, leaving: PackedSet }
+
+pub fn Change.is_empty(self) -> Bool {
+  @joining.unpack().is_empty() and @leaving.unpack().is_empty()
+}
 
 // Returns a change for the edited list, and then for each that's made from it, in order of name.
 pub fn between(
@@ -46,6 +50,17 @@ pub fn between(
   (old_groups, new_groups) =
     (expansion.groups_of(before, directory), expansion.groups_of(after, directory))
   names.map(name => Change {
+    list: ListName(name),
+    joining: difference(new_groups[name].reached, old_groups[name].reached),
+    leaving: difference(old_groups[name].reached, new_groups[name].reached),
+  })
+}
+
+// Returns a change for every list, in order of name.
+pub fn between_directories(catalog: Catalog, before: Directory, after: Directory) -> List<Change> {
+  (old_groups, new_groups) =
+    (expansion.groups_of(catalog, before), expansion.groups_of(catalog, after))
+  catalog.lists.map(list => copy list.name).sorted().map(name => Change {
     list: ListName(name),
     joining: difference(new_groups[name].reached, old_groups[name].reached),
     leaving: difference(old_groups[name].reached, new_groups[name].reached),

@@ -1,12 +1,20 @@
 // Who has each value of an attribute, so that selecting people doesn't go through everyone.
 import bitset { BitSet }
 import ./attributes { Attribute, Person }
-import ./definitions { Selection }
+import ./definitions { PersonId, Selection }
 import ./meaning
 import ./packed_sets { PackedSet }
 
 // A request only loads the values that its definitions select.
 pub data Directory { holders: Map<Attribute, PackedSet> = Map() }
+
+pub type Holders = Map<Attribute, List<PersonId>>
+
+pub fn Directory.of(holders: Holders) -> Directory {
+  var packed = Map<Attribute, PackedSet>()
+  for attribute, ids in holders { packed[attribute] = PackedSet.of(BitSet.of(ids)) }
+  Directory { holders: packed }
+}
 
 pub spec fn Directory.has(self, id: Int, attribute: Attribute) -> Bool {
   @holders.get(attribute) is some(people) and people.has(id)

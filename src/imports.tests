@@ -1,6 +1,8 @@
 import server/scenarios
 import server/test_db
-import ./scenes { add_user, admin, counts_in, import_rows, row, set_attributes, with_server }
+import ./scenes {
+  add_user, admin, counts_in, import_rows, preview_import, row, set_attributes, with_server,
+}
 
 with scenarios
 
@@ -39,7 +41,7 @@ test "an import adds the unknown in order, changes the known, and leaves the res
   })
 }
 
-test "a bad row is pointed out, and nothing is saved" {
+test "a bad row is pointed out by an import and by its preview, and nothing is saved" {
   with_server(() => {
     fifty = "\{" + List.filled_by(50, i => "\"a{i}\":\"x\"").join(",") + "}"
     _ = import_rows([row("Ann", "ann", fifty), row("Bo", "bo")])
@@ -60,7 +62,9 @@ test "a bad row is pointed out, and nothing is saved" {
       (Text(`{"name":"Cy"}`), "email"),
       (Text(`{"name":"Cy","email":"cy@example.com","role":"staff"}`), "role"),
     ] {
-      refused = import_rows([row("Ed", "ed"), row("Bob", "bo", `{"a":"1"}`), bad])
+      rows = [row("Ed", "ed"), row("Bob", "bo", `{"a":"1"}`), bad]
+      refused = import_rows(rows)
+      expect preview_import(rows).body == refused.body
       expect refused.status() == 400 and refused.text_at("field") == "people[2].{field}"
       expect directory() == before
     }

@@ -11,6 +11,7 @@ import server/http
 import ./access { Role }
 import ./audiences
 import ./database
+import ./import_previews
 import ./imports
 import ./inquiries
 import ./lists
@@ -35,6 +36,7 @@ fn add_routes(edit router: http.Router<Text>) {
   // The largest import has a million attributes.
   router.with(http.Options { max_body: 8 << 20, cpu: 3s }, group => {
     imports.add_routes(edit group)
+    import_previews.add_routes(edit group)
   })
 
   router.health("/healthz", () => true)

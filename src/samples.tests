@@ -1,11 +1,9 @@
 // Small catalogs for the tests, and a slow model that they compare with.
-import bitset { BitSet }
 import random
 import ./attributes { Attribute, AttributeName, AttributeValue, Attributes, Person }
 import ./catalogs { Catalog, MailingList }
 import ./definitions { Definition, Exclusion, ListName, PersonId, Selection, Values }
-import ./directories { Directory }
-import ./packed_sets { PackedSet }
+import ./directories { Directory, Holders }
 
 pub fn list(name: Str, definition: Definition, opted_out: List<PersonId> = []) -> MailingList {
   MailingList { name, definition, opted_out }
@@ -45,13 +43,14 @@ pub fn random_people(edit rng: random.Rng) -> List<Person> {
 }
 
 pub fn directory_of(people: [Person]) -> Directory {
-  var holders = Map<Attribute, PackedSet>()
-  for attribute in people.flat_map(person => copy person.attributes) {
-    ids = people.filter(person => person.attributes.has(attribute)).map(person => Size(person.id))
-    holders[attribute] = PackedSet.of(BitSet.of(ids))
+  var holders = Holders()
+  for person in people {
+    for attribute in person.attributes {
+      holders.get_or_insert(attribute, []).push(PersonId(person.id))
+    }
   }
 
-  Directory { holders }
+  Directory.of(holders)
 }
 
 fn random_selection(edit rng: random.Rng) -> Definition {

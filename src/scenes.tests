@@ -85,6 +85,10 @@ pub fn import_body(rows: [Text]) -> Text { `{"people":[` + rows.join(",") + "]}"
 
 pub fn import_rows(rows: [Text]) -> Reply { admin().post("/people/import", import_body(rows)) }
 
+pub fn preview_import(rows: [Text], query: Str = "") -> Reply {
+  admin().post("/people/import/preview{query}", import_body(rows))
+}
+
 pub fn counts_in(reply: Reply) -> List<Int> {
   expect reply.status() == 200
   [reply.int_at("added"), reply.int_at("changed"), reply.int_at("unchanged")]

@@ -1,6 +1,5 @@
 // Takes people's attributes to and from the database. Each change makes a new revision of the
 // directory, and what it replaces is kept.
-import bitset { BitSet }
 import json { AsText }
 import sql { Row }
 import server/db { Tx }
@@ -11,7 +10,6 @@ import ./attributes { Attribute, Attributes }
 import ./catalogs { Catalog }
 import ./definitions { Definition, PersonId }
 import ./directories { Directory }
-import ./packed_sets { PackedSet }
 
 pub fn current(edit tx: Tx, id: Int) -> Attributes {
   stored = tx.one<AsText<Attributes>>(
@@ -29,7 +27,7 @@ pub fn as_of(edit tx: Tx, inquirer: Inquirer, revision: Int) -> Attributes {
   if stored is some(found) { found.value } else { Attributes() }
 }
 
-data Holders is Row { attribute: Attribute, ids: List<PersonId> }
+data StoredValue is Row { attribute: Attribute, ids: List<PersonId> }
 
 // Returns who now has each value that these lists or `other` select by.
 pub fn directory(edit tx: Tx, catalog: Catalog, other: Definition) -> Directory {
@@ -43,13 +41,13 @@ pub fn directory(edit tx: Tx, catalog: Catalog, other: Definition) -> Directory 
     wanted.get_or_insert(attribute.name, Map())[attribute.value] = true
   }
 
-  rows = tx.all<Holders>("""
+  rows = tx.all<StoredValue>("""
     select name, attributes ->> name as value, array_agg(person_id) as ids
     from {access.current_attributes()}, unnest({wanted.keys()}::text[]) as selected (name)
     where (select {AsText(wanted)}::jsonb) #> array[name, attributes ->> name] is not null
     group by 1, 2
     """)
-  Directory { holders: Map.of(rows, row => (copy row.attribute, PackedSet.of(BitSet.of(row.ids)))) }
+  Directory.of(Map.of(rows, row => (copy row.attribute, copy row.ids)))
 }
 
 // The counter stays locked until the commit, so revisions are committed in order.

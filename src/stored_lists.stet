@@ -70,6 +70,17 @@ pub fn dependents(edit tx: Tx, name: Str) -> List<Text> {
     """)
 }
 
+// Returns each list that selects by an attribute, or is made from one that does, in no order.
+pub fn following_attributes(edit tx: Tx) -> List<Text> {
+  tx.all<Text>("""
+    with recursive follower (name) as (
+      select name from {access.lists()} where strpos(definition::text, '"having":') > 0
+      union
+      select list_use.list from {access.list_uses()} join follower on list_use.used = follower.name)
+    select name from follower
+    """)
+}
+
 // Fails unless the list may have this definition. Returns the lists that it names, for
 // `record_uses`. Call both in each transaction that saves a definition. Two edits that would make a
 // circle between them then each read what the other writes, so they can't both commit.

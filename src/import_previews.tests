@@ -1,0 +1,143 @@
+import server/scenarios { Reply }
+import ./scenes {
+  User, add_list, add_user, admin, counts_in, ids_in, import_body, import_rows, preview_edit,
+  preview_import, reached_by, request_audience, row, set_attributes, with_server, with_token,
+}
+
+with scenarios
+
+fn having(attribute: Str, values: [Str]) -> Text {
+  selection = json.object().text("attribute", attribute).raw("values", json.encode(values))
+  json.object().object("having", selection).finish()
+}
+
+// Each list's name, and who joins and leaves it.
+fn lines(preview: Reply) -> List<Text> {
+  List.filled_by(Size(preview.int_at("lists.size")), i => {
+    (joining, leaving) =
+      (preview.json_at("lists.{i}.joining"), preview.json_at("lists.{i}.leaving"))
+    "{preview.text_at("lists.{i}.list")} +{joining} -{leaving}"
+      .replace("example.com", "")
+      .replace(`"`, "")
+  })
+}
+
+fn reason_in_north(explanation: Reply) -> Text {
+  expect explanation.text_at("lists.0.list") == "north"
+  expect explanation.int_at("lists.0.because.size") == 1
+  "{explanation.text_at("lists.0.standing")}: {explanation.text_at("lists.0.because.0")}"
+}
+
+test "lists follow the directory through an import, as its preview said" {
+  with_server(() => {
+    first = [
+      row("Ann", "ann", `{"office":"north","grade":"manager"}`),
+      row("Bo", "bo", `{"office":"north","contract":"agency"}`),
+      row("Cy", "cy", `{"office":"south","grade":"manager"}`),
+    ]
+    expect counts_in(import_rows(first)) == [3, 0, 0]
+    expect counts_in(import_rows(first)) == [0, 0, 3]
+    (ann, bo, cy, di) = (2, 3, 4, 5)
+
+    staff = User { id: 1, client: admin() }
+    north_or_south = having("office", ["north", "south"])
+    agency = having("contract", ["agency"])
+    _ = add_list("north", staff, having("office", ["north"]))
+    _ = add_list("managers", staff, having("grade", ["manager"]))
+    _ = add_list("north-managers", staff, `{"overlap":[{"list":"north"},{"list":"managers"}]}`)
+    _ = add_list(
+      "employees",
+      staff,
+      `{"except":{"from":` + north_or_south + `,"without":` + agency + "}}",
+    )
+    names = ["north", "north-managers", "managers", "employees"]
+    expect names[..].map(name => reached_by(name)) == [[ann, bo], [ann], [ann, cy], [ann, cy]]
+    expect request_audience(admin(), `{"list":"north"}`).int_at("size") == 2
+    expect request_audience(admin(), having("office", ["North"])).int_at("size") == 0
+
+    as_bo = with_token("bo", admin().post("/people/{bo}/token", "").text_at("token"))
+    _ = as_bo.put("/lists/north/opt-out", "")
+    second = [
+      row("Ann", "ANN", `{"office":"south"}`),
+      row("Bo", "bo", `{"grade":"manager","contract":null}`),
+      row("Di", "di", `{"office":"north","grade":"manager"}`),
+    ]
+    directory = admin().get("/people").body
+    previewed = preview_import(second)
+    expect counts_in(previewed) == [1, 2, 0]
+    expect lines(previewed) == [
+      "employees +[bo@,di@] -[]",
+      "managers +[bo@,di@] -[]",
+      "north +[di@] -[ann@]",
+      "north-managers +[di@] -[ann@]",
+    ]
+    expect admin().get("/people").body == directory
+
+    expect counts_in(import_rows(second)) == [1, 2, 0]
+    expect names[..].map(name => reached_by(name))
+      == [[di], [di], [ann, bo, cy, di], [ann, bo, cy, di]]
+    expect admin().get("/people").json_at("items.1")
+      == `{"id":2,"name":"Ann","email":"ann@example.com","role":"member","attributes":{"grade":"manager","office":"south"}}`
+    expect as_bo.get("/lists/north-managers/why/{bo}").text_at("standing") == "opted_out"
+    for name in names { expect admin().get("/lists/{name}").int_at("version") == 1 }
+
+    expect ids_in(admin().get("/audiences/1/recipients")) == [ann, bo]
+    in_south = "left_out: their office is south, which the definition doesn't select"
+    expect [ann, cy, di][..].map(id => reason_in_north(admin().get("/audiences/1/why/{id}"))) == [
+      "included: their office is north, which the definition selects",
+      in_south,
+      "left_out: they have no office",
+    ]
+    expect reason_in_north(admin().get("/lists/north/why/{ann}")) == in_south
+
+    expect set_attributes(cy, `{"grade":null}`).status() == 204
+    expect admin().get("/people").json_at("items.3.attributes") == `{"office":"south"}`
+    expect reached_by("managers") == [ann, bo, di]
+    expect lines(preview_edit(staff, "north", north_or_south))
+      == ["north +[2,4] -[]", "north-managers +[2] -[]"]
+
+    third = [row("Ed", "ed"), row("Cy", "cy", `{"office":"north"}`), row("Ed", "ED")]
+    for refused in [import_rows(third), preview_import(third)] {
+      expect refused.status() == 400 and refused.text_at("field") == "people[2].email"
+    }
+
+    expect admin().get("/people").int_at("items.size") == 5
+    expect admin().get("/people").text_at("items.3.attributes.office") == "south"
+    expect add_list("nobody", staff, having("office", [])).status() == 400
+
+    sam = add_user("sam", "sender")
+    for path in ["/people/import", "/people/import/preview"] {
+      expect sam.client.post(path, import_body(first)).status() == 403
+    }
+  })
+}
+
+test "a preview shows the first 100 in row order, or all of one list, changed or not" {
+  with_server(() => {
+    ann = add_user("ann")
+    _ = add_list("west", ann, having("office", ["west"]))
+    _ = add_list("named", ann, `{"people":[2]}`)
+    _ = add_list("a-both", ann, `{"union":[{"list":"west"},{"list":"named"}]}`)
+
+    // Ann has the lowest id, and the last row.
+    users = List.filled_by(101, i => "P{100 - i}") + ["ANN"]
+    rows = users.map(user => row("P", user, `{"office":"west"}`))
+    emails = users.map(user => "{user.replace("ANN", "ann")}@example.com")
+
+    previewed = preview_import(rows)
+    expect previewed.int_at("lists.size") == 2
+    for i, (list, count) in [("a-both", 101), ("west", 102)] {
+      expect previewed.text_at("lists.{i}.list") == list
+      expect previewed.int_at("lists.{i}.joining_count") == count
+      expect previewed.json_at("lists.{i}.joining") == json.encode(emails[..100])
+    }
+
+    expect preview_import(rows, "?list=west").json_at("lists.0.joining") == json.encode(emails)
+    expect lines(preview_import(rows, "?list=a-both")).size == 1
+    expect preview_import(rows, "?list=named").json_at("lists")
+      == `[{"list":"named","joining_count":0,"leaving_count":0,"joining":[],"leaving":[]}]`
+    for name in ["east", "West", "%00"] {
+      expect preview_import(rows, "?list={name}").status() == 404
+    }
+  })
+}
