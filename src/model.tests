@@ -1,15 +1,15 @@
-// Runs random edits, opt-outs, changes of attributes and sends on both the server and the slow
-// model in samples.tests.
+// Runs random edits, opt-outs, changes of attributes, imports and sends on both the server and the
+// slow model in samples.tests.
 import json
 import random
 import server/scenarios { Reply, kill, start }
 import ./attributes { Attribute, AttributeChanges, Person }
 import ./catalogs { MailingList }
-import ./definitions { Definition, PersonId }
+import ./definitions { Definition, ListName, PersonId }
 import ./samples { attribute_names, attribute_values, everyone, model_recipients, name_at }
 import ./scenes {
-  User, add_list, admin, edit_list, ids_in, preview_edit, reached_by, request_audience,
-  set_attributes, with_server, with_token,
+  User, add_list, admin, counts_in, edit_list, ids_in, import_rows, preview_edit, preview_import,
+  row, reached_by, request_audience, set_attributes, with_server, with_token,
 }
 
 with scenarios
@@ -113,6 +113,51 @@ fn change_both(edit person: Person, changes: AttributeChanges) {
   model_change(edit person, changes)
 }
 
+// Imports some of the people, apart from the admin, and one newcomer, in a drawn order.
+fn import_both(edit people: List<Person>, lists: [MailingList], edit rng: random.Rng) {
+  before = copy people
+  people.push(Person { id: before[before.size - 1].id + 1, attributes: [] })
+  var places =
+    List.filled_by(before.size - 1, i => i + 1).filter(_ => rng.below(4) > 0) + [before.size]
+  rng.shuffle(edit places)
+
+  var rows = List<Text>(), changed = 0
+  for at in places {
+    (id, changes) = (people[at].id, random_changes(edit rng))
+    rows.push(row("p{id}", if at < before.size { "P{id}" } else { "p{id}" }, json.encode(changes)))
+    model_change(edit people[at], changes)
+    if before.get(at) is some(was) and Set.of(was.attributes) != Set.of(people[at].attributes) {
+      changed += 1
+    }
+  }
+
+  shown = preview_import(rows)
+  expect counts_in(shown) == [1, changed, rows.size - 1 - changed]
+  expect counts_in(import_rows(rows)) == counts_in(shown)
+
+  ids = places.map(at => PersonId(people[at].id))
+  var entries = List<Text>()
+  for list in lists {
+    to = Definition.list(ListName(list.name))
+    (was, now) = (model_recipients(lists, before, to), model_recipients(lists, people, to))
+    if was == now { continue }
+
+    joining = ids.filter(id => now.has(id) and not was.has(id)).map(id => "p{id}@example.com")
+    leaving = ids.filter(id => was.has(id) and not now.has(id)).map(id => "p{id}@example.com")
+    entries.push(
+      json.object()
+        .text("list", list.name)
+        .int("joining_count", joining.size)
+        .int("leaving_count", leaving.size)
+        .put("joining", joining)
+        .put("leaving", leaving)
+        .finish()
+    )
+  }
+
+  expect shown.json_at("lists") == "[{entries.join(",")}]"
+}
+
 data Sent { id: Int, recipients: List<PersonId>, explanations: List<Text> }
 
 fn explanations_of(audience_id: Int, users: [User]) -> List<Text> {
@@ -151,9 +196,9 @@ test "the server agrees with the model" {
       for edit person in people { change_both(edit person, random_changes(edit rng)) }
 
       var sent = List<Sent>()
-      for _ in 0..42 {
+      for _ in 0..48 {
         at = rng.below(list_count)
-        match rng.below(7) {
+        match rng.below(8) {
           0 => edit_both(edit lists, people, users[1], at, samples.random_definition(edit rng, at))
           1 => edit_both(
             edit lists,
@@ -171,7 +216,8 @@ test "the server agrees with the model" {
               explanations: explanations_of(id, users),
             })
           }
-          3 | 4 => {
+          3 | 4 => import_both(edit people, lists, edit rng)
+          5 => {
             who = rng.below(people.size)
             change_both(edit people[who], random_changes(edit rng))
           }
