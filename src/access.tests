@@ -24,8 +24,8 @@ fn set_up(name: Str) -> Customer {
   (owner, member, sender) =
     (add_user("{name}-owner"), add_user("{name}-member"), add_user("{name}-sender", "sender"))
   _ = set_attributes(owner.id, `{"office":"north"}`)
-  _ = import_rows([row("{name}-member", "{name}-member", `{"office":"south"}`)])
-  _ = preview_import([row("{name}-member", "{name}-member", `{"office":"north"}`)])
+  _ = import_rows([row("{name}-member", "{name}-member", `{"office":"south","team":"b"}`)])
+  _ = preview_import([row("{name}-member", "{name}-member", `{"office":"north","team":"a"}`)])
   list = name.lower_ascii()
   _ = add_list(list, owner, "\{\"people\":[{member.id}]}")
   _ = preview_edit(owner, list, `{"people":[1]}`)

@@ -104,13 +104,13 @@ fn known_people(edit tx: Tx, staff: Staff<Text>, emails: [Text]) -> Map<Text, Pr
 
 fn import_people(staff: Staff<Text>, edit tx: Tx, given: Import) -> Counts {
   // Two imports take turns from the start, so that neither does its work only to begin again.
-  _ = stored_attributes.next_revision(edit tx, staff)
-  given.plan(edit tx, staff, (same, steps) => save(edit same, staff, steps))
+  revision = stored_attributes.next_revision(edit tx, staff)
+  given.plan(edit tx, staff, (same, steps) => save(edit same, staff, revision, steps))
 }
 
 data Added is Row { email: Text, id: PersonId }
 
-fn save(edit tx: Tx, staff: Staff<Text>, steps: [Step]) {
+fn save(edit tx: Tx, staff: Staff<Text>, revision: Int, steps: [Step]) {
   people = access.people_for_staff(staff)
   new = steps.filter(step => step.id is none)
   added = tx.execute_all<Added>("""
@@ -133,5 +133,5 @@ fn save(edit tx: Tx, staff: Staff<Text>, steps: [Step]) {
   sets = steps
     .filter(step => step.after != step.before)
     .map(step => (step.id else new_ids[step.email], copy step.after))
-  stored_attributes.save(edit tx, staff, sets)
+  stored_attributes.save(edit tx, staff, revision, sets)
 }

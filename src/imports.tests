@@ -71,6 +71,20 @@ test "a bad row is pointed out by an import and by its preview, and nothing is s
   })
 }
 
+test "an import of several batches changes them all in one revision" {
+  with_server(() => {
+    for (attributes, counts) in [
+      (`{"a":"1"}`, [batch_size + 1, 0, 0]),
+      (`{"a":"2"}`, [0, batch_size + 1, 0]),
+    ] {
+      rows = List.filled_by(batch_size + 1, i => row("P", "p{i}", attributes))
+      expect counts_in(import_rows(rows)) == counts
+    }
+
+    expect test_db.rows("select distinct since from attribute_set order by 1") == [["1"], ["2"]]
+  })
+}
+
 test "a bad row undoes the batches before it" {
   with_server(() => {
     rows = List.filled_by(batch_size + 1, i => row("P", "p{i % batch_size}", `{"a":"1"}`))

@@ -79,9 +79,10 @@ fn change_attributes(edit tx: Tx, staff: Staff<Text>, id: Int, changes: Attribut
   before = stored_attributes.current(edit tx, id)
   after = attributes.changed(before, changes)
   if after.size > attributes.max_attributes { fail refusals.too_many_attributes("attributes") }
-  if after != before {
-    stored_attributes.save(edit tx, staff, [(PersonId(id), after)])
-  }
+  if after == before { return }
+
+  revision = stored_attributes.next_revision(edit tx, staff)
+  stored_attributes.save(edit tx, staff, revision, [(PersonId(id), after)])
 }
 
 fn email_taken() -> error.Error {

@@ -50,7 +50,8 @@ pub fn directory(edit tx: Tx, catalog: Catalog, other: Definition) -> Directory 
   Directory.of(Map.of(rows, row => (copy row.attribute, copy row.ids)))
 }
 
-// The counter stays locked until the commit, so revisions are committed in order.
+// Call this once in a transaction that saves attributes. The counter stays locked until the commit,
+// so revisions are committed in order.
 pub fn next_revision(edit tx: Tx, staff: Staff<Text>) -> Int {
   row.required(
     tx.execute_one<Int>(
@@ -62,17 +63,15 @@ pub fn next_revision(edit tx: Tx, staff: Staff<Text>) -> Int {
 data NewSet is Row { person_id: PersonId, since: Int, attributes: AsText<Attributes> }
 
 // Replaces all the attributes of each of these people.
-pub fn save(edit tx: Tx, staff: Staff<Text>, people: [(PersonId, Attributes)]) {
-  if people.is_empty() { return }
-
-  (sets, since) = (access.attribute_sets_for_staff(staff), next_revision(edit tx, staff))
+pub fn save(edit tx: Tx, staff: Staff<Text>, revision: Int, people: [(PersonId, Attributes)]) {
+  sets = access.attribute_sets_for_staff(staff)
   tx.execute("""
-    update {sets} set until = {since}
+    update {sets} set until = {revision}
     where until is null and person_id = any({people.map(person => person.0)})
     """)
   _ = tx.insert_all(sets, people.map(((id, attributes)) => NewSet {
     person_id: id,
-    since,
+    since: revision,
     attributes: AsText(attributes),
   }))
 }
