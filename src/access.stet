@@ -122,7 +122,11 @@ pub fn unknown_person(edit tx: Tx, ids: [Size]) -> Int? {
 }
 
 pub type AttributeSets {}
-AttributeSets is tables.Shared { name = "attribute_set" }
+
+AttributeSets is tables.Shared {
+  name = "attribute_set"
+  fixed = ["person_id", "since", "attributes"]
+}
 
 // These people, each with the attributes that they have now.
 pub fn with_attributes(people: sql.Rows<People>) -> sql.Rows<Profile> {

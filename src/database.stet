@@ -144,13 +144,13 @@ pub Migrations is db.Schema {
         """,
     ),
     db_rules.on_delete("attribute_set_is_kept", "attribute_set", "false"),
+
+    // A rule holds on to each value that it compares until the commit, which is too much for a
+    // large import. So it's access.stet that fixes the other columns.
     db_rules.on_update(
-      "attribute_set_only_ends",
+      "attribute_set_ends_once",
       "attribute_set",
-      """
-        old.until is null and new.until = (select revision from directory)
-          and (new.person_id, new.since, new.attributes) = (old.person_id, old.since, old.attributes)
-        """,
+      "old.until is null and new.until = (select revision from directory)",
     ),
 
     // An audience is explained by the attribute sets of its revision.
