@@ -2,7 +2,7 @@
 import graph
 import json { Json }
 import ./attributes { Attribute }
-import ./definitions { Definition, PersonId }
+import ./definitions { Definition, PersonId, selects_by }
 
 pub data MailingList { name: Text, definition: Definition, opted_out: List<PersonId> }
 pub MailingList is Json { is_saved = true }
@@ -179,6 +179,10 @@ fn uses_only(definition: Definition, names: Set<Text>, lists: ProofOnly<[Mailing
 
 // Returns each value that one of the lists selects by.
 pub fn Catalog.selected(self) -> Set<Attribute> {
+  claim every attribute: Attribute {
+    result.has(attribute) == any list in @lists { selects_by(list.definition, attribute) }
+  }
+
   var selected = Set<Attribute>()
   for list in @lists { list.definition.add_selected(edit selected) }
   selected

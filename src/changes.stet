@@ -11,6 +11,8 @@ import ./packed_sets { PackedSet }
 pub data Change { list: ListName, joining: PackedSet, leaving: PackedSet }
 
 pub fn Change.is_empty(self) -> Bool {
+  claim result == every id: Int { not @joining.has(id) and not @leaving.has(id) }
+
   @joining.unpack().is_empty() and @leaving.unpack().is_empty()
 }
 
@@ -25,7 +27,7 @@ pub fn between(
   proved require has_name(after.lists, edited)
   proved require every list in before.lists { list.name == edited or after.lists.has(list) }
   claim result.map(change => Text(change.list)) == affected_by(before, edited)
-  claim every change in result { is_exact(change, before, after, directory) }
+  claim every change in result { is_exact(change, before, directory, after, directory) }
 
   // Nobody joins or leaves a list that's left out.
   claim every name: ListName {
@@ -58,6 +60,10 @@ pub fn between(
 
 // Returns a change for every list, in order of name.
 pub fn between_directories(catalog: Catalog, before: Directory, after: Directory) -> List<Change> {
+  claim result.map(change => Text(change.list))
+    == catalog.lists.map(list => copy list.name).sorted()
+  claim every change in result { is_exact(change, catalog, before, catalog, after) }
+
   (old_groups, new_groups) =
     (expansion.groups_of(catalog, before), expansion.groups_of(catalog, after))
   catalog.lists.map(list => copy list.name).sorted().map(name => Change {
@@ -126,12 +132,13 @@ fn uses_any(definition: Definition, names: Set<Text>) -> Bool {
 pub spec fn is_exact(
   change: Change,
   before: Catalog,
+  old_directory: Directory,
   after: Catalog,
-  directory: Directory,
+  new_directory: Directory,
 ) -> Bool {
   every id: Int {
-    was_reached = reaches(before.lists, :list(change.list), directory.person(id))
-    is_reached = reaches(after.lists, :list(change.list), directory.person(id))
+    was_reached = reaches(before.lists, :list(change.list), old_directory.person(id))
+    is_reached = reaches(after.lists, :list(change.list), new_directory.person(id))
     change.joining.has(id) == (is_reached and not was_reached)
       and change.leaving.has(id) == (was_reached and not is_reached)
   }

@@ -112,11 +112,11 @@ test "the database keeps the attributes that people had, and refuses to change t
     }
 
     expect commit(["update attribute_set set attributes = '\{}' where until is null"]) fails _
-    expect commit(["update attribute_set set until = 3 where until = 2"]) fails _
-    expect commit(["delete from attribute_set where until = 2"]) fails _
-    expect commit(["insert into attribute_set values (1, 3, null, '\{}')"]) fails _
+    expect commit(["update attribute_set set until = 2 where until = 3"]) fails _
+    expect commit(["delete from attribute_set where until = 3"]) fails _
+    expect commit(["insert into attribute_set values (1, 4, null, '\{}')"]) fails _
     expect test_db.rows(
       "select since, coalesce(until, 0), attributes ->> 'office' from attribute_set order by since"
-    ) == [["1", "2", "north"], ["2", "0", "south"]]
+    ) == [["1", "3", "north"], ["3", "0", "south"]]
   })
 }

@@ -69,8 +69,23 @@ fn Outline.add(edit self, definition: Definition, level: Int) {
   }
 }
 
-// Adds each value that the definition itself selects by, even in an exclusion.
+// Whether the definition itself selects by this value, even in an exclusion.
+pub spec fn selects_by(definition: Definition, attribute: Attribute) -> Bool {
+  match definition {
+    :people(_) | :list(_) => false
+    :having(selection) => attribute.name == selection.attribute
+      and any value in selection.values { value == attribute.value }
+    :union(parts) | :overlap(parts) => any part in parts { selects_by(part, attribute) }
+    :except(exclusion) =>
+      selects_by(exclusion.from, attribute) or selects_by(exclusion.without, attribute)
+  }
+}
+
 pub fn Definition.add_selected(self, edit selected: Set<Attribute>) {
+  claim every attribute: Attribute {
+    selected.has(attribute) == ((old selected).has(attribute) or selects_by(self, attribute))
+  }
+
   match self {
     :people(_) | :list(_) => {}
     :having(selection) => for value in selection.values {

@@ -11,6 +11,13 @@ pub data Directory { holders: Map<Attribute, PackedSet> = Map() }
 pub type Holders = Map<Attribute, List<PersonId>>
 
 pub fn Directory.of(holders: Holders) -> Directory {
+  claim every attribute: Attribute {
+    every id: Int {
+      result.has(id, attribute)
+        == (holders.get(attribute) is some(ids) and any each in ids { each == id })
+    }
+  }
+
   var packed = Map<Attribute, PackedSet>()
   for attribute, ids in holders { packed[attribute] = PackedSet.of(BitSet.of(ids)) }
   Directory { holders: packed }

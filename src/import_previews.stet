@@ -96,6 +96,12 @@ fn shown(change: Change, subjects: [Subject], limit: Size) -> ListPreview {
 
 // Returns the addresses of up to `limit` of these people, in row order.
 fn first_addresses(people: BitSet, subjects: [Subject], limit: Size) -> List<Text> {
+  claim result
+    == subjects
+      .filter(subject => people.has(subject.id))
+      .map(subject => copy subject.email)
+      .first_items(limit)
+
   var emails = List<Text>()
   for subject in subjects {
     if emails.size == limit { break }

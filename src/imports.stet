@@ -103,7 +103,7 @@ fn known_people(edit tx: Tx, staff: Staff<Text>, emails: [Text]) -> Map<Text, Pr
 }
 
 fn import_people(staff: Staff<Text>, edit tx: Tx, given: Import) -> Counts {
-  // Two imports take turns from the start, so that neither does its work only to begin again.
+  // From here on, any other import or change to a person waits for this one.
   revision = stored_attributes.next_revision(edit tx, staff)
   given.plan(edit tx, staff, (same, steps) => save(edit same, staff, revision, steps))
 }

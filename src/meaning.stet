@@ -2,9 +2,9 @@
 // slow and plain. `lists` is a catalog's, so a list's own definition looks only at earlier ones.
 part proofs/meaning
 
-import ./attributes { Person }
+import ./attributes { Attribute, Person }
 import ./catalogs { MailingList, has_name, is_in_order, is_made_from, lists_are_covered }
-import ./definitions { Definition, ListName, Selection }
+import ./definitions { Definition, ListName, Selection, selects_by }
 
 pub spec fn is_selected(selection: Selection, person: Person) -> Bool {
   any attribute in person.attributes {
@@ -292,4 +292,62 @@ pub proof fn loading_makes_no_difference(
   claim means_same(few, more, to, person)
 
   unaffected_means_same(few, more, [], to, person)
+}
+
+// ## What a change of attributes can and can't do
+
+// Whether these are the same person, and differ in no value that the definition itself selects by.
+pub spec fn are_alike_to(definition: Definition, a: Person, b: Person) -> Bool {
+  a.id == b.id and every attribute: Attribute {
+    if selects_by(definition, attribute) {
+      a.attributes.has(attribute) == b.attributes.has(attribute)
+    }
+  }
+}
+
+pub spec fn fare_alike(lists: [MailingList], to: Definition, a: Person, b: Person) -> Bool {
+  belongs(lists, to, a) == belongs(lists, to, b) and reaches(lists, to, a) == reaches(lists, to, b)
+}
+
+// An expansion only loads the values that are selected, and an explanation all of one person's.
+// This is why they agree, and why lists that select nothing answer as they did without attributes.
+pub proof fn only_selected_values_matter(
+  lists: [MailingList],
+  to: Definition,
+  a: Person,
+  b: Person,
+) {
+  require are_alike_to(to, a, b), every list in lists { are_alike_to(list.definition, a, b) }
+  decreases (lists.size, part_count(to))
+  claim fare_alike(lists, to, a, b)
+
+  match to {
+    :people(_) | :having(_) => {}
+    :list(name) => if lists.last() is some(last) {
+      next = if last.name == name { last.definition } else { to }
+      only_selected_values_matter(lists[..lists.size - 1], next, a, b)
+    }
+    :union(parts) | :overlap(parts) => {
+      prove every part in parts { fare_alike(lists, part, a, b) } by {
+        only_selected_values_matter(lists, part, a, b)
+      }
+    }
+    :except(exclusion) => {
+      only_selected_values_matter(lists, exclusion.from, a, b)
+      only_selected_values_matter(lists, exclusion.without, a, b)
+    }
+  }
+}
+
+// Whatever attributes someone comes to have, a list that they've opted out of doesn't reach them.
+pub proof fn no_attributes_undo_an_opt_out(
+  lists: [MailingList],
+  list: MailingList,
+  name: ListName,
+  person: Person,
+) {
+  require is_in_order(lists), lists.has(list), list.name == name, has_opted_out(list, person.id)
+  claim not reaches(lists, :list(name), person)
+
+  a_list_is_its_definition(lists, list, name, person)
 }

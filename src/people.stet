@@ -74,15 +74,15 @@ fn change_person(staff: Staff<Text>, edit tx: Tx, id: Int, patch: http.Patch<Giv
 }
 
 fn change_attributes(edit tx: Tx, staff: Staff<Text>, id: Int, changes: AttributeChanges) {
-  if changes.is_empty() { return }
+  if changes.is_empty() { return stored_attributes.wait_for_import(edit tx, staff) }
 
+  revision = stored_attributes.next_revision(edit tx, staff)
   before = stored_attributes.current(edit tx, id)
   after = attributes.changed(before, changes)
   if after.size > attributes.max_attributes { fail refusals.too_many_attributes("attributes") }
-  if after == before { return }
-
-  revision = stored_attributes.next_revision(edit tx, staff)
-  stored_attributes.save(edit tx, staff, revision, [(PersonId(id), after)])
+  if after != before {
+    stored_attributes.save(edit tx, staff, revision, [(PersonId(id), after)])
+  }
 }
 
 fn email_taken() -> error.Error {
@@ -95,6 +95,7 @@ fn replace_token(staff: Staff<Text>, edit tx: Tx, id: Int) -> http.Response {
     fail error.conflict("the admin's token is the ADMIN_TOKEN setting", code: "admin_token")
   }
 
+  stored_attributes.wait_for_import(edit tx, staff)
   token = auth.new_token()
   tx.must_change(
     "update {access.people_for_staff(staff)} set token_hash = {token.hash} where id = {id}"

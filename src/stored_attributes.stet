@@ -60,6 +60,12 @@ pub fn next_revision(edit tx: Tx, staff: Staff<Text>) -> Int {
   )
 }
 
+// Call this, or else `next_revision`, in each transaction that changes a person. If one committed
+// during an import, that could have to start over, so a stream of them could keep it from ending.
+pub fn wait_for_import(edit tx: Tx, staff: Staff<Text>) {
+  _ = tx.one<Int>("select revision from {access.revision_for_staff(staff)} for share")
+}
+
 data NewSet is Row { person_id: PersonId, since: Int, attributes: AsText<Attributes> }
 
 // Replaces all the attributes of each of these people.

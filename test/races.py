@@ -47,26 +47,25 @@ def freeze_during_edits(pool):
     flipping.result()
 
 
-# Holds up any freeze once it has read the lists, and before it saves its recipients.
+# Holds up any request when it comes to write to this table.
 @contextlib.contextmanager
-def recipients_locked():
+def locked(table):
     with subprocess.Popen(PSQL, stdin=subprocess.PIPE, stdout=subprocess.PIPE, text=True) as session:
-        print("begin; lock recipient in share mode; select 'locked';", file=session.stdin, flush=True)
+        print(f"begin; lock {table} in share mode; select 'locked';", file=session.stdin, flush=True)
         assert session.stdout.readline() == "locked\n"
         yield
 
 
-def is_freeze_waiting():
-    return sql("""
-        select count(*) from pg_locks join pg_database on database = pg_database.oid
-        where datname = current_database() and relation = 'recipient'::regclass and not granted""") == "1"
+def requests_waiting():
+    return int(sql("select count(*) from pg_stat_activity where datname = current_database() and wait_event_type = 'Lock'"))
 
 
 # A large freeze takes seconds, so a write that made it start over could keep it from ever ending.
 # Each other kind of write is made in the middle of one, to the sender, a recipient or the list.
 def write_during_freezes(pool):
     add_people(2)
-    add_list("news", {"people": [1, 2]})
+    add_list("north", {"having": {"attribute": "office", "values": ["north"]}})
+    add_list("news", {"union": [{"people": [1, 2]}, {"list": "north"}]})
 
     def freeze():
         return call(0, "POST", "/audiences", {"message": "News", "to": {"list": "news"}})[1]
@@ -77,6 +76,8 @@ def write_during_freezes(pool):
         ("PATCH", "/people/1", {"name": "Ann", "email": "ann@example.com"}),
         ("PATCH", "/people/2", {"name": "Bo", "email": "bo@example.com", "role": "sender"}),
         ("POST", "/people/2/token"),
+        ("PATCH", "/people/2", {"attributes": {"office": "north"}}),
+        ("POST", "/people/import", {"people": [{"name": "Bob", "email": "bo@example.com", "attributes": {"office": "south"}}]}),
         ("POST", "/lists", {"name": "digest", "owner_id": 2, "definition": {"list": "news"}}),
         ("PUT", "/lists/news/definition", {"version": 1, "definition": {"people": [1, 2, 3]}}),
         ("PUT", "/lists/news/owner", {"owner_id": 2}),
@@ -84,9 +85,9 @@ def write_during_freezes(pool):
         ("DELETE", "/lists/news/opt-out"),
     ]:
         last = freeze()
-        with recipients_locked():
+        with locked("recipient"):
             freezing = pool.submit(freeze)
-            wait_until(is_freeze_waiting, "the freeze to begin")
+            wait_until(lambda: requests_waiting() == 1, "the freeze to begin")
             assert call(1, *write)[0] in (200, 201, 204), write
 
         # Each try uses up an id.
@@ -95,8 +96,55 @@ def write_during_freezes(pool):
     assert restarts == [], f"these made a freeze start over: {restarts}"
 
 
+# The same goes for a large import. It's held up in its first batch, and renames Bo in its second.
+def write_during_imports(pool):
+    def next_id():
+        return int(sql("select nextval('person_id_seq')"))
+
+    restarts = []
+    for turn, write in enumerate([
+        ("POST", "/people", {"name": "Di", "email": "di@example.com"}),
+        ("PATCH", "/people/2", {"role": "member"}),
+        ("PATCH", "/people/2", {"attributes": {"grade": "manager"}}),
+        ("POST", "/people/2/token"),
+        ("POST", "/people/import", {"people": [{"name": "Bo", "email": "bo@example.com"}]}),
+    ]):
+        rows = [{"name": "New", "email": f"new{turn}-{n}@example.com"} for n in range(1_000)]
+        rows.append({"name": f"Bo {turn}", "email": "bo@example.com", "attributes": {"turn": str(turn)}})
+        last = next_id()
+        with locked("attribute_set"):
+            importing = pool.submit(call, 0, "POST", "/people/import", {"people": rows})
+            wait_until(lambda: requests_waiting() == 1, "the import to begin")
+            writing = pool.submit(call, 1, *write)
+            wait_until(lambda: writing.done() or requests_waiting() == 2, "the write to begin")
+
+        assert importing.result() == (200, {"added": 1_000, "changed": 1, "unchanged": 0})
+        assert writing.result()[0] in (200, 201, 204), write
+        if call(0, "GET", f"/people?email=new{turn}-0@example.com")[1]["items"][0]["id"] != last + 1:
+            restarts.append(write)
+    assert restarts == [], f"these made an import start over: {restarts}"
+
+    bo = call(0, "GET", "/people?email=bo@example.com")[1]["items"][0]
+    assert bo["attributes"] == {"office": "south", "grade": "manager", "turn": "4"}
+
+
+# The admin has room for 50 of the 60, whether they come in an import or a patch.
+def fill_attributes(pool):
+    def give(i):
+        attributes = {f"a{i}": "x"}
+        if i % 3:
+            return call(i, "PATCH", "/people/1", {"attributes": attributes})[0]
+        return call(i, "POST", "/people/import", {"people": [{"name": "Ann", "email": "ann@example.com", "attributes": attributes}]})[0]
+
+    statuses = list(pool.map(give, range(60)))
+    assert statuses.count(400) == 10, statuses
+    assert call(0, "GET", "/me")[1]["attributes"] == {f"a{i}": "x" for i in range(60) if statuses[i] != 400}
+
+
 with serving(copies=2), ThreadPoolExecutor(8) as pool:
     for ring in range(21):
         close_a_ring(pool, ring, 2 + ring % 7)
     freeze_during_edits(pool)
     write_during_freezes(pool)
+    write_during_imports(pool)
+    fill_attributes(pool)

@@ -1,0 +1,120 @@
+#!/usr/bin/env python3
+# Runs the built server on imports of 20,000 people.
+import http.client, json, string, time
+from concurrent.futures import ThreadPoolExecutor, wait
+from harness import PORT, TOKEN, call, serving, sql
+
+ROWS, TEAMS, MAX_BODY = 20_000, 200, 8 << 20
+emails = [f"p{n}@example.com" for n in range(ROWS)]
+
+
+def having(attribute, value):
+    return {"having": {"attribute": attribute, "values": [value]}}
+
+
+def records(attributes_of, count=ROWS):
+    return {"people": [{"email": email, "name": "P", "attributes": attributes_of(n)} for n, email in enumerate(emails[:count])]}
+
+
+def move_to(office):
+    return records(lambda _: {"office": office})
+
+
+def quickly(method, path, body=None, status=200, timed=True):
+    started = time.monotonic()
+    reply = call(method, path, body, status, timed)
+    assert time.monotonic() - started < 10, f"{method} {path} took over 10 s"
+    return reply
+
+
+def add_list(name, definition):
+    quickly("POST", "/lists", {"name": name, "owner_id": 1, "definition": definition}, 201, timed=False)
+
+
+def freeze(to, timed=True):
+    return quickly("POST", "/audiences", {"message": "Hello", "to": to}, 201, timed)
+
+
+def counts(added=0, changed=0, unchanged=0):
+    return {"added": added, "changed": changed, "unchanged": unchanged}
+
+
+# Postgres keeps a statement's plan, and one that was made for a small directory reads all of it.
+def start_small():
+    call("POST", "/people/import", records(lambda _: {"office": "start"}, 20))
+    sql("analyze")
+    for n in range(12):
+        for path in ["/people/import/preview", "/people/import"]:
+            call("POST", path, records(lambda _: {"office": f"start{n}"}, 20), timed=False)
+        freeze(having("office", f"start{n}"), timed=False)
+
+
+def load():
+    staff = records(lambda n: {"office": "west", "team": f"t{n % TEAMS}", "grade": "a", "floor": "1", "desk": f"d{n}"})
+    assert quickly("POST", "/people/import", staff) == counts(added=ROWS - 20, changed=20)
+    assert quickly("POST", "/people/import", staff) == counts(unchanged=ROWS)
+    assert sql("select email from person where id > 1 order by id").split() == emails
+    for n in range(TEAMS):
+        add_list(f"team{n}", having("team", f"t{n}"))
+    add_list("west", having("office", "west"))
+    assert freeze({"list": "west"})["size"] == ROWS
+
+
+def preview_a_move():
+    west = {"list": "west", "joining_count": 0, "leaving_count": ROWS, "joining": []}
+    for query, shown in [("", emails[:100]), ("?list=west", emails)]:
+        preview = quickly("POST", f"/people/import/preview{query}", move_to("east"))
+        assert preview == {**counts(changed=ROWS), "lists": [{**west, "leaving": shown}]}
+
+
+# Audiences are frozen, and the list is read, for as long as each move takes.
+def freeze_during_moves(pool):
+    for office in ["east", "west"]:
+        moving = pool.submit(quickly, "POST", "/people/import", move_to(office))
+        freezing = pool.submit(freeze, {"list": "west"})
+        while wait([moving], timeout=0.1).not_done:
+            ends = freeze({"overlap": [{"list": "west"}, {"people": [2, ROWS + 1]}]}, timed=False)
+            assert ends["size"] in (0, 2)
+            page = call("GET", "/lists/west/recipients", timed=False)["items"]
+            assert [person["email"] for person in page] in ([], emails[:1000])
+
+        assert moving.result() == counts(changed=ROWS)
+        audience = freezing.result()
+        assert audience["size"] in (0, ROWS)
+        for id in [2, ROWS + 1]:
+            standing = call("GET", f"/audiences/{audience['id']}/why/{id}", timed=False)["standing"]
+            assert standing == ("included" if audience["size"] else "left_out")
+
+
+# Each row has as many attributes as fit in 8 MiB, and one list selects by them all.
+def send_the_largest():
+    names = string.ascii_lowercase + string.digits[:9]
+    add_list("all", {"overlap": [having(name, "x") for name in names]})
+    largest = records(lambda _: dict.fromkeys(names, "x"))
+    assert MAX_BODY - 10 * ROWS < len(json.dumps(largest)) <= MAX_BODY
+
+    preview = call("POST", "/people/import/preview", largest)
+    assert [(each["list"], each["joining_count"]) for each in preview["lists"]] == [("all", ROWS)]
+    assert call("POST", "/people/import", largest) == counts(changed=ROWS)
+    assert call("POST", "/audiences", {"message": "All", "to": {"list": "all"}}, 201)["size"] == ROWS
+
+
+def pass_the_limits():
+    too_many = {"people": move_to("east")["people"] + [{"email": "more@example.com", "name": "P"}]}
+    for path in ["/people/import/preview", "/people/import"]:
+        assert call("POST", path, too_many, 400)["field"] == "people"
+
+        # The refusal comes before the body is sent.
+        connection = http.client.HTTPConnection("127.0.0.1", PORT, timeout=60)
+        headers = {"authorization": f"Bearer {TOKEN}", "content-type": "application/json", "content-length": MAX_BODY + 1}
+        connection.request("POST", path, headers=headers)
+        assert connection.getresponse().status == 413
+
+
+with serving(), ThreadPoolExecutor(2) as pool:
+    start_small()
+    load()
+    preview_a_move()
+    freeze_during_moves(pool)
+    send_the_largest()
+    pass_the_limits()
