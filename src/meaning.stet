@@ -348,6 +348,4 @@ pub proof fn no_attributes_undo_an_opt_out(
 ) {
   require is_in_order(lists), lists.has(list), list.name == name, has_opted_out(list, person.id)
   claim not reaches(lists, :list(name), person)
-
-  a_list_is_its_definition(lists, list, name, person)
 }
