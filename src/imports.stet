@@ -60,8 +60,8 @@ fn Counts.add(edit self, step: Step) {
   }
 }
 
-// The attributes that 20,000 people already have may not fit in memory at once.
-const batch_size = 1_000
+// A person may already have 43 KB of attributes, and saving a batch takes several copies of those.
+const batch_size = 250
 
 // Works out what the rows do, and passes their steps to `visit` in order, a batch at a time. Fails
 // at a bad row. Both an import and its preview go through this, so that they agree.

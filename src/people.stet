@@ -32,7 +32,7 @@ pub fn add_routes(edit router: http.Router<Text>) {
 pub type Name = Text where 1 <= it.char_count() <= 100
 pub type Email = Text where smtp.Address.parse(it) is not none, "must be an email address"
 
-data Details is Json, Row { name: Name, email: Email, role: Role = :member }
+data Details is Row { name: Name, email: Email, role: Role = :member }
 data Added is Json, Row { id: Int }
 
 data Given is Json {

@@ -99,6 +99,18 @@ def send_the_largest():
     assert call("POST", "/audiences", {"message": "All", "to": {"list": "all"}}, 201)["size"] == ROWS
 
 
+# A small import has to read and write all that its people already have.
+def change_the_fullest():
+    fullest = {f"{n:064}": "\U0001f600" * 200 for n in range(50)}
+    people = [{"email": f"full{n}@example.com", "name": "P"} for n in range(1_000)]
+    for at in range(0, len(people), 50):
+        call("POST", "/people/import", {"people": [{**row, "attributes": fullest} for row in people[at : at + 50]]}, timed=False)
+
+    small = {"people": [{**row, "attributes": {"0" * 64: "x"}} for row in people]}
+    assert call("POST", "/people/import/preview", small) == {**counts(changed=len(people)), "lists": []}
+    assert call("POST", "/people/import", small) == counts(changed=len(people))
+
+
 def pass_the_limits():
     too_many = {"people": move_to("east")["people"] + [{"email": "more@example.com", "name": "P"}]}
     for path in ["/people/import/preview", "/people/import"]:
@@ -117,4 +129,5 @@ with serving(), ThreadPoolExecutor(2) as pool:
     preview_a_move()
     freeze_during_moves(pool)
     send_the_largest()
+    change_the_fullest()
     pass_the_limits()

@@ -96,7 +96,7 @@ def write_during_freezes(pool):
     assert restarts == [], f"these made a freeze start over: {restarts}"
 
 
-# The same goes for a large import. It's held up in its first batch, and renames Bo in its second.
+# The same goes for a large import. It's held up in its first batch, and renames Bo in a later one.
 def write_during_imports(pool):
     def next_id():
         return int(sql("select nextval('person_id_seq')"))
