@@ -146,7 +146,7 @@ pub data Profile is Json, Row {
   attributes: AsText<Attributes>,
 }
 
-// package.stet lets only stored_attributes.stet call these two.
+// package.stet lets no other module but stored_attributes.stet call these two.
 pub fn current_attributes() -> sql.Rows<AttributeSets> {
   AttributeSets.rows().where("until is null").read_only()
 }
