@@ -6,7 +6,7 @@ None.
 
 ## Rules that must always hold
 
-1. An audience has exactly the people whom the definitions lead to, and nobody is in it twice.
+1. An audience has exactly the active people whom the definitions lead to, and nobody is in it twice.
 2. If I opt out of a list, I get nothing that reaches me only through it, and I still get what reaches me another way.
 3. My opt-out never adds me to an audience, and never changes anyone else's mail.
 4. No list is ever made from itself, however long the circle, and even if two owners edit at once.
@@ -17,6 +17,8 @@ None.
 9. Nobody has more than one token that works, so replacing it shuts out whoever had the last.
 10. An import happens whole or not at all. No audience or other answer ever reflects part of one.
 11. No change of attributes alters a frozen audience or its explanation, or undoes an opt-out.
+12. While someone is switched off, no sender can get them into an audience by any route, and their token can do nothing.
+13. Switching someone off or on changes nobody else's mail, and loses none of their opt-outs or attributes.
 
 ## Other rules
 
@@ -34,8 +36,8 @@ None.
 - An empty union has nobody in it. An empty overlap is refused, since it could as well mean everyone.
 - An edit isn't refused for making a list too large to send to.
 - Any list's owner can see every list's people, along with the directory, as senders and staff can. So only staff add lists and thereby appoint owners, though an owner can hand a list over.
-- No list or person can be deleted. To retire a list, empty it. When someone leaves, take them out of the definitions that name them, remove their attributes, and replace their token.
-- A preview speaks for the moment when it's made. An edit is only refused as out of date if that list has been edited since, so an opt-out, another list's edit or a change of attributes in between can still change the outcome.
+- No list or person can be deleted. To retire a list, empty it. When someone leaves, switch them off.
+- A preview speaks for the moment when it's made. An edit is only refused as out of date if that list has been edited since, so an opt-out, another list's edit, a change of attributes or a switch in between can still change the outcome.
 - An edit's preview shows the edited list first, and then the others in order of name. It includes dependent lists that wouldn't change, and those of other owners.
 
 ### Audiences and explanations
@@ -56,9 +58,20 @@ None.
 - `having` selects by the values that people have now, compared exactly. It's refused if one of its values is one that nobody could have, such as "".
 - A change of attributes changes no list's `version`.
 
+### Switching off
+
+- A person is active unless `active` is given as false. A change that leaves it out keeps it, and anything but true or false gets 400, even null.
+- Someone who's switched off is explained as `left_out`, even if they've opted out, with the one reason "they are switched off" and no `lists`.
+- A frozen audience goes by who was switched off when it was frozen (rule 5). Someone who's switched off later stays in it, and is explained as before. Someone who was off then is still explained that way once they're back.
+- An audience that's being frozen as someone is switched off may count as the earlier of the two, and have them.
+- Their token gets 401. Staff can still change their details, and give them a new token, which works once they're switched on.
+- Definitions may still name them, and a switch changes no list's `version`. Their lists go on working, and they can still be made a list's owner.
+- Previews go by who is reached. An edit's never shows someone who's switched off, and an import's shows those whom it switches as leaving or joining, even in a list that only names them.
+- The admin can't be switched off, and a patch that tries gets 409. Other staff can switch themselves off, but not on.
+
 ### Imports
 
-- A row with an unknown address adds a member, and new ids rise in row order, though they may skip. A known address, in any case, only sets that person's name and changes their attributes.
-- A row is `unchanged` if the name and the attributes would stay exactly as they are.
-- A row is bad if it repeats an earlier row's address, would leave someone with over 50 attributes, or has any other field, such as `role`. If several are bad, the refusal points into one of them.
+- A row with an unknown address adds a member, and new ids rise in row order, though they may skip. A known address, in any case, only sets that person's name, and changes their attributes and `active`.
+- A row is `unchanged` if the name, the attributes and `active` would stay exactly as they are.
+- A row is bad if it repeats an earlier row's address, would leave someone with over 50 attributes, would switch the admin off, or has any other field, such as `role`. If several are bad, the refusal points into one of them.
 - An import's preview refuses what the import would, and shows just the lists whose recipients would change, unless it's asked for one.
