@@ -30,9 +30,9 @@ pub fn changed(take attributes: Attributes, changes: AttributeChanges) -> Attrib
 
 pub data Attribute { name: Text, value: Text }
 
-// All that a definition can go by.
-pub data Person { id: Int, attributes: List<Attribute> }
+// All that a definition can go by. Someone who's switched off isn't active.
+pub data Person { id: Int, attributes: List<Attribute>, is_active: Bool }
 
-pub fn Person.of(id: Int, attributes: Attributes) -> Person {
-  Person { id, attributes: attributes.map((name, value) => Attribute { name, value }) }
+pub fn Person.of(id: Int, attributes: Attributes, is_active: Bool) -> Person {
+  Person { id, attributes: attributes.map((name, value) => Attribute { name, value }), is_active }
 }

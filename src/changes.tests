@@ -34,7 +34,7 @@ test "a list takes memory for its own people, and not for the whole directory" (
   before = Catalog.of(lists)
   after = Catalog.redefined(lists, name_at(0), spread_out(samples.random_definition(edit rng, 0)))
   people = samples.random_people(edit rng)
-    .map(person => Person { id: far_id(PersonId(person.id)), attributes: person.attributes })
+    .map(person => Person { ..copy person, id: far_id(PersonId(person.id)) })
   directory = samples.directory_of(people)
 
   tasks.isolated(limits: tasks.Limits { memory: 4 << 20 }, () => {

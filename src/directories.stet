@@ -1,4 +1,5 @@
-// Who has each value of an attribute, so that selecting people doesn't go through everyone.
+// Who has each value of an attribute, so that selecting people doesn't go through everyone, and who
+// is switched off.
 import bitset { BitSet }
 import ./attributes { Attribute, Person }
 import ./definitions { PersonId, Selection }
@@ -6,11 +7,15 @@ import ./meaning
 import ./packed_sets { PackedSet }
 
 // A request only loads the values that its definitions select.
-pub data Directory { holders: Map<Attribute, PackedSet> = Map() }
+pub data Directory { holders: Map<Attribute, PackedSet>, switched_off: BitSet }
 
 pub type Holders = Map<Attribute, List<PersonId>>
 
-pub fn Directory.of(holders: Holders) -> Directory {
+pub fn Directory.of(holders: Holders, switched_off: [PersonId]) -> Directory {
+  claim every id: Int {
+    result.person(id).is_active == not any each in switched_off { each == id }
+  }
+
   claim every attribute: Attribute {
     every id: Int {
       result.has(id, attribute)
@@ -20,7 +25,7 @@ pub fn Directory.of(holders: Holders) -> Directory {
 
   var packed = Map<Attribute, PackedSet>()
   for attribute, ids in holders { packed[attribute] = PackedSet.of(BitSet.of(ids)) }
-  Directory { holders: packed }
+  Directory { holders: packed, switched_off: BitSet.of(switched_off) }
 }
 
 pub spec fn Directory.has(self, id: Int, attribute: Attribute) -> Bool {
@@ -29,10 +34,14 @@ pub spec fn Directory.has(self, id: Int, attribute: Attribute) -> Bool {
 
 // All that the directory says about one person.
 pub spec fn Directory.person(self, id: Int) -> Person {
-  claim result.id == id
+  claim result.id == id and result.is_active == not @switched_off.has(id)
   claim every attribute: Attribute { result.attributes.has(attribute) == @has(id, attribute) }
 
-  Person { id, attributes: @holders.keys().filter(attribute => @has(id, attribute)) }
+  Person {
+    id,
+    attributes: @holders.keys().filter(attribute => @has(id, attribute)),
+    is_active: not @switched_off.has(id),
+  }
 }
 
 pub fn Directory.selected_by(self, selection: Selection) -> BitSet {

@@ -13,6 +13,12 @@ data Group { members: BitSet, reached: BitSet }
 // How a list's group is kept, while others are worked out.
 pub data PackedGroup { members: PackedSet, reached: PackedSet }
 
+// Every group is made from these, so none has anyone who's switched off.
+fn Group.of_active(take people: BitSet, directory: Directory) -> Group {
+  people.remove_all(directory.switched_off)
+  Group { members: people, reached: people }
+}
+
 spec fn is_group_of(
   group: Group,
   lists: [MailingList],
@@ -88,14 +94,8 @@ fn group_of(
   claim is_group_of(result, lists, directory, definition)
 
   match definition {
-    :people(ids) => {
-      named = BitSet.of(ids)
-      Group { members: named, reached: named }
-    }
-    :having(selection) => {
-      selected = directory.selected_by(selection)
-      Group { members: selected, reached: selected }
-    }
+    :people(ids) => Group.of_active(BitSet.of(ids), directory)
+    :having(selection) => Group.of_active(directory.selected_by(selection), directory)
     :list(name) => Group {
       members: groups[name].members.unpack(),
       reached: groups[name].reached.unpack(),

@@ -1,8 +1,8 @@
 import random
 import ./samples { directory_of, list, model_recipients, name_at, office }
 
-fn reached(catalog: Catalog, to: Definition) -> List<PersonId> {
-  recipients(catalog, Directory {}, to)
+fn reached(catalog: Catalog, to: Definition, switched_off: [PersonId] = []) -> List<PersonId> {
+  recipients(catalog, Directory.of(Map(), switched_off), to)
 }
 
 test "someone whom several lists lead to is there once" {
@@ -26,6 +26,13 @@ test "an opt-out stops only what comes through that list" {
 test "opting out of an excluded list doesn't let someone in" {
   catalog = office([("contractors", 1), ("contractors", 4)])
   expect reached(catalog, samples.except(:people([1, 4]), :list("contractors"))) == [1]
+}
+
+test "someone who's switched off isn't reached, even as an exception to an exclusion" {
+  expect reached(office(), :list("staff"), [2, 4]) == [1, 3]
+  expect reached(office(), :people([2]), [2]) == []
+  kept = samples.except(:list("staff"), samples.except(:list("contractors"), :people([4])))
+  expect reached(office(), kept) == [1, 2, 3, 4] and reached(office(), kept, [4]) == [1, 2, 3]
 }
 
 test "a long chain whose routes double at each step is expanded" {

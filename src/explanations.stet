@@ -22,6 +22,10 @@ pub fn explain(catalog: Catalog, to: Definition, person: Person) -> Explanation 
   claim is_standing(result.standing, catalog.lists, to, person)
   claim every each in result.lists { is_right(each, catalog.lists, person) }
 
+  if not person.is_active {
+    return Explanation { standing: :left_out, because: ["they are switched off"], lists: [] }
+  }
+
   (own, own_to) = (own_catalog(catalog, person.id), own_definition(to, person.id))
   proof privacy.agreeing_is_made_from(person.id, catalog.lists, own.lists, to, own_to)
   proof privacy.agreeing_stands_alike(person, catalog.lists, own.lists, to, own_to)

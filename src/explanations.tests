@@ -2,7 +2,7 @@ import random
 import ./attributes { Attribute }
 import ./samples { except, having, model_has, office }
 
-fn plain(id: Int) -> Person { Person { id, attributes: [] } }
+fn plain(id: Int) -> Person { Person { id, attributes: [], is_active: true } }
 
 fn lines(catalog: Catalog, list: ListName, id: Int) -> List<Text> {
   explain(catalog, :list(list), plain(id)).lists
@@ -45,7 +45,7 @@ test "an exclusion is named, even if the person opted out of the excluded list" 
 expect explain(office(), :union([]), plain(1)).because == ["the definition is an empty union"]
 
 test "a selection gives the person's own value, and its place" {
-  person = Person { id: 9, attributes: [Attribute { name: "office", value: "south" }] }
+  person = Person { ..plain(9), attributes: [Attribute { name: "office", value: "south" }] }
   to = except(:union([:people([1]), having("office", ["north", "south"])]), having("grade", ["a"]))
   expect explain(office(), to, person).because == [
     "their office is south, which except.from.union[1] selects",
@@ -53,6 +53,11 @@ test "a selection gives the person's own value, and its place" {
   ]
   expect explain(office(), having("office", ["South"]), person).because
     == ["their office is south, which the definition doesn't select"]
+}
+
+test "someone who's switched off gets that one reason, even if they've opted out" {
+  expect explain(office([("north", 3)]), :list("staff"), Person { ..plain(3), is_active: false })
+    == Explanation { standing: :left_out, because: ["they are switched off"], lists: [] }
 }
 
 fn model_standing(lists: [MailingList], to: Definition, person: Person) -> Standing {
@@ -228,6 +233,14 @@ fn read_reasons(
 
     if between(reason, "", " is an empty union") is some(place) {
       expect places[place] == :union([])
+      readings += 1
+    }
+
+    // This settles every place, and every list.
+    if reason == "they are switched off" {
+      expect not person.is_active
+      for place, _ in places { facts[place] = :left_out }
+      for list in lists { facts[list.name] = :left_out }
       readings += 1
     }
 

@@ -61,7 +61,7 @@ fn preview(staff: Staff<Text>, edit tx: Tx, given: Import, only: Only) -> Previe
     }
   })
 
-  all = changes.between_directories(catalog, Directory.of(before), Directory.of(after))
+  all = changes.between_directories(catalog, Directory.of(before, []), Directory.of(after, []))
   Preview {
     added: counts.added,
     changed: counts.changed,

@@ -19,7 +19,7 @@ pub fn add_routes(edit router: http.Router<Text>) {
 
 fn explain_list(inquirer: Inquirer, edit tx: Tx, name: ListName) -> Explanation {
   stored_lists.check_exists(edit tx, name)
-  person = Person.of(inquirer.about, stored_attributes.current(edit tx, inquirer.about))
+  person = Person.of(inquirer.about, stored_attributes.current(edit tx, inquirer.about), true)
   explanations.explain(stored_lists.catalog(edit tx, [name]), :list(name), person)
 }
 
@@ -36,6 +36,6 @@ fn explain_audience(inquirer: Inquirer, edit tx: Tx, id: Int) -> Explanation {
   explanations.explain(
     Catalog.decode(basis.lists),
     Definition.decode(basis.sent_to),
-    Person.of(inquirer.about, stored_attributes.as_of(edit tx, inquirer, basis.revision)),
+    Person.of(inquirer.about, stored_attributes.as_of(edit tx, inquirer, basis.revision), true),
   )
 }

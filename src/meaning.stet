@@ -17,6 +17,7 @@ pub spec fn is_selected(selection: Selection, person: Person) -> Bool {
 pub spec fn belongs(lists: [MailingList], to: Definition, person: Person) -> Bool {
   decreases (lists.size, part_count(to))
 
+  if not person.is_active { return false }
   match to {
     :people(ids) => any id in ids { id == person.id }
     :having(selection) => is_selected(selection, person)
@@ -39,6 +40,7 @@ pub spec fn has_opted_out(list: MailingList, person: Int) -> Bool {
 pub spec fn reaches(lists: [MailingList], to: Definition, person: Person) -> Bool {
   decreases (lists.size, part_count(to))
 
+  if not person.is_active { return false }
   match to {
     :people(ids) => any id in ids { id == person.id }
     :having(selection) => is_selected(selection, person)
@@ -166,6 +168,7 @@ spec fn goes_through(route: Route, list: Str) -> Bool {
 spec fn is_route(route: Route, lists: [MailingList], to: Definition, person: Person) -> Bool {
   decreases (lists.size, part_count(to))
 
+  if not person.is_active { return false }
   match to {
     :people(ids) => route is :named and any id in ids { id == person.id }
     :having(selection) => route is :selected and is_selected(selection, person)
@@ -296,9 +299,10 @@ pub proof fn loading_makes_no_difference(
 
 // ## What a change of attributes can and can't do
 
-// Whether these are the same person, and differ in no value that the definition itself selects by.
+// Whether these are the same person, active or not alike, and differ in no value that the
+// definition itself selects by.
 pub spec fn are_alike_to(definition: Definition, a: Person, b: Person) -> Bool {
-  a.id == b.id and every attribute: Attribute {
+  a.id == b.id and a.is_active == b.is_active and every attribute: Attribute {
     if selects_by(definition, attribute) {
       a.attributes.has(attribute) == b.attributes.has(attribute)
     }

@@ -116,7 +116,7 @@ fn change_both(edit person: Person, changes: AttributeChanges) {
 // Imports some of the people, apart from the admin, and one newcomer, in a drawn order.
 fn import_both(edit people: List<Person>, lists: [MailingList], edit rng: random.Rng) {
   before = copy people
-  people.push(Person { id: before[before.size - 1].id + 1, attributes: [] })
+  people.push(Person { id: before[before.size - 1].id + 1, attributes: [], is_active: true })
   var places =
     List.filled_by(before.size - 1, i => i + 1).filter(_ => rng.below(4) > 0) + [before.size]
   rng.shuffle(edit places)
@@ -192,7 +192,7 @@ test "the server agrees with the model" {
         expect add_list(list.name, users[1], list.definition.encode()).status() == 201
       }
 
-      var people = everyone.map(id => Person { id, attributes: [] })
+      var people = everyone.map(id => Person { id, attributes: [], is_active: true })
       for edit person in people { change_both(edit person, random_changes(edit rng)) }
 
       var sent = List<Sent>()

@@ -30,7 +30,7 @@ fn some_people(edit rng: random.Rng, one_in: Size) -> List<PersonId> {
 pub const attribute_names: List<AttributeName> = ["office", "team"]
 pub const attribute_values: List<AttributeValue> = ["north", "North", "é \"2\""]
 
-// Each of `everyone`, with some attributes.
+// Each of `everyone`, with some attributes. One in six is switched off.
 pub fn random_people(edit rng: random.Rng) -> List<Person> {
   everyone.map(id => {
     var own = Attributes()
@@ -38,7 +38,7 @@ pub fn random_people(edit rng: random.Rng) -> List<Person> {
       if attribute_values.get(rng.below(4)) is some(value) { own[name] = value }
     }
 
-    Person.of(id, own)
+    Person.of(id, own, rng.below(6) > 0)
   })
 }
 
@@ -50,7 +50,10 @@ pub fn directory_of(people: [Person]) -> Directory {
     }
   }
 
-  Directory.of(holders)
+  Directory.of(
+    holders,
+    people.filter(person => not person.is_active).map(person => PersonId(person.id)),
+  )
 }
 
 fn random_selection(edit rng: random.Rng) -> Definition {
@@ -95,6 +98,7 @@ pub fn model_has(
   person: Person,
   heeds_opt_outs: Bool = true,
 ) -> Bool {
+  if not person.is_active { return false }
   match to {
     :people(ids) => ids.any(id => id == person.id)
     :having(selection) => selection.values.any(value => {

@@ -58,6 +58,7 @@ pub fn standing_in(
   claim never panics except ["deep recursion"]
   claim is_standing(result, lists, definition, person)
 
+  if not person.is_active { return :left_out }
   match definition {
     :people(ids) => if ids.any(id => id == person.id) { :included } else { :left_out }
     :having(selection) => {

@@ -33,7 +33,7 @@ data StoredValue is Row { attribute: Attribute, ids: List<PersonId> }
 pub fn directory(edit tx: Tx, catalog: Catalog, other: Definition) -> Directory {
   var selected = catalog.selected()
   other.add_selected(edit selected)
-  if selected.is_empty() { return Directory {} }
+  if selected.is_empty() { return Directory.of(Map(), []) }
 
   // Postgres looks a value up in this object, where a join might compare it with each.
   var wanted = Map<Text, Map<Text, Bool>>()
@@ -47,7 +47,7 @@ pub fn directory(edit tx: Tx, catalog: Catalog, other: Definition) -> Directory 
     where (select {AsText(wanted)}::jsonb) #> array[name, attributes ->> name] is not null
     group by 1, 2
     """)
-  Directory.of(Map.of(rows, row => (copy row.attribute, copy row.ids)))
+  Directory.of(Map.of(rows, row => (copy row.attribute, copy row.ids)), [])
 }
 
 // Call this once in a transaction that saves attributes. The counter stays locked until the commit,
