@@ -9,4 +9,5 @@ limits src/main.stet
   only src/access may use server/tables
   only src/stored_lists may use src/access.list_uses, src/access.all_opt_outs
   only src/access, src/stored_attributes may use src/access.current_attributes, src/access.attribute_sets_for_staff
+  only src/stored_attributes may use src/access.switched_off_people
   nobody may use db.unchecked

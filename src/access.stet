@@ -23,7 +23,7 @@ pub Role is Row
 // The first migration adds this person, who is staff.
 pub const admin_id = 1
 
-data TokenOwner is Row { id: Int, role: Role }
+data TokenOwner is Row { id: Int, role: Role, active: Bool }
 
 // The admin's token is a setting. Every other is stored, as its hash.
 pub fn sign_in(request: http.SignInRequest, admin_token: keys.Key) -> auth.SignIn<Text> {
@@ -37,6 +37,7 @@ pub fn sign_in(request: http.SignInRequest, admin_token: keys.Key) -> auth.SignI
 
   auth.by_hash(request.bearer(), hash => {
     owner = People.whole().find_by_token<TokenOwner>("token_hash", hash) else return :unknown
+    if not owner.active { return :unknown }
     :found("{owner.id}", Int(owner.role))
   })
 }
@@ -113,6 +114,13 @@ pub fn people_for_sender(_: Sender) -> sql.Rows<People> { People.rows().read_onl
 
 pub fn people_for_owner(_: ListOwner) -> sql.Rows<People> { People.rows().read_only() }
 
+pub fn person_to_explain(inquirer: Inquirer) -> sql.Rows<People> {
+  People.rows().where("id = {inquirer.about}").read_only()
+}
+
+// package.stet lets only stored_attributes.stet call this.
+pub fn switched_off_people() -> sql.Rows<People> { People.rows().where("not active").read_only() }
+
 // Returns one of these ids that is nobody's, if there is one.
 pub fn unknown_person(edit tx: Tx, ids: [Size]) -> Int? {
   tx.one<Int>("""
@@ -131,7 +139,7 @@ AttributeSets is tables.Shared {
 // These people, each with the attributes that they have now.
 pub fn with_attributes(people: sql.Rows<People>) -> sql.Rows<Profile> {
   """
-    select id, name, email, role, coalesce(
+    select id, name, email, role, active, coalesce(
       (select attributes from {current_attributes()} where attribute_set.person_id = person.id),
       '\{}') as attributes
     from {people}
@@ -143,6 +151,7 @@ pub data Profile is Json, Row {
   name: Text,
   email: Text,
   role: Role,
+  active: Bool,
   attributes: AsText<Attributes>,
 }
 

@@ -158,6 +158,38 @@ pub Migrations is db.Schema {
       "add_audience_revision",
       "alter table audience add column revision bigint not null default 0",
     ),
+
+    // An older build would send mail to those who are switched off, and accept their tokens.
+    db.step(
+      "add_person_active",
+      """
+        -- `switched_at` has each revision at which they were switched off or on. So the directory
+        -- now counts those changes too.
+        alter table person
+          add column active boolean not null default true,
+          add column switched_at bigint[] not null default '\{}',
+          add constraint each_switch_is_recorded check (active = (cardinality(switched_at) % 2 = 0)),
+          add constraint admin_is_active check (id <> 1 or active);
+        create index switched_off on person (id) where not active
+        """,
+    ).block_rollback(),
+    db_rules.on_update(
+      "switches_are_kept",
+      "person",
+      "new.switched_at[1:cardinality(old.switched_at)] = old.switched_at",
+    ),
+
+    // If Postgres expected few rows on each side of a join, it might compare every pair.
+    db_rules.on_insert(
+      "recipients_are_active",
+      "audience",
+      """
+        not exists (
+          select person_id from recipient where audience_id = new.id
+          intersect
+          select id from person where not active)
+        """,
+    ),
   ]
 }
 

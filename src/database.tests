@@ -4,7 +4,9 @@ import server/db { Db }
 import server/scenarios
 import server/test_db
 import ./main
-import ./scenes { add_list, add_user, reached_by, set_attributes, with_server, with_token }
+import ./scenes {
+  add_list, add_user, reached_by, set_active, set_attributes, with_server, with_token,
+}
 
 with scenarios
 
@@ -118,5 +120,30 @@ test "the database keeps the attributes that people had, and refuses to change t
     expect test_db.rows(
       "select since, coalesce(until, 0), attributes ->> 'office' from attribute_set order by since"
     ) == [["1", "3", "north"], ["3", "0", "south"]]
+  })
+}
+
+test "the database keeps each switch, and refuses to switch the admin off" {
+  with_server(() => {
+    _ = set_active(add_user("ann").id, false)
+    expect commit(["update person set active = true where id = 2"]) fails _
+    expect commit(["update person set active = true, switched_at = '\{}' where id = 2"]) fails _
+    expect commit(["update person set switched_at = '\{2}' where id = 2"]) fails _
+    expect commit(["update person set active = false, switched_at = '\{2}' where id = 1"]) fails _
+    commit(["update person set active = true, switched_at = '\{1,2}' where id = 2"])
+  })
+}
+
+test "the database refuses an audience that has someone who's switched off" {
+  with_server(() => {
+    ann = add_user("ann")
+    freeze: [sql.Statement] = [
+      `insert into audience (id, sender_id, message, size, sent_to, lists) values (1, 1, 'Hi', 1, '{"people":[2]}', '[]')`,
+      "insert into recipient values (1, 2, 'ann', 'ann@example.com')",
+    ]
+    _ = set_active(ann.id, false)
+    expect commit(freeze) fails _
+    _ = set_active(ann.id, true)
+    commit(freeze)
   })
 }

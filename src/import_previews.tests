@@ -77,7 +77,7 @@ test "lists follow the directory through an import, as its preview said" {
     expect names[..].map(name => reached_by(name))
       == [[di], [di], [ann, bo, cy, di], [ann, bo, cy, di]]
     expect admin().get("/people").json_at("items.1")
-      == `{"id":2,"name":"Ann","email":"ann@example.com","role":"member","attributes":{"grade":"manager","office":"south"}}`
+      == `{"id":2,"name":"Ann","email":"ann@example.com","role":"member","active":true,"attributes":{"grade":"manager","office":"south"}}`
     expect as_bo.get("/lists/north-managers/why/{bo}").text_at("standing") == "opted_out"
     for name in names { expect admin().get("/lists/{name}").int_at("version") == 1 }
 

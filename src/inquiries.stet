@@ -19,13 +19,17 @@ pub fn add_routes(edit router: http.Router<Text>) {
 
 fn explain_list(inquirer: Inquirer, edit tx: Tx, name: ListName) -> Explanation {
   stored_lists.check_exists(edit tx, name)
-  person = Person.of(inquirer.about, stored_attributes.current(edit tx, inquirer.about), true)
+  person = Person.of(
+    inquirer.about,
+    stored_attributes.current(edit tx, inquirer.about),
+    stored_attributes.is_active(edit tx, inquirer),
+  )
   explanations.explain(stored_lists.catalog(edit tx, [name]), :list(name), person)
 }
 
 data Basis is Row { sent_to: Text, lists: Text, revision: Int }
 
-// This goes by what was saved with the audience, and not by the lists or attributes as they are
+// This goes by what was saved with the audience, and not by the lists or the person as they are
 // now.
 fn explain_audience(inquirer: Inquirer, edit tx: Tx, id: Int) -> Explanation {
   basis = error.found(
@@ -36,6 +40,10 @@ fn explain_audience(inquirer: Inquirer, edit tx: Tx, id: Int) -> Explanation {
   explanations.explain(
     Catalog.decode(basis.lists),
     Definition.decode(basis.sent_to),
-    Person.of(inquirer.about, stored_attributes.as_of(edit tx, inquirer, basis.revision), true),
+    Person.of(
+      inquirer.about,
+      stored_attributes.as_of(edit tx, inquirer, basis.revision),
+      stored_attributes.was_active(edit tx, inquirer, basis.revision),
+    ),
   )
 }

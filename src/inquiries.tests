@@ -1,6 +1,7 @@
 import server/scenarios
 import ./scenes {
-  add_list, add_user, admin, edit_list, request_audience, set_attributes, with_server,
+  add_list, add_user, admin, edit_list, ids_in, request_audience, set_active, set_attributes,
+  with_server,
 }
 
 with scenarios
@@ -45,6 +46,29 @@ test "an audience is explained by the values that people had when it was frozen"
         "their office is north, which the definition selects",
       ]
     expect ann.client.get("/audiences/4/why/2").text_at("because.0") == "they have no office"
+  })
+}
+
+test "an audience goes by who was switched off when it was frozen" {
+  with_server(() => {
+    ann = add_user("ann")
+    for active in [true, false, true, false] {
+      _ = set_active(ann.id, active)
+      _ = request_audience(admin(), `{"people":[1,2]}`)
+    }
+
+    (named, off) = (
+      `{"standing":"included","because":["they are named in the definition"],"lists":[]}`,
+      `{"standing":"left_out","because":["they are switched off"],"lists":[]}`,
+    )
+    for active in [false, true] {
+      _ = set_active(ann.id, active)
+      for id in 1..=4 {
+        was_active = id % 2 == 1
+        expect admin().get("/audiences/{id}/why/2").body == if was_active { named } else { off }
+        expect ids_in(admin().get("/audiences/{id}/recipients")).has(2) == was_active
+      }
+    }
   })
 }
 

@@ -39,6 +39,7 @@ data Given is Json {
   name: Name,
   email: Email,
   role: Role = :member,
+  active: Bool = true,
   attributes: AttributeChanges = Map(),
 }
 
@@ -50,33 +51,44 @@ fn add_person(staff: Staff<Text>, edit tx: Tx, new: Given) -> Created<Added> {
     """)
     else fail email_taken()
 
-  change_attributes(edit tx, staff, added.id, new.attributes)
+  revise(edit tx, staff, added.id, new.attributes, is_switched: not new.active)
   Created(added)
 }
 
-data Editable is Row { id: Int, details: Details }
+data Editable is Row { id: Int, details: Details, active: Bool }
 
 fn change_person(staff: Staff<Text>, edit tx: Tx, id: Int, patch: http.Patch<Given>) {
   people = access.people_for_staff(staff)
   current = error.found(tx.find<Editable>(people, id))
   Details { name, email, role } = current.details
-  given = patch.applied_to(Given { name, email, role })
+  given = patch.applied_to(Given { name, email, role, active: current.active })
   if id == access.admin_id and given.role != :staff {
     fail error.conflict("the admin is always staff", code: "admin_is_staff")
+  }
+
+  if id == access.admin_id and not given.active {
+    fail error.conflict("the admin can't be switched off", code: "admin_is_active")
   }
 
   holder = tx.one<Int>("select id from {people} where lower(email) = lower({given.email})")
   if holder is some(other) and other != id { fail email_taken() }
 
-  change_attributes(edit tx, staff, id, given.attributes)
+  revise(edit tx, staff, id, given.attributes, is_switched: given.active != current.active)
   details = Details { name: given.name, email: given.email, role: given.role }
-  tx.save(people, current, Editable { id, details })
+  tx.save(people, current, Editable { id, details, active: current.active })
 }
 
-fn change_attributes(edit tx: Tx, staff: Staff<Text>, id: Int, changes: AttributeChanges) {
-  if changes.is_empty() { return stored_attributes.wait_for_import(edit tx, staff) }
+// Changes the person's attributes, and may switch them off or on, in one revision.
+fn revise(edit tx: Tx, staff: Staff<Text>, id: Int, changes: AttributeChanges, is_switched: Bool) {
+  if changes.is_empty() and not is_switched {
+    return stored_attributes.wait_for_import(edit tx, staff)
+  }
 
   revision = stored_attributes.next_revision(edit tx, staff)
+  if is_switched {
+    stored_attributes.switch(edit tx, staff, revision, [PersonId(id)])
+  }
+
   before = stored_attributes.current(edit tx, id)
   after = attributes.changed(before, changes)
   if after.size > attributes.max_attributes { fail refusals.too_many_attributes("attributes") }

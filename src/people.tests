@@ -1,6 +1,8 @@
 import json
 import server/scenarios { anonymous, start }
-import ./scenes { add_user, admin, admin_token, set_attributes, with_server, with_token }
+import ./scenes {
+  add_user, admin, admin_token, set_active, set_attributes, with_server, with_token,
+}
 
 with scenarios
 
@@ -138,5 +140,47 @@ test "a person can have fifty attributes of the largest size, and no more" {
     ann = admin().get("/people?email=ann@example.com")
     expect ann.text_at("items.0.name") == "Ann"
     expect json.decode<Map<Text, Text>>(ann.json_at("items.0.attributes")).size == 50
+  })
+}
+
+test "someone who's switched off stays so through other changes, and their newest token waits" {
+  with_server(() => {
+    ann = add_user("ann", "staff")
+    for _ in 0..2 { expect set_active(ann.id, false).status() == 204 }
+    expect ann.client.get("/me").status() == 401
+
+    expect admin().patch("/people/{ann.id}", `{"name":"Anne","attributes":{"a":"1"}}`).status()
+      == 204
+    newest = with_token("anne", admin().post("/people/{ann.id}/token", "").text_at("token"))
+    expect newest.patch("/people/{ann.id}", `{"active":true}`).status() == 401
+    expect admin().get("/people").json_at("items.1")
+      == `{"id":2,"name":"Anne","email":"ann@example.com","role":"staff","active":false,"attributes":{"a":"1"}}`
+
+    expect admin()
+        .patch("/people/{ann.id}", `{"active":true,"name":"Ann","attributes":{"b":"2"}}`)
+        .status()
+      == 204
+    expect newest.get("/me").body
+      == `{"id":2,"name":"Ann","email":"ann@example.com","role":"staff","active":true,"attributes":{"a":"1","b":"2"}}`
+    expect ann.client.get("/me").status() == 401
+  })
+}
+
+test "`active` is true or false, and the admin's is true" {
+  with_server(() => {
+    new = `{"name":"Ann","email":"ann@example.com","active":`
+    for bad in ["null", `"no"`, `"false"`, "0", "[]"] {
+      expect admin().post("/people", new + bad + "}").text_at("field") == "active"
+      expect admin().patch("/people/1", `{"active":` + bad + "}").status() == 400
+    }
+
+    expect admin().post("/people", new + "false}").int_at("id") == 2
+    refused = set_active(1, false)
+    expect refused.status() == 409 and refused.text_at("code") == "admin_is_active"
+    expect set_active(1, true).status() == 204
+
+    directory = admin().get("/people")
+    expect directory.json_at("items.0.active") == "true"
+      and directory.json_at("items.1.active") == "false"
   })
 }

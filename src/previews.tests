@@ -1,7 +1,7 @@
 import random
 import server/scenarios
 import ./samples { model_recipients, name_at }
-import ./scenes { add_list, add_user, edit_list, preview_edit, reached_by, with_server }
+import ./scenes { add_list, add_user, edit_list, preview_edit, reached_by, set_active, with_server }
 
 with scenarios
 
@@ -42,6 +42,16 @@ test "a preview is refused when the edit would be" {
     expect preview_edit(ann, "a", `{"list":"b"}`).text_at("code") == "circular"
     expect preview_edit(ann, "a", `{"list":"c"}`).text_at("code") == "unknown_list"
     expect preview_edit(ann, "a", `{"people":[9]}`).text_at("code") == "unknown_person"
+  })
+}
+
+test "a preview doesn't have someone who's switched off joining or leaving" {
+  with_server(() => {
+    (ann, bo, cy) = (add_user("ann"), add_user("bo"), add_user("cy"))
+    _ = add_list("a", ann, `{"people":[3]}`)
+    for user in [bo, cy] { _ = set_active(user.id, false) }
+    expect preview_edit(ann, "a", `{"people":[2,4]}`).json_at("lists")
+      == `[{"list":"a","joining_count":1,"leaving_count":0,"joining":[2],"leaving":[]}]`
   })
 }
 

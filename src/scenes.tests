@@ -41,6 +41,10 @@ pub fn set_attributes(person: Int, changes: Str) -> Reply {
   admin().patch("/people/{person}", json.object().raw("attributes", changes).finish())
 }
 
+pub fn set_active(person: Int, active: Bool) -> Reply {
+  admin().patch("/people/{person}", json.object().put("active", active).finish())
+}
+
 pub fn add_list(name: Str, owner: User, definition: Str) -> Reply {
   admin().post(
     "/lists",

@@ -1,5 +1,5 @@
-// Takes people's attributes to and from the database. Each change makes a new revision of the
-// directory, and what it replaces is kept.
+// Takes people's attributes, and whether they're active, to and from the database. Each change
+// makes a new revision of the directory, and what it replaces is kept.
 import json { AsText }
 import sql { Row }
 import server/db { Tx }
@@ -27,13 +27,29 @@ pub fn as_of(edit tx: Tx, inquirer: Inquirer, revision: Int) -> Attributes {
   if stored is some(found) { found.value } else { Attributes() }
 }
 
+// Whether the person who's asked about is active now.
+pub fn is_active(edit tx: Tx, inquirer: Inquirer) -> Bool {
+  row.required(tx.one<Bool>("select active from {access.person_to_explain(inquirer)}"))
+}
+
+// Whether they were at that revision. Everyone starts out active.
+pub fn was_active(edit tx: Tx, inquirer: Inquirer, revision: Int) -> Bool {
+  switches =
+    row.required(tx.one<List<Int>>("select switched_at from {access.person_to_explain(inquirer)}"))
+  switches.count(at => at <= revision) % 2 == 0
+}
+
+pub fn switched_off(edit tx: Tx) -> List<PersonId> {
+  tx.all<PersonId>("select id from {access.switched_off_people()}")
+}
+
 data StoredValue is Row { attribute: Attribute, ids: List<PersonId> }
 
-// Returns who now has each value that these lists or `other` select by.
+// Returns who now has each value that these lists or `other` select by, and who is switched off.
 pub fn directory(edit tx: Tx, catalog: Catalog, other: Definition) -> Directory {
   var selected = catalog.selected()
   other.add_selected(edit selected)
-  if selected.is_empty() { return Directory.of(Map(), []) }
+  if selected.is_empty() { return Directory.of(Map(), switched_off(edit tx)) }
 
   // Postgres looks a value up in this object, where a join might compare it with each.
   var wanted = Map<Text, Map<Text, Bool>>()
@@ -47,11 +63,11 @@ pub fn directory(edit tx: Tx, catalog: Catalog, other: Definition) -> Directory 
     where (select {AsText(wanted)}::jsonb) #> array[name, attributes ->> name] is not null
     group by 1, 2
     """)
-  Directory.of(Map.of(rows, row => (copy row.attribute, copy row.ids)), [])
+  Directory.of(Map.of(rows, row => (copy row.attribute, copy row.ids)), switched_off(edit tx))
 }
 
-// Call this once in a transaction that saves attributes. The counter stays locked until the commit,
-// so revisions are committed in order.
+// Call this once in a transaction that saves attributes or switches anyone. The counter stays
+// locked until the commit, so revisions are committed in order.
 pub fn next_revision(edit tx: Tx, staff: Staff<Text>) -> Int {
   row.required(
     tx.execute_one<Int>(
@@ -80,4 +96,14 @@ pub fn save(edit tx: Tx, staff: Staff<Text>, revision: Int, people: [(PersonId, 
     since: revision,
     attributes: AsText(attributes),
   }))
+}
+
+// Switches each of these people off if they're active, and otherwise on.
+pub fn switch(edit tx: Tx, staff: Staff<Text>, revision: Int, ids: [PersonId]) {
+  if ids.is_empty() { return }
+  tx.execute("""
+    update {access.people_for_staff(staff)}
+    set active = not active, switched_at = array_append(switched_at, {revision}::bigint)
+    where id = any({ids})
+    """)
 }
