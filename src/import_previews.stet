@@ -31,7 +31,7 @@ data ListPreview is Json {
 }
 
 // The person in one row.
-data Subject { id: PersonId, email: Text }
+data Subject { id: PersonId, email: Text, was_active: Bool, is_active: Bool }
 
 const max_shown = 100
 
@@ -39,6 +39,8 @@ fn preview(staff: Staff<Text>, edit tx: Tx, given: Import, only: Only) -> Previe
   names = if only.list is some(name) {
     stored_lists.check_exists(edit tx, error.found(ListName.of(name)))
     [name]
+  } else if given.may_switch() {
+    stored_lists.all_names(edit tx)  // A switch also changes lists that only name people.
   } else {
     stored_lists.following_attributes(edit tx)
   }
@@ -46,7 +48,7 @@ fn preview(staff: Staff<Text>, edit tx: Tx, given: Import, only: Only) -> Previe
   catalog = stored_lists.catalog(edit tx, names)
   selected = catalog.selected()
 
-  // Nobody's mail depends on anyone else's attributes, so only the rows' people are compared. Those
+  // Nobody's mail depends on anyone else's row, so only the rows' people are compared. Those
   // who are new get ids that nobody has, so no list names them.
   last_id = row.required(
     tx.one<Int>("select id from {access.people_for_staff(staff)} order by id desc limit 1")
@@ -55,13 +57,23 @@ fn preview(staff: Staff<Text>, edit tx: Tx, given: Import, only: Only) -> Previe
   counts = given.plan(edit tx, staff, (_, steps) => {
     for step in steps {
       id = step.id else PersonId(last_id + 1 + subjects.size)
-      subjects.push(Subject { id, email: step.email })
+      subjects.push(Subject {
+        id,
+        email: step.email,
+        was_active: step.was_active,
+        is_active: step.is_active,
+      })
+
       add_holder(edit before, id, step.before, selected)
       add_holder(edit after, id, step.after, selected)
     }
   })
 
-  all = changes.between_directories(catalog, Directory.of(before, []), Directory.of(after, []))
+  all = changes.between_directories(
+    catalog,
+    Directory.of(before, subjects.filter(each => not each.was_active).map(each => each.id)),
+    Directory.of(after, subjects.filter(each => not each.is_active).map(each => each.id)),
+  )
   Preview {
     added: counts.added,
     changed: counts.changed,

@@ -112,6 +112,36 @@ test "lists follow the directory through an import, as its preview said" {
   })
 }
 
+test "a preview shows whom a row switches off or on, even in a list that only names them" {
+  with_server(() => {
+    in_north = `{"office":"north"}`
+    _ = import_rows([
+      row("Ann", "ann", in_north),
+      row("Bo", "bo", in_north, active: "false"),
+      row("Cy", "cy", active: "false"),
+    ])
+    staff = User { id: 1, client: admin() }
+    _ = add_list("north", staff, having("office", ["north"]))
+    _ = add_list("named", staff, `{"people":[2,3,4]}`)
+    _ = add_list("outer", staff, `{"list":"named"}`)
+
+    // Cy stays switched off, and Di starts out so.
+    rows = [
+      row("Ann", "ann", active: "false"),
+      row("Bo", "bo", active: "true"),
+      row("Cy", "cy", in_north),
+      row("Di", "di", in_north, active: "false"),
+    ]
+    expect lines(preview_import(rows))
+      == ["named +[bo@] -[ann@]", "north +[bo@] -[ann@]", "outer +[bo@] -[ann@]"]
+    expect lines(preview_import(rows, "?list=outer")) == ["outer +[bo@] -[ann@]"]
+    expect lines(preview_import(rows[2..])) == []
+    expect counts_in(preview_import(rows)) == [1, 3, 0]
+      and counts_in(import_rows(rows)) == [1, 3, 0]
+    for name in ["named", "north", "outer"] { expect reached_by(name) == [3] }
+  })
+}
+
 test "a preview shows the first 100 in row order, or all of one list, changed or not" {
   with_server(() => {
     ann = add_user("ann")

@@ -19,12 +19,21 @@ pub fn add_routes(edit router: http.Router<Text>) {
 // The database would refuse a NUL too, but without naming the row, and not in a preview.
 type RowName = Name where not it.has('\0'), "can't have a NUL"
 
-data ImportRow is Json { email: Email, name: RowName, attributes: AttributeChanges = Map() }
+data ImportRow {
+  email: Email,
+  name: RowName,
+  active: Bool? = none,
+  attributes: AttributeChanges = Map(),
+}
+
+ImportRow is Json { null_is_none = false }
 
 type ImportRows = List<ImportRow> where it.size <= 20_000, "can have at most 20,000 rows"
 
 pub type Import { people: ImportRows }
 pub Import is Json
+
+pub fn Import.may_switch(self) -> Bool { @people.any(row => row.active is not none) }
 
 pub data Counts is Json { added: Int = 0, changed: Int = 0, unchanged: Int = 0 }
 
@@ -34,17 +43,24 @@ pub data Step {
   email: Text,
   name: Text,
   is_renamed: Bool,
+  was_active: Bool,
+  is_active: Bool,
   before: Attributes,
   after: Attributes,
 }
 
+fn Step.is_switch(self) -> Bool { @is_active != @was_active }
+
 fn step_for(row: ImportRow, known: Profile?) -> Step {
   before = known?.attributes.value else Attributes()
+  was_active = known?.active else true
   Step {
     id: known?.id,
     email: known?.email else row.email,
     name: row.name,
     is_renamed: known is some(person) and person.name != row.name,
+    was_active,
+    is_active: row.active else was_active,
     before,
     after: attributes.changed(before, row.attributes),
   }
@@ -53,7 +69,7 @@ fn step_for(row: ImportRow, known: Profile?) -> Step {
 fn Counts.add(edit self, step: Step) {
   if step.id is none {
     @added += 1
-  } else if step.is_renamed or step.after != step.before {
+  } else if step.is_renamed or step.is_switch() or step.after != step.before {
     @changed += 1
   } else {
     @unchanged += 1
@@ -82,6 +98,10 @@ pub fn Import.plan(
       step = step_for(row, known.get(address))
       if step.after.size > attributes.max_attributes {
         fail refusals.too_many_attributes("people[{at}].attributes")
+      }
+
+      if step.id == access.admin_id and not step.is_active {
+        fail refusals.admin_switched_off("people[{at}].active")
       }
 
       counts.add(step)
@@ -129,6 +149,9 @@ fn save(edit tx: Tx, staff: Staff<Text>, revision: Int, steps: [Step]) {
     set name = ({renamed.map(step => copy step.name)}::text[])[array_position({ids}::bigint[], id)]
     where id = any({ids})
     """)
+
+  switched = steps.filter(step => step.is_switch()).map(step => step.id else new_ids[step.email])
+  stored_attributes.switch(edit tx, staff, revision, switched)
 
   sets = steps
     .filter(step => step.after != step.before)

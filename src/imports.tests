@@ -8,7 +8,7 @@ with scenarios
 
 fn directory() -> List<List<Text?>> {
   test_db.rows("""
-    select id, name, email, role, coalesce(attributes::text, '')
+    select id, name, email, role, coalesce(attributes::text, '') || case when active then '' else ' (off)' end
     from person left join attribute_set on person_id = id and until is null order by id
     """)
 }
@@ -59,10 +59,13 @@ test "a bad row is pointed out by an import and by its preview, and nothing is s
       (row("Cy", "cy", `{"office":"\u0000"}`), "attributes.office"),
       (row("Cy", "cy", `{"Office":"north"}`), "attributes.Office"),
       (row("Cy", "cy", "null"), "attributes"),
+      (row("Cy", "cy", active: "null"), "active"),
+      (row("Cy", "cy", active: `"no"`), "active"),
+      (Text(`{"name":"admin","email":"Admin@example.invalid","active":false}`), "active"),
       (Text(`{"name":"Cy"}`), "email"),
       (Text(`{"name":"Cy","email":"cy@example.com","role":"staff"}`), "role"),
     ] {
-      rows = [row("Ed", "ed"), row("Bob", "bo", `{"a":"1"}`), bad]
+      rows = [row("Ed", "ed"), row("Bob", "bo", `{"a":"1"}`, active: "false"), bad]
       refused = import_rows(rows)
       expect preview_import(rows).body == refused.body
       expect refused.status() == 400 and refused.text_at("field") == "people[2].{field}"
@@ -97,7 +100,7 @@ test "whatever fails, an import happens whole or not at all" {
   set_time_limit(5m)
   with_server(() => {
     _ = import_rows([row("Ann", "ann", `{"a":"1"}`)])
-    rows = [row("Anne", "ann", `{"a":"2"}`), row("Bo", "bo", `{"a":"2"}`)]
+    rows = [row("Anne", "ann", `{"a":"2"}`, active: "false"), row("Bo", "bo", `{"a":"2"}`)]
     first = simulate(() => import_rows(rows))
 
     // The second try finds all of it left to do, or none.

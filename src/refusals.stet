@@ -34,6 +34,13 @@ pub fn repeated_address(field: Str) -> Error {
   error.with_field(refusal, field)
 }
 
+pub fn admin_switched_off(field: Str) -> Error {
+  error.with_field(
+    error.bad_request("the admin can't be switched off", code: "admin_is_active"),
+    field,
+  )
+}
+
 pub fn unknown_list(name: Str) -> Error {
   naming(error.bad_request(code: "unknown_list"), "there is no list called", name)
 }

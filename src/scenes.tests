@@ -80,9 +80,11 @@ pub fn preview_edit(user: User, name: Str, definition: Str, query: Str = "") -> 
 }
 
 // A row of an import, for `user` at example.com.
-pub fn row(name: Str, user: Str, attributes: Str? = none) -> Text {
-  start = json.object().text("name", name).text("email", "{user}@example.com")
-  if attributes is some(given) { start.raw("attributes", given).finish() } else { start.finish() }
+pub fn row(name: Str, user: Str, attributes: Str? = none, active: Str? = none) -> Text {
+  var fields = json.object().text("name", name).text("email", "{user}@example.com")
+  if attributes is some(given) { fields = fields.raw("attributes", given) }
+  if active is some(given) { fields = fields.raw("active", given) }
+  fields.finish()
 }
 
 pub fn import_body(rows: [Text]) -> Text { `{"people":[` + rows.join(",") + "]}" }

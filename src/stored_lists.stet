@@ -70,6 +70,9 @@ pub fn dependents(edit tx: Tx, name: Str) -> List<Text> {
     """)
 }
 
+// Returns every list, in no order.
+pub fn all_names(edit tx: Tx) -> List<Text> { tx.all<Text>("select name from {access.lists()}") }
+
 // Returns each list that selects by an attribute, or is made from one that does, in no order.
 pub fn following_attributes(edit tx: Tx) -> List<Text> {
   tx.all<Text>("""
