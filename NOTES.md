@@ -64,7 +64,7 @@ None.
 - Someone who's switched off is explained as `left_out`, even if they've opted out, with the one reason "they are switched off" and no `lists`.
 - A frozen audience goes by who was switched off when it was frozen (rule 5). Someone who's switched off later stays in it, and is explained as before. Someone who was off then is still explained that way once they're back.
 - An audience that's being frozen as someone is switched off may count as the earlier of the two, and have them.
-- Their token gets 401. Staff can still change their details, and give them a new token, which works once they're switched on.
+- Their token gets 401, even for a request that began earlier and was still sending its body or waiting for an import. Staff can still change their details, and give them a new token, which works once they're switched on.
 - Definitions may still name them, and a switch changes no list's `version`. Their lists go on working, and they can still be made a list's owner.
 - Previews go by who is reached. An edit's never shows someone who's switched off, and an import's shows those whom it switches as leaving or joining, even in a list that only names them.
 - The admin can't be switched off, and a patch that tries gets 409. Other staff can switch themselves off, but not on.

@@ -11,3 +11,6 @@ limits src/main.stet
   only src/access, src/stored_attributes may use src/access.current_attributes, src/access.attribute_sets_for_staff
   only src/stored_attributes may use src/access.switched_off_people
   nobody may use db.unchecked
+
+  // Only the callers in access.stet refuse someone who was switched off after their request began.
+  nobody may use http.SignedIn.admit, http.Staff.admit, http.MaybeStaff.admit, verbs.HasRole.admit

@@ -7,7 +7,7 @@ import keys
 import sql { Row }
 import server/auth
 import server/db { Tx }
-import server/http { SignedIn, Staff }
+import server/http { SignedIn }
 import server/tables
 import server/verbs
 import ./attributes { Attributes }
@@ -42,22 +42,45 @@ pub fn sign_in(request: http.SignInRequest, admin_token: keys.Key) -> auth.SignI
   })
 }
 
-pub fn id_of(caller: SignedIn<Text>) -> Int {
+fn id_of(caller: SignedIn<Text>) -> Int {
   caller.id.to_int() else panic("sign_in gives each caller a person's id")
 }
 
 fn is_staff(caller: SignedIn<Text>) -> Bool { caller.role >= Int(Role.staff) }
 
-// A sender, or staff. 1 is the rank of `Role.sender`.
-pub type Sender = verbs.HasRole<Text, 1>
+// A request can wait for its body or for an import, long after `sign_in`. So each kind of caller
+// is checked again, in the request's own transaction. The admin is always active.
+fn check_still_active(edit tx: Tx, caller: SignedIn<Text>) {
+  id = id_of(caller)
+  if id != admin_id and tx.one<Bool>("select active from {People.rows()} where id = {id}") != true {
+    fail error.new(401)
+  }
+}
+
+// Someone whose role has at least this rank.
+pub check Ranked<least> { pub id: Int, is_staff: Bool }
+
+pub Ranked<least> is verbs.Caller<Text> {
+  checks = ["active"]
+  role = least
+  fn admit(take by: SignedIn<Text>, _given: (), edit tx: Tx) -> Ranked<least> {
+    check_still_active(edit tx, by)
+    Ranked { id: id_of(by), is_staff: is_staff(by) }
+  }
+}
+
+pub type Member = Ranked<0>
+pub type Sender = Ranked<1>
+pub type Staff = Ranked<2>
 
 // Someone who may see who is in any list: a sender, staff or a list's owner. An owner couldn't be
 // kept to their own list, since they can make it from any other.
 pub check Organizer {}
 
 pub Organizer is verbs.Caller<Text> {
-  checks = ["organizer"]
+  checks = ["active", "organizer"]
   fn admit(take by: SignedIn<Text>, _given: (), edit tx: Tx) -> Organizer {
+    check_still_active(edit tx, by)
     if not is_organizer(edit tx, by) { fail error.forbidden() }
     Organizer {}
   }
@@ -75,8 +98,9 @@ pub check Inquirer { pub about: PersonId, caller_id: Int, is_staff: Bool }
 data AboutPerson { person_id: PersonId }
 
 pub Inquirer is verbs.Caller<Text> {
-  checks = ["that person or an organizer"]
+  checks = ["active", "that person or an organizer"]
   fn admit(take by: SignedIn<Text>, given: AboutPerson, edit tx: Tx) -> Inquirer {
+    check_still_active(edit tx, by)
     if given.person_id != id_of(by) and not is_organizer(edit tx, by) { fail error.forbidden() }
     if unknown_person(edit tx, [given.person_id]) is not none { fail error.not_found() }
     Inquirer { about: given.person_id, caller_id: id_of(by), is_staff: is_staff(by) }
@@ -89,8 +113,9 @@ pub check ListOwner { pub list: ListName }
 data InList { name: ListName }
 
 pub ListOwner is verbs.Caller<Text> {
-  checks = ["list's owner"]
+  checks = ["active", "list's owner"]
   fn admit(take by: SignedIn<Text>, given: InList, edit tx: Tx) -> ListOwner {
+    check_still_active(edit tx, by)
     owner_id = error.found(tx.one<Int>("select owner_id from {lists()} where name = {given.name}"))
     if owner_id != id_of(by) and not is_staff(by) { fail error.forbidden() }
     ListOwner { list: given.name }
@@ -102,10 +127,10 @@ pub ListOwner is verbs.Caller<Text> {
 pub type People {}
 People is tables.Shared { name = "person" }
 
-pub fn people_for_staff(_: Staff<Text>) -> sql.Writable<People, sql.Everyone> { People.rows() }
+pub fn people_for_staff(_: Staff) -> sql.Writable<People, sql.Everyone> { People.rows() }
 
-pub fn own_person(caller: SignedIn<Text>) -> sql.Rows<People> {
-  People.rows().where("id = {id_of(caller)}").read_only()
+pub fn own_person(caller: Member) -> sql.Rows<People> {
+  People.rows().where("id = {caller.id}").read_only()
 }
 
 pub fn directory(_: Organizer) -> sql.Rows<People> { People.rows().read_only() }
@@ -160,7 +185,7 @@ pub fn current_attributes() -> sql.Rows<AttributeSets> {
   AttributeSets.rows().where("until is null").read_only()
 }
 
-pub fn attribute_sets_for_staff(_: Staff<Text>) -> sql.Writable<AttributeSets, sql.Everyone> {
+pub fn attribute_sets_for_staff(_: Staff) -> sql.Writable<AttributeSets, sql.Everyone> {
   AttributeSets.rows()
 }
 
@@ -173,9 +198,7 @@ Revision is tables.Shared { name = "directory" }
 
 pub fn revision() -> sql.Rows<Revision> { Revision.rows().read_only() }
 
-pub fn revision_for_staff(_: Staff<Text>) -> sql.Writable<Revision, sql.Everyone> {
-  Revision.rows()
-}
+pub fn revision_for_staff(_: Staff) -> sql.Writable<Revision, sql.Everyone> { Revision.rows() }
 
 pub type Lists {}
 
@@ -190,7 +213,7 @@ ListUses is tables.Shared { name = "list_use" }
 // Anyone may know a list's name and owner. Only show its definition to an Organizer.
 pub fn lists() -> sql.Rows<Lists> { Lists.rows().read_only() }
 
-pub fn lists_for_staff(_: Staff<Text>) -> sql.Writable<Lists, sql.Everyone> { Lists.rows() }
+pub fn lists_for_staff(_: Staff) -> sql.Writable<Lists, sql.Everyone> { Lists.rows() }
 
 pub fn own_list(owner: ListOwner) -> sql.Writable<Lists, sql.Everyone> {
   Lists.rows().where("name = {owner.list}")
@@ -202,8 +225,8 @@ pub fn list_uses() -> sql.Writable<ListUses, sql.Everyone> { ListUses.rows() }
 pub type OptOuts {}
 OptOuts is tables.Shared { name = "opt_out" }
 
-pub fn own_opt_outs(caller: SignedIn<Text>) -> sql.Writable<OptOuts, sql.Everyone> {
-  OptOuts.rows().restrict_to("person_id = {id_of(caller)}")
+pub fn own_opt_outs(caller: Member) -> sql.Writable<OptOuts, sql.Everyone> {
+  OptOuts.rows().restrict_to("person_id = {caller.id}")
 }
 
 // package.stet lets only stored_lists.stet call this.
@@ -217,8 +240,8 @@ Recipients is tables.Shared { name = "recipient" }
 
 // Staff see everyone's audiences, and a sender only their own.
 pub fn audiences(sender: Sender) -> sql.Writable<Audiences, sql.Everyone> {
-  if is_staff(sender.caller) { return Audiences.rows() }
-  Audiences.rows().restrict_to("sender_id = {id_of(sender.caller)}")
+  if sender.is_staff { return Audiences.rows() }
+  Audiences.rows().restrict_to("sender_id = {sender.id}")
 }
 
 // People can ask about themselves in any audience, but about others only in one that they can see.

@@ -34,7 +34,7 @@ fn freeze(sender: Sender, edit tx: Tx, new: NewAudience) -> Created<Receipt> {
 
   receipt = row.required(tx.execute_one<Receipt>("""
     insert into {access.audiences(sender)} (sender_id, message, size, sent_to, lists, revision)
-    values ({access.id_of(sender.caller)}, {new.message}, {ids.size},
+    values ({sender.id}, {new.message}, {ids.size},
       {new.to.encode()}::json, {catalog.encode()}::json, (select revision from {access.revision()}))
     returning id, size, frozen_at
     """))

@@ -178,18 +178,6 @@ pub Migrations is db.Schema {
       "person",
       "new.switched_at[1:cardinality(old.switched_at)] = old.switched_at",
     ),
-
-    // If Postgres expected few rows on each side of a join, it might compare every pair.
-    db_rules.on_insert(
-      "recipients_are_active",
-      "audience",
-      """
-        not exists (
-          select person_id from recipient where audience_id = new.id
-          intersect
-          select id from person where not active)
-        """,
-    ),
   ]
 }
 

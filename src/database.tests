@@ -133,17 +133,3 @@ test "the database keeps each switch, and refuses to switch the admin off" {
     commit(["update person set active = true, switched_at = '\{1,2}' where id = 2"])
   })
 }
-
-test "the database refuses an audience that has someone who's switched off" {
-  with_server(() => {
-    ann = add_user("ann")
-    freeze: [sql.Statement] = [
-      `insert into audience (id, sender_id, message, size, sent_to, lists) values (1, 1, 'Hi', 1, '{"people":[2]}', '[]')`,
-      "insert into recipient values (1, 2, 'ann', 'ann@example.com')",
-    ]
-    _ = set_active(ann.id, false)
-    expect commit(freeze) fails _
-    _ = set_active(ann.id, true)
-    commit(freeze)
-  })
-}

@@ -3,10 +3,10 @@ import bitset { BitSet }
 import error
 import json { Json }
 import server/db { Tx }
-import server/http { Staff }
+import server/http
 import server/row
 import server/verbs { Verbs }
-import ./access
+import ./access { Staff }
 import ./attributes { Attribute, Attributes }
 import ./changes { Change }
 import ./definitions { ListName, PersonId }
@@ -35,7 +35,7 @@ data Subject { id: PersonId, email: Text, was_active: Bool, is_active: Bool }
 
 const max_shown = 100
 
-fn preview(staff: Staff<Text>, edit tx: Tx, given: Import, only: Only) -> Preview {
+fn preview(staff: Staff, edit tx: Tx, given: Import, only: Only) -> Preview {
   names = if only.list is some(name) {
     stored_lists.check_exists(edit tx, error.found(ListName.of(name)))
     [name]

@@ -3,9 +3,9 @@ import error
 import json { Json }
 import sql { Row }
 import server/db { Tx }
-import server/http { Staff }
+import server/http
 import server/verbs { Verbs }
-import ./access { Profile }
+import ./access { Profile, Staff }
 import ./attributes { AttributeChanges, Attributes }
 import ./definitions { PersonId }
 import ./people { Email, Name }
@@ -84,7 +84,7 @@ const batch_size = 250
 pub fn Import.plan(
   self,
   edit tx: Tx,
-  staff: Staff<Text>,
+  staff: Staff,
   visit: fn(edit Tx, [Step]) fails error.Error,
 ) -> Counts {
   var counts = Counts {}, seen = Set<Text>()
@@ -115,14 +115,14 @@ pub fn Import.plan(
 }
 
 // Returns those who have these addresses, by their address in lower case.
-fn known_people(edit tx: Tx, staff: Staff<Text>, emails: [Text]) -> Map<Text, Profile> {
+fn known_people(edit tx: Tx, staff: Staff, emails: [Text]) -> Map<Text, Profile> {
   people =
     access.people_for_staff(staff).where("lower(email) in (select lower(unnest({emails}::text[])))")
   found = tx.all<Profile>("select * from {access.with_attributes(people.read_only())}")
   Map.of(found, person => (person.email.lower_ascii(), copy person))
 }
 
-fn import_people(staff: Staff<Text>, edit tx: Tx, given: Import) -> Counts {
+fn import_people(staff: Staff, edit tx: Tx, given: Import) -> Counts {
   // From here on, any other import or change to a person waits for this one.
   revision = stored_attributes.next_revision(edit tx, staff)
   given.plan(edit tx, staff, (same, steps) => save(edit same, staff, revision, steps))
@@ -130,7 +130,7 @@ fn import_people(staff: Staff<Text>, edit tx: Tx, given: Import) -> Counts {
 
 data Added is Row { email: Text, id: PersonId }
 
-fn save(edit tx: Tx, staff: Staff<Text>, revision: Int, steps: [Step]) {
+fn save(edit tx: Tx, staff: Staff, revision: Int, steps: [Step]) {
   people = access.people_for_staff(staff)
   new = steps.filter(step => step.id is none)
   added = tx.execute_all<Added>("""

@@ -3,10 +3,10 @@ import error
 import json { AsText, Json }
 import sql { Row }
 import server/db { Page, Tx }
-import server/http { Created, SignedIn, Staff }
+import server/http { Created }
 import server/owned
 import server/verbs { Verbs }
-import ./access { ListOwner, Organizer }
+import ./access { ListOwner, Organizer, Staff, Member }
 import ./definitions { Definition, ListName, PersonId }
 import ./refusals
 import ./stored_lists
@@ -22,7 +22,7 @@ pub fn add_routes(edit router: http.Router<Text>) {
 data NewList is Json { name: ListName, owner_id: PersonId, definition: Definition = :people([]) }
 data Saved is Json, Row { version: Int }
 
-fn create_list(staff: Staff<Text>, edit tx: Tx, new: NewList) -> Created<Saved> {
+fn create_list(staff: Staff, edit tx: Tx, new: NewList) -> Created<Saved> {
   check_owner(edit tx, new.owner_id)
   used = stored_lists.check_for_list(edit tx, new.name, new.definition)
   saved = tx.execute_one<Saved>("""
@@ -42,7 +42,7 @@ fn check_owner(edit tx: Tx, id: PersonId) {
 
 data Summary is Json, Row { name: Text, owner_id: Int }
 
-fn list_lists(_: SignedIn<Text>, paging: owned.Wanted<1_000>) -> Page<Summary> {
+fn list_lists(_: Member, paging: owned.Wanted<1_000>) -> Page<Summary> {
   db.page<Summary>(access.lists(), "name", paging.page())
 }
 

@@ -2,10 +2,10 @@
 import json { Json }
 import sql { Row }
 import server/db { Page, Tx }
-import server/http { SignedIn }
+import server/http
 import server/owned
 import server/verbs { Verbs }
-import ./access { Organizer }
+import ./access { Organizer, Member }
 import ./definitions { ListName }
 import ./expansion
 import ./people { Contact }
@@ -20,22 +20,22 @@ pub fn add_routes(edit router: http.Router<Text>) {
 }
 
 // The caller needn't be in the list yet, and the opt-out outlasts any edit to it.
-fn opt_out(caller: SignedIn<Text>, edit tx: Tx, name: ListName) {
+fn opt_out(caller: Member, edit tx: Tx, name: ListName) {
   stored_lists.check_exists(edit tx, name)
   tx.execute("""
-    insert into {access.own_opt_outs(caller)} (list, person_id) values ({name}, {access.id_of(caller)})
+    insert into {access.own_opt_outs(caller)} (list, person_id) values ({name}, {caller.id})
     on conflict do nothing
     """)
 }
 
-fn opt_back_in(caller: SignedIn<Text>, edit tx: Tx, name: ListName) {
+fn opt_back_in(caller: Member, edit tx: Tx, name: ListName) {
   stored_lists.check_exists(edit tx, name)
   tx.execute("delete from {access.own_opt_outs(caller)} where list = {name}")
 }
 
 data OptOut is Json, Row { list: Text, since: Moment }
 
-fn list_opt_outs(caller: SignedIn<Text>, paging: owned.Wanted<1_000>) -> Page<OptOut> {
+fn list_opt_outs(caller: Member, paging: owned.Wanted<1_000>) -> Page<OptOut> {
   db.page<OptOut>(access.own_opt_outs(caller), "list", paging.page())
 }
 

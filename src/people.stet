@@ -5,11 +5,11 @@ import smtp
 import sql { Row }
 import server/auth
 import server/db { Page, Tx }
-import server/http { Created, SignedIn, Staff }
+import server/http { Created }
 import server/owned
 import server/row
 import server/verbs { Verbs }
-import ./access { Organizer, Profile, Role }
+import ./access { Organizer, Profile, Role, Staff, Member }
 import ./attributes { AttributeChanges, Attributes }
 import ./definitions { PersonId }
 import ./refusals
@@ -43,7 +43,7 @@ data Given is Json {
   attributes: AttributeChanges = Map(),
 }
 
-fn add_person(staff: Staff<Text>, edit tx: Tx, new: Given) -> Created<Added> {
+fn add_person(staff: Staff, edit tx: Tx, new: Given) -> Created<Added> {
   added = tx.execute_one<Added>("""
     insert into {access.people_for_staff(staff)} (name, email, role)
     values ({new.name}, {new.email}, {new.role})
@@ -57,7 +57,7 @@ fn add_person(staff: Staff<Text>, edit tx: Tx, new: Given) -> Created<Added> {
 
 data Editable is Row { id: Int, details: Details, active: Bool }
 
-fn change_person(staff: Staff<Text>, edit tx: Tx, id: Int, patch: http.Patch<Given>) {
+fn change_person(staff: Staff, edit tx: Tx, id: Int, patch: http.Patch<Given>) {
   people = access.people_for_staff(staff)
   current = error.found(tx.find<Editable>(people, id))
   Details { name, email, role } = current.details
@@ -79,7 +79,7 @@ fn change_person(staff: Staff<Text>, edit tx: Tx, id: Int, patch: http.Patch<Giv
 }
 
 // Changes the person's attributes, and may switch them off or on, in one revision.
-fn revise(edit tx: Tx, staff: Staff<Text>, id: Int, changes: AttributeChanges, is_switched: Bool) {
+fn revise(edit tx: Tx, staff: Staff, id: Int, changes: AttributeChanges, is_switched: Bool) {
   if changes.is_empty() and not is_switched {
     return stored_attributes.wait_for_import(edit tx, staff)
   }
@@ -102,7 +102,7 @@ fn email_taken() -> error.Error {
 }
 
 // The person's last token stops working. No request can end the admin's, so they get no other.
-fn replace_token(staff: Staff<Text>, edit tx: Tx, id: Int) -> http.Response {
+fn replace_token(staff: Staff, edit tx: Tx, id: Int) -> http.Response {
   if id == access.admin_id {
     fail error.conflict("the admin's token is the ADMIN_TOKEN setting", code: "admin_token")
   }
@@ -118,7 +118,7 @@ fn replace_token(staff: Staff<Text>, edit tx: Tx, id: Int) -> http.Response {
 // How a person is shown in a list.
 pub data Contact is Json, Row { id: Int, name: Text, email: Text }
 
-fn show_me(caller: SignedIn<Text>) -> Profile {
+fn show_me(caller: Member) -> Profile {
   row.required(db.one<Profile>("select * from {access.with_attributes(access.own_person(caller))}"))
 }
 

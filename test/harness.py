@@ -5,13 +5,13 @@ PORT, TOKEN = int(os.environ["PORT"]), secrets.token_hex(16)
 PSQL = ["psql", "-qAtv", "ON_ERROR_STOP=1", os.environ["DATABASE_URL"]]
 
 
-# Sends a request as the admin, and returns the reply's status and JSON.
-def send(method, path, body=None, port=PORT):
+# Sends a request as the admin unless it's given a token, and returns the reply's status and JSON.
+def send(method, path, body=None, port=PORT, token=TOKEN):
     request = urllib.request.Request(
         f"http://127.0.0.1:{port}{path}",
         method=method,
         data=None if body is None else json.dumps(body).encode(),
-        headers={"authorization": f"Bearer {TOKEN}", "content-type": "application/json"},
+        headers={"authorization": f"Bearer {token}", "content-type": "application/json"},
     )
     try:
         reply = urllib.request.urlopen(request, timeout=60)

@@ -1,6 +1,6 @@
 #!/usr/bin/env python3
 # Runs two copies of the built server on one database, and has their callers act at the same time.
-import contextlib, subprocess
+import contextlib, http.client, json, subprocess, time
 from concurrent.futures import ThreadPoolExecutor
 from harness import PORT, PSQL, add_people, send, serving, sql, wait_until
 
@@ -78,6 +78,8 @@ def write_during_freezes(pool):
         ("POST", "/people/2/token"),
         ("PATCH", "/people/2", {"attributes": {"office": "north"}}),
         ("POST", "/people/import", {"people": [{"name": "Bob", "email": "bo@example.com", "attributes": {"office": "south"}}]}),
+        ("PATCH", "/people/2", {"active": False}),
+        ("POST", "/people/import", {"people": [{"name": "Bob", "email": "bo@example.com", "active": True}]}),
         ("POST", "/lists", {"name": "digest", "owner_id": 2, "definition": {"list": "news"}}),
         ("PUT", "/lists/news/definition", {"version": 1, "definition": {"people": [1, 2, 3]}}),
         ("PUT", "/lists/news/owner", {"owner_id": 2}),
@@ -108,6 +110,7 @@ def write_during_imports(pool):
         ("PATCH", "/people/2", {"attributes": {"grade": "manager"}}),
         ("POST", "/people/2/token"),
         ("POST", "/people/import", {"people": [{"name": "Bo", "email": "bo@example.com"}]}),
+        ("PATCH", "/people/2", {"active": False}),
     ]):
         rows = [{"name": "New", "email": f"new{turn}-{n}@example.com"} for n in range(1_000)]
         rows.append({"name": f"Bo {turn}", "email": "bo@example.com", "attributes": {"turn": str(turn)}})
@@ -125,7 +128,7 @@ def write_during_imports(pool):
     assert restarts == [], f"these made an import start over: {restarts}"
 
     bo = call(0, "GET", "/people?email=bo@example.com")[1]["items"][0]
-    assert bo["attributes"] == {"office": "south", "grade": "manager", "turn": "4"}
+    assert bo["attributes"] == {"office": "south", "grade": "manager", "turn": "5"} and not bo["active"]
 
 
 # The admin has room for 50 of the 60, whether they come in an import or a patch.
@@ -141,6 +144,87 @@ def fill_attributes(pool):
     assert call(0, "GET", "/me")[1]["attributes"] == {f"a{i}": "x" for i in range(60) if statuses[i] != 400}
 
 
+def add_staff(name):
+    id = call(0, "POST", "/people", {"name": name, "email": f"{name}@example.com", "role": "staff"})[1]["id"]
+    return id, call(0, "POST", f"/people/{id}/token")[1]["token"]
+
+
+def set_active(id, active):
+    assert call(1, "PATCH", f"/people/{id}", {"active": active})[0] == 204
+
+
+# Sue begins a request to every route, and holds back the end of each until she's been switched off.
+def finish_requests_late():
+    sue, token = add_staff("sue")
+    nobody = {"people": []}
+    held = []
+    for method, path, body in [
+        ("PATCH", f"/people/{sue}", {"active": True}),
+        ("POST", "/people", {"name": "Al", "email": "al@example.com", "role": "staff"}),
+        ("POST", "/people/2/token", {}),
+        ("POST", "/people/import", nobody),
+        ("POST", "/people/import/preview", nobody),
+        ("POST", "/lists", {"name": "late", "owner_id": 1}),
+        ("POST", "/lists/north/preview", {"definition": nobody}),
+        ("PUT", "/lists/north/definition", {"definition": nobody, "version": 1}),
+        ("PUT", "/lists/north/owner", {"owner_id": sue}),
+        ("PUT", "/lists/north/opt-out", {}),
+        ("DELETE", "/lists/north/opt-out", {}),
+        ("POST", "/audiences", {"message": "Bye", "to": nobody}),
+        *[("GET", path, {}) for path in ["/me", "/me/opt-outs", "/people", "/lists", "/audiences"]],
+        *[("GET", path + part, {}) for path in ["/lists/north", "/audiences/1"] for part in ["", "/recipients", "/why/1"]],
+    ]:
+        data = json.dumps(body).encode()
+        connection = http.client.HTTPConnection("127.0.0.1", PORT, timeout=60)
+        headers = {"authorization": f"Bearer {token}", "content-type": "application/json", "content-length": len(data)}
+        connection.request(method, path, data[:-1], headers)
+        held.append((f"{method} {path}", connection))
+
+    time.sleep(1)  # Nothing shows when they've been signed in.
+    set_active(sue, False)
+    served = []
+    for route, connection in held:
+        connection.send(b"}")
+        if connection.getresponse().status != 401:
+            served.append(route)
+    assert served == [], f"these served someone who was switched off: {served}"
+
+
+# Sid asks to be active while he still is, and that waits for the import that switches him off.
+def wait_for_own_switch(pool):
+    sid, token = add_staff("sid")
+    with locked("attribute_set"):
+        rows = [{"name": "sid", "email": "sid@example.com", "active": False}]
+        importing = pool.submit(call, 0, "POST", "/people/import", {"people": rows})
+        wait_until(lambda: requests_waiting() == 1, "the import to begin")
+        patching = pool.submit(send, "PATCH", f"/people/{sid}", {"active": True}, PORT + 1, token)
+        wait_until(lambda: requests_waiting() == 2, "the patch to begin")
+
+    assert importing.result()[0] == 200 and patching.result()[0] == 401
+    assert send("GET", "/me", token=token)[0] == 401
+
+
+# Whichever side of a switch an audience falls on, its explanation has to agree.
+def freeze_during_switches(pool):
+    flo, _ = add_staff("flo")
+
+    def flip():
+        for turn in range(60):
+            set_active(flo, turn % 2 == 1)
+
+    def freeze(i):
+        status, audience = call(i, "POST", "/audiences", {"message": f"m{i}", "to": {"people": [1, flo]}})
+        assert status == 201, audience
+        return audience
+
+    flipping = pool.submit(flip)
+    audiences = list(pool.map(freeze, range(200)))
+    flipping.result()
+    for audience in audiences:
+        standing = call(0, "GET", f"/audiences/{audience['id']}/why/{flo}")[1]["standing"]
+        assert (audience["size"], standing) in [(2, "included"), (1, "left_out")], audience
+
+
 with serving(copies=2), ThreadPoolExecutor(8) as pool:
     for ring in range(21):
         close_a_ring(pool, ring, 2 + ring % 7)
@@ -148,3 +232,6 @@ with serving(copies=2), ThreadPoolExecutor(8) as pool:
     write_during_freezes(pool)
     write_during_imports(pool)
     fill_attributes(pool)
+    finish_requests_late()
+    wait_for_own_switch(pool)
+    freeze_during_switches(pool)
