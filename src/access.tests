@@ -4,7 +4,7 @@ import server/scenarios { anonymous }
 import server/test_db
 import ./scenes {
   User, add_list, add_user, admin, edit_list, import_rows, preview_edit, preview_import,
-  request_audience, row, set_attributes, with_server,
+  request_audience, row, set_active, set_attributes, with_server,
 }
 
 with scenarios
@@ -26,6 +26,9 @@ fn set_up(name: Str) -> Customer {
   _ = set_attributes(owner.id, `{"office":"north"}`)
   _ = import_rows([row("{name}-member", "{name}-member", `{"office":"south","team":"b"}`)])
   _ = preview_import([row("{name}-member", "{name}-member", `{"office":"north","team":"a"}`)])
+  leaver = add_user("{name}-leaver")
+  _ = preview_import([row("{name}-leaver", "{name}-leaver", active: "false")])
+  _ = set_active(leaver.id, false)
   list = name.lower_ascii()
   _ = add_list(list, owner, "\{\"people\":[{member.id}]}")
   _ = preview_edit(owner, list, `{"people":[1]}`)

@@ -1,5 +1,5 @@
-// Runs random edits, opt-outs, changes of attributes, imports and sends on both the server and the
-// slow model in samples.tests.
+// Runs random edits, opt-outs, changes of attributes, switches, imports and sends on both the
+// server and the slow model in samples.tests.
 import json
 import random
 import server/scenarios { Reply, kill, start }
@@ -9,7 +9,7 @@ import ./definitions { Definition, ListName, PersonId }
 import ./samples { attribute_names, attribute_values, everyone, model_recipients, name_at }
 import ./scenes {
   User, add_list, admin, counts_in, edit_list, ids_in, import_rows, preview_edit, preview_import,
-  row, reached_by, request_audience, set_attributes, with_server, with_token,
+  row, reached_by, request_audience, set_active, set_attributes, with_server, with_token,
 }
 
 with scenarios
@@ -79,9 +79,11 @@ fn edit_both(
   check_preview(shown, before, lists, people, at)
 }
 
-fn toggle_opt_out(edit list: MailingList, user: User) {
+fn toggle_opt_out(edit list: MailingList, user: User, is_active: Bool) {
   path = "/lists/{list.name}/opt-out"
-  if list.opted_out.has(user.id) {
+  if not is_active {
+    expect user.client.put(path, "").status() == 401 and user.client.delete(path).status() == 401
+  } else if list.opted_out.has(user.id) {
     expect user.client.delete(path).status() == 204
     list.opted_out.retain(id => id != user.id)
   } else {
@@ -113,7 +115,14 @@ fn change_both(edit person: Person, changes: AttributeChanges) {
   model_change(edit person, changes)
 }
 
-// Imports some of the people, apart from the admin, and one newcomer, in a drawn order.
+fn switch_both(edit person: Person, active: Bool) {
+  is_refused = person.id == 1 and not active
+  expect set_active(person.id, active).status() == if is_refused { 409 } else { 204 }
+  if not is_refused { person.is_active = active }
+}
+
+// Imports some of the people, apart from the admin, and one newcomer, in a drawn order. Half of the
+// imports switch nobody, and so preview only the lists that follow the directory.
 fn import_both(edit people: List<Person>, lists: [MailingList], edit rng: random.Rng) {
   before = copy people
   people.push(Person { id: before[before.size - 1].id + 1, attributes: [], is_active: true })
@@ -121,12 +130,23 @@ fn import_both(edit people: List<Person>, lists: [MailingList], edit rng: random
     List.filled_by(before.size - 1, i => i + 1).filter(_ => rng.below(4) > 0) + [before.size]
   rng.shuffle(edit places)
 
+  gives_active = rng.below(2) == 0
   var rows = List<Text>(), changed = 0
   for at in places {
     (id, changes) = (people[at].id, random_changes(edit rng))
-    rows.push(row("p{id}", if at < before.size { "P{id}" } else { "p{id}" }, json.encode(changes)))
+    var active: Str? = none
+    if gives_active and rng.below(3) > 0 {
+      people[at].is_active = rng.below(3) > 0
+      active = if people[at].is_active { "true" } else { "false" }
+    }
+
+    rows.push(
+      row("p{id}", if at < before.size { "P{id}" } else { "p{id}" }, json.encode(changes), active)
+    )
     model_change(edit people[at], changes)
-    if before.get(at) is some(was) and Set.of(was.attributes) != Set.of(people[at].attributes) {
+    if before.get(at) is some(was)
+        and (Set.of(was.attributes) != Set.of(people[at].attributes)
+          or was.is_active != people[at].is_active) {
       changed += 1
     }
   }
@@ -160,8 +180,12 @@ fn import_both(edit people: List<Person>, lists: [MailingList], edit rng: random
 
 data Sent { id: Int, recipients: List<PersonId>, explanations: List<Text> }
 
-fn explanations_of(audience_id: Int, users: [User]) -> List<Text> {
-  users.map(user => Text(user.client.get("/audiences/{audience_id}/why/{user.id}").body))
+// Each person asks for their own, and staff ask for those who are switched off.
+fn explanations_of(audience_id: Int, users: [User], people: [Person]) -> List<Text> {
+  List.filled_by(users.size, i => {
+    asker = if people[i].is_active { copy users[i].client } else { admin() }
+    Text(asker.get("/audiences/{audience_id}/why/{users[i].id}").body)
+  })
 }
 
 test "the server agrees with the model" {
@@ -196,14 +220,15 @@ test "the server agrees with the model" {
       for edit person in people { change_both(edit person, random_changes(edit rng)) }
 
       var sent = List<Sent>()
-      for _ in 0..48 {
+      for _ in 0..54 {
         at = rng.below(list_count)
-        match rng.below(8) {
-          0 => edit_both(edit lists, people, users[1], at, samples.random_definition(edit rng, at))
+        editor = if people[1].is_active { users[1] } else { users[0] }
+        match rng.below(9) {
+          0 => edit_both(edit lists, people, editor, at, samples.random_definition(edit rng, at))
           1 => edit_both(
             edit lists,
             people,
-            users[1],
+            editor,
             at,
             samples.random_definition(edit rng, list_count, 1),
           )
@@ -213,7 +238,7 @@ test "the server agrees with the model" {
             sent.push(Sent {
               id,
               recipients: model_recipients(lists, people, to),
-              explanations: explanations_of(id, users),
+              explanations: explanations_of(id, users, people),
             })
           }
           3 | 4 => import_both(edit people, lists, edit rng)
@@ -221,7 +246,14 @@ test "the server agrees with the model" {
             who = rng.below(people.size)
             change_both(edit people[who], random_changes(edit rng))
           }
-          else => toggle_opt_out(edit lists[at], users[rng.below(users.size)])
+          6 => {
+            who = rng.below(users.size)
+            switch_both(edit people[who], rng.below(2) == 0)
+          }
+          else => {
+            who = rng.below(users.size)
+            toggle_opt_out(edit lists[at], users[who], people[who].is_active)
+          }
         }
 
         for i in 0..list_count {
@@ -229,11 +261,12 @@ test "the server agrees with the model" {
         }
       }
 
+      for edit person in people[..users.size] { switch_both(edit person, true) }
       kill()
       start([])
       for audience in sent {
         expect ids_in(admin().get("/audiences/{audience.id}/recipients")) == audience.recipients
-        expect explanations_of(audience.id, users) == audience.explanations
+        expect explanations_of(audience.id, users, people) == audience.explanations
         for user in users {
           standing = user.client.get("/audiences/{audience.id}/why/{user.id}").text_at("standing")
           expect (standing == "included") == audience.recipients.has(user.id)

@@ -1,10 +1,11 @@
-// Who is in a list, who has opted out, and what attributes they have are private. Each test plays a
-// scene with and without a secret about Cy, and then has a member try every route. They must be
-// sent the same bytes in both.
+// Who is in a list, who has opted out or is switched off, and what attributes they have are
+// private. Each test plays a scene with and without a secret about Cy, and then has a member try
+// every route. They must be sent the same bytes in both.
 import server/scenarios { anonymous }
 import server/two_worlds
 import ./scenes {
-  User, add_list, add_user, admin, edit_list, request_audience, set_attributes, with_server,
+  User, add_list, add_user, admin, edit_list, request_audience, set_active, set_attributes,
+  with_server,
 }
 
 with scenarios
@@ -101,6 +102,23 @@ test "a member can't tell what attributes anyone else has" {
         () => set_attributes(office.cy.id, `{"office":"north","grade":"manager"}`),
       )
       _ = set_attributes(office.bo.id, `{"office":"north"}`)
+      _ = request_audience(admin(), `{"list":"staff"}`)
+      worlds.also_get(explanations())
+    },
+  )
+}
+
+test "a member can't tell who else is switched off" {
+  set_time_limit(5m)
+  two_worlds.run(
+    scene => with_server(scene),
+    worlds => {
+      office = set_up()
+      _ = worlds.secretly(
+        owner: admin(),
+        outsiders: [office.bo.client, anonymous()],
+        () => set_active(office.cy.id, false),
+      )
       _ = request_audience(admin(), `{"list":"staff"}`)
       worlds.also_get(explanations())
     },
