@@ -86,6 +86,21 @@ def freeze_during_moves(pool):
             assert standing == ("included" if audience["size"] else "left_out")
 
 
+# Everyone leaves, and comes back. An audience that's frozen meanwhile has all of them or none.
+def switch_everyone(pool):
+    add_list("named", {"people": list(range(2, ROWS + 2))})
+    for active, way in [(False, "leaving"), (True, "joining")]:
+        switch = {"people": [{"email": email, "name": "P", "active": active} for email in emails]}
+        preview = quickly("POST", "/people/import/preview", switch)
+        assert {each["list"]: each[f"{way}_count"] for each in preview["lists"]} == {
+            "named": ROWS, "west": ROWS, **{f"team{n}": ROWS // TEAMS for n in range(TEAMS)}}
+
+        freezing = pool.submit(freeze, {"list": "named"})
+        assert quickly("POST", "/people/import", switch) == counts(changed=ROWS)
+        assert freezing.result()["size"] in (0, ROWS)
+        assert freeze({"union": [{"list": "named"}, {"list": "west"}]})["size"] == ROWS * active
+
+
 # Each row has as many attributes as fit in 8 MiB, and one list selects by them all.
 def send_the_largest():
     names = string.ascii_lowercase + string.digits[:9]
@@ -128,6 +143,7 @@ with serving(), ThreadPoolExecutor(2) as pool:
     load()
     preview_a_move()
     freeze_during_moves(pool)
+    switch_everyone(pool)
     send_the_largest()
     change_the_fullest()
     pass_the_limits()

@@ -41,6 +41,11 @@ def add_people(count):
         select 'Person ' || n, 'p' || n || '@example.com', 'member' from generate_series(2, {count}) n""")
 
 
+# An import that switches off these of the people whom `add_people` added.
+def leavers(ids):
+    return {"people": [{"email": f"p{id}@example.com", "name": f"Person {id}", "active": False} for id in ids]}
+
+
 def wait_until(is_ready, what):
     for _ in range(300):
         if is_ready():

@@ -2,7 +2,7 @@
 # Runs the built server on a large organization: 100,000 people, and 1,000 lists in one chain.
 import json
 from concurrent.futures import ThreadPoolExecutor, wait
-from harness import add_people, call, serving, sql
+from harness import add_people, call, leavers, serving, sql
 
 PEOPLE, LISTS = 100_000, 1_000
 everyone = list(range(1, PEOPLE + 1))
@@ -74,7 +74,19 @@ def freeze_during_welcomes():
         assert freezing.result()["size"] == PEOPLE
 
 
+# One person in five leaves, and none of them has opted out.
+def check_leavers():
+    leaving, below_top = leavers(everyone[1::5]), f"l{LISTS - 2}"
+    call("PUT", "/lists/l0/definition", {"version": 2, "definition": {"people": everyone}})
+    preview = call("POST", "/people/import/preview", leaving)
+    assert [each["leaving_count"] for each in preview["lists"]] == [PEOPLE // 5] * LISTS
+    assert call("POST", "/people/import", leaving)["changed"] == PEOPLE // 5
+    reached = [id for id in everyone if id % 10 != 0 and id % 5 != 2]
+    assert [person["id"] for person in call("GET", f"/lists/{below_top}/recipients")["items"]] == reached[:1000]
+
+
 with serving():
     fill()
     check()
     freeze_during_welcomes()
+    check_leavers()

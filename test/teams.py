@@ -1,7 +1,7 @@
 #!/usr/bin/env python3
 # Runs the built server on a wide organization: 100,000 people in 10,000 teams and 100 departments.
 import json
-from harness import add_people, call, serving, sql, wait_until
+from harness import add_people, call, leavers, serving, sql, wait_until
 
 PEOPLE, TEAMS, DEPARTMENTS = 100_000, 10_000, 100
 TABLES = ["person", "mailing_list", "list_use", "opt_out", "audience", "recipient"]
@@ -49,6 +49,15 @@ def check_expansions():
     assert call("GET", "/audiences/1/why/5")["standing"] == "included"
 
 
+# Two people leave each team, so the preview shows nearly every list.
+def check_leavers():
+    leaving = leavers(everyone[-20_000:])
+    preview = call("POST", "/people/import/preview", leaving)
+    assert [each["leaving_count"] for each in preview["lists"]] == [20_000] + [200] * DEPARTMENTS + [2] * TEAMS
+    assert call("POST", "/people/import", leaving)["changed"] == 20_000
+    assert call("POST", "/audiences", {"message": "Most", "to": {"list": "all"}}, 201)["size"] == PEOPLE - 20_000
+
+
 # Postgres adds to these counts as each connection closes, so call this while no server is running.
 def rows_read():
     others = """
@@ -88,5 +97,6 @@ def check_reads(opted_out_of):
 with serving():
     fill()
     check_expansions()
+    check_leavers()
 for opted_out_of in ["'all'", "'team' || id / 20 % 3", "'team' || id / 20"]:
     check_reads(opted_out_of)
