@@ -13,7 +13,7 @@ pub type Holders = Map<Attribute, List<PersonId>>
 
 pub fn Directory.of(holders: Holders, switched_off: [PersonId]) -> Directory {
   claim every id: Int {
-    result.person(id).is_active == not any each in switched_off { each == id }
+    result.switched_off.has(id) == any each in switched_off { each == id }
   }
 
   claim every attribute: Attribute {
@@ -24,7 +24,20 @@ pub fn Directory.of(holders: Holders, switched_off: [PersonId]) -> Directory {
   }
 
   var packed = Map<Attribute, PackedSet>()
-  for attribute, ids in holders { packed[attribute] = PackedSet.of(BitSet.of(ids)) }
+  for attribute, ids in holders {
+    invariant every done: Attribute {
+      packed.has(done) == (holders.has(done) and not _rest.has(done))
+    }
+
+    invariant every done, people in packed {
+      every id: Int {
+        people.has(id) == any each in holders[done] { each == id }
+      }
+    }
+
+    packed[attribute] = PackedSet.of(BitSet.of(ids))
+  }
+
   Directory { holders: packed, switched_off: BitSet.of(switched_off) }
 }
 

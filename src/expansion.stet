@@ -56,12 +56,30 @@ pub fn recipients(catalog: Catalog, directory: Directory, to: Definition) -> Lis
     result.has(id) == reaches(catalog.lists, to, directory.person(id))
   }
 
+  // Nobody who's switched off is there, whatever `to` and the lists say.
+  claim every id in result { not directory.switched_off.has(id) }
+
   // Nobody is there twice.
   claim every i in 0..result.size {
     every j in 0..i { result[j] < result[i] }
   }
 
   group_of(to, groups_of(catalog, directory), directory, proof_only(catalog.lists)).reached.list()
+}
+
+// Whoever else is switched off or on, someone gets the same mail. So does someone who's back.
+pub proof fn a_switch_changes_nobody_else(
+  catalog: Catalog,
+  before: Directory,
+  after: Directory,
+  to: Definition,
+  id: PersonId,
+) {
+  require catalog.covers(to), identical(before.holders, after.holders)
+  require before.switched_off.has(id) == after.switched_off.has(id)
+  claim recipients(catalog, before, to).has(id) == recipients(catalog, after, to).has(id)
+
+  meaning.only_selected_values_matter(catalog.lists, to, before.person(id), after.person(id))
 }
 
 // Each list is expanded once, however many others are made from it.

@@ -21,6 +21,11 @@ pub fn explain(catalog: Catalog, to: Definition, person: Person) -> Explanation 
   claim never panics except ["deep recursion"]
   claim is_standing(result.standing, catalog.lists, to, person)
   claim every each in result.lists { is_right(each, catalog.lists, person) }
+  claim if not person.is_active {
+    result.standing == :left_out
+      and result.because == ["they are switched off"]
+      and result.lists.is_empty()
+  }
 
   if not person.is_active {
     return Explanation { standing: :left_out, because: ["they are switched off"], lists: [] }
