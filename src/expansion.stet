@@ -78,8 +78,6 @@ pub proof fn a_switch_changes_nobody_else(
   require catalog.covers(to), identical(before.holders, after.holders)
   require before.switched_off.has(id) == after.switched_off.has(id)
   claim recipients(catalog, before, to).has(id) == recipients(catalog, after, to).has(id)
-
-  meaning.only_selected_values_matter(catalog.lists, to, before.person(id), after.person(id))
 }
 
 // Each list is expanded once, however many others are made from it.
