@@ -1,10 +1,10 @@
 # Lists Within Lists
 
-An HTTP service, on Postgres, for mailing lists that are made from other lists, and that follow the staff directory. Staff import personnel records, owners write definitions and preview their edits, members opt out, and senders freeze an audience for each message. It explains why anyone is in or out. It doesn't send the mail.
+An HTTP service, on Postgres, for mailing lists that are made from other lists, and that follow the staff directory. Staff import personnel records and switch off those who leave, owners write definitions and preview their edits, members opt out, and senders freeze an audience for each message. It explains why anyone is in or out. It doesn't send the mail.
 
 ## Running it
 
-Build it with `stet build`, and give it a Postgres database, of version 14 or later, in `DATABASE_URL`. It makes its own tables, and any number of copies can share them. `HOST` and `PORT` say where it listens.
+Build it with `stet build`, and give it a Postgres database, of version 14 or later, in `DATABASE_URL`. It makes its own tables, and any number of copies can share them. Stop any copy that's from before `active` first, since it would ignore that. Such a build then won't start again. `HOST` and `PORT` say where it listens.
 
     export ADMIN_TOKEN=$(openssl rand -hex 16)
     kit/bin/with-database tmp/main &    # starts a development database if DATABASE_URL isn't set
@@ -38,6 +38,9 @@ Once it says that it's ready:
     api /people/import/preview --json "$records"
     api /people/import --json "$records"    # {"added":1,"changed":1,"unchanged":0}
 
+    # Bo leaves. No list reaches him, and his token gets 401, until he's switched on again.
+    api /people/3 -X PATCH --json '{"active": false}'
+
 An explanation gives a `standing`, which is `included`, `left_out` or `opted_out` (included, but for an opt-out). It then explains each list that its reasons name. Here is Bo's, for that audience:
 
     {"standing": "left_out", "because": ["they aren't in employees"], "lists": [
@@ -56,7 +59,7 @@ An explanation gives a `standing`, which is `included`, `left_out` or `opted_out
 | `{"overlap": [A, B, …]}` | Those in all of the parts |
 | `{"except": {"from": A, "without": B}}` | Those in A who aren't in B |
 
-A and B are definitions too. One definition can have 16 levels and 200 parts, and name 100,000 people. Lists can be made from lists to any depth.
+None has anyone who's switched off, though it may name them. A and B are definitions too. One definition can have 16 levels and 200 parts, and name 100,000 people. Lists can be made from lists to any depth.
 
 ## Routes
 
@@ -64,11 +67,11 @@ Each takes a bearer token. A person's role is `member`, `sender` or `staff`, and
 
 | Route | Who | What it does |
 |-|-|-|
-| `POST /people`, `PATCH /people/:id` | Staff | Adds or changes a person's `name`, `email`, `role` and `attributes`. A null removes an attribute, and those left out are kept |
-| `POST /people/import` | Staff | Adds or changes `people`, by address, from up to 20,000 rows and 8 MiB. A row has `email`, `name` and optionally `attributes` |
+| `POST /people`, `PATCH /people/:id` | Staff | Adds or changes a person's `name`, `email`, `role`, `active` and `attributes`. A null removes an attribute, and whatever is left out is kept |
+| `POST /people/import` | Staff | Adds or changes `people`, by address, from up to 20,000 rows and 8 MiB. A row has `email`, `name` and optionally `active` and `attributes` |
 | `POST /people/import/preview` | Staff | The counts that the import would give, and who would join or leave each list that would change |
 | `POST /people/:id/token` | Staff | Returns a new token, and ends the last. The admin only has `ADMIN_TOKEN` |
-| `GET /people` | Organizers | The directory, with attributes, or with `?email=` one person |
+| `GET /people` | Organizers | The directory, with `active` and attributes, or with `?email=` one person |
 | `GET /me`, `GET /me/opt-outs` | Anyone | The caller, and their opt-outs |
 | `GET /lists` | Anyone | Each list's name and owner |
 | `POST /lists` | Staff | Adds a list, from `name`, `owner_id` and `definition` |
@@ -93,11 +96,13 @@ Each takes a bearer token. A person's role is `member`, `sender` or `staff`, and
 
 ## What's proved, and what isn't
 
-src/meaning.stet says what a definition means for one person. The proofs start from the definitions, opt-outs and attributes that a request has read from the database, and end before it saves anything or writes its JSON. Between those points, these are **proved** for every call that returns:
+src/meaning.stet says what a definition means for one person. The proofs start from the definitions, opt-outs, attributes and switches that a request has read from the database, and end before it saves anything or writes its JSON. Between those points, these are **proved** for every call that returns:
 
 - Putting the lists in order loses and changes nothing, and trying an edit changes just that list's definition. Neither their order nor loading more of them changes whom a definition reaches.
 - Expansion gives exactly the people whom the definition reaches, and nobody twice.
 - Someone who opts out of a list loses the mail whose every route to them goes through that list, and keeps the mail that has another route. An opt-out never adds anyone to an audience, and never changes someone else's mail.
+- No expansion has someone who's switched off, whatever the definitions say. Their explanation is `left_out`, with the one reason and no lists.
+- Whether an expansion has someone doesn't depend on who else is switched off.
 - A change of attributes sets those that it gives, removes its nulls and keeps the rest.
 - Whom a definition reaches depends on no attributes but each person's own, and only on the values that it or the loaded lists select by. Those are just the values that are picked out to load.
 - Whatever attributes someone has, a list that they've opted out of doesn't reach them.
@@ -105,7 +110,7 @@ src/meaning.stet says what a definition means for one person. The proofs start f
 - No word of an explanation depends on which other people the definitions name, or on who else has opted out, and it's given nobody else's attributes. That takes the lists in the same order, and loading them in a fixed one is only tested.
 - Of the lists that were loaded, an edit's preview compares just the edited one and those that are made from it, and nobody joins or leaves any other. The sets of people who join and leave are exact.
 - That preview's page has each of those people from past `after` up to its `next`, once and in order, and no more than `limit`. It has a `next` just when someone is left. Its counts are the bit set library's counts of the whole sets, and that library's counting is only tested.
-- Given who has each value before and after an import, its preview compares every loaded list, in order of name, and the sets of people who join and leave are exact. Working out those values from the rows, and writing the reply, are only tested.
+- Given who has each value and who is switched off, before and after an import, its preview compares every loaded list, in order of name, and the sets of people who join and leave are exact. Working those out from the rows, and writing the reply, are only tested.
 - Once `to` has passed the check below, expanding or explaining it can't panic, short of running out of stack or memory.
 
 These are **checked at run time**:
@@ -114,20 +119,22 @@ These are **checked at run time**:
 - The database refuses a commit that puts a list on a circle, or leaves `list_use` saying anything but the lists that each definition names.
 - The database refuses to change or delete a frozen audience, or to add, change or remove a recipient. It also refuses a second row for one person in an audience.
 - The database refuses to delete someone's past or present attributes, to change those that were replaced, or to give them two sets at once.
+- The database refuses to switch the admin off, to switch anyone without recording a revision for it, or to change an earlier switch's.
 - The database refuses to store a token for the admin, or one token for two people.
 
 The rest is **only tested**:
 
-- Loading and saving, which includes finding the lists to load, and that a frozen audience's explanation reads back the same, with the attributes of its time. The tests compare the whole server with a slow model, inject faults while an audience is frozen, and race two real copies. They also make each other kind of write in the middle of a freeze, which mustn't have to start over.
+- Loading and saving, which includes finding the lists to load, and that a frozen audience's explanation reads back the same, with the attributes and switches of its time. The tests compare the whole server with a slow model, inject faults while an audience is frozen, and race two real copies. They also make each other kind of write in the middle of a freeze, which mustn't have to start over.
 - That an import happens whole or not at all, refuses bad rows, and does what its preview said. The tests compare drawn imports with the model, inject faults, freeze audiences during one, and make each kind of change to a person in the middle of one.
 - That nobody has over 50 attributes.
 - That a list takes memory only for its own people, and that no request reads the database many times over, however the opt-outs are spread.
 - That a valid request is accepted, and that lists are only called circular when they are. A search sends generated requests, and none may get a 500.
 - An explanation's reasons, and which lists it shows. On drawn lists, a test reads the words back, and checks that each reason is true and that together they settle the answer.
 - An edit preview's order, its `?list=` and its `people`, and the paging of other routes.
-- That only a person's newest token works.
+- That only a person's newest token works, and not while they're switched off. A script holds a request to each route open across a switch.
+- That a switch loses none of the person's opt-outs or attributes.
 - Who may do what. The access test tries every route as every role. It can't make up a definition that has parts, so it notes four routes as "Not tested" with those, and the test beside it sends each case to them as each role.
-- That none of a member's replies or refusals depends on who else is in a list, has opted out or was sent a message, or on anyone else's attributes (src/privacy.tests). How long a reply takes isn't compared.
+- That none of a member's replies or refusals depends on who else is in a list, has opted out, is switched off or was sent a message, or on anyone else's attributes (src/privacy.tests). How long a reply takes isn't compared.
 
 ## Sizes
 
@@ -135,11 +142,11 @@ With 100,000 people, in a chain of 1,000 lists (test/largest.py) or in 10,000 te
 
 Two such audiences at once can get in each other's way while people opt out. With some 30 other writes a second, up to one in three got 503. That saves nothing, so ask again.
 
-An import of 20,000 people took 1 to 2.5 s, and its preview under 1 s (test/directory.py). It rewrites all of a changed person's attributes and keeps the old ones, so with 10 KB for each person it took 15 s, of the 30 s that a request has.
+An import of 20,000 people took 1 to 3 s, and its preview under 1 s (test/directory.py). Switching them all off took under 1 s, and previewing that for 10,000 teams 1.4 s. It rewrites all of a changed person's attributes and keeps the old ones, so with 10 KB for each person it took 15 s, of the 30 s that a request has.
 
 A request that selects by attributes reads everyone's. With 100,000 people, one attribute took 0.05 s. Selecting 20,000 people by 50 attributes at once took 2 s.
 
-A request loads every list that it depends on, and has 256 MiB for that. For an import's preview, those are all the lists that follow the directory, unless it's asked for one. Past it, a read gets 507 and a write 500.
+A request loads every list that it depends on, and has 256 MiB for that. For an import's preview, those are all the lists that follow the directory, or every list if a row gives `active`, unless it's asked for one. Past it, a read gets 507 and a write 500.
 
 - Lists that named 10 million people between them fitted. With 12 million an audience couldn't be frozen, although edits were still accepted.
 - A large list takes up to 25 KB more, for each 100,000 people in the directory. 9,000 lists that each had 2,000 people were too many for one preview.
