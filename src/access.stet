@@ -71,7 +71,17 @@ pub Ranked<least> is verbs.Caller<Text> {
 
 pub type Member = Ranked<0>
 pub type Sender = Ranked<1>
-pub type Staff = Ranked<2>
+
+// This goes through the library's own, so that `stet review` knows which routes are for staff.
+pub check Staff {}
+
+pub Staff is verbs.Caller<Text> {
+  checks = ["active"]
+  fn admit(take by: http.Staff<Text>, _given: (), edit tx: Tx) -> Staff {
+    check_still_active(edit tx, http.caller_of_staff(by))
+    Staff {}
+  }
+}
 
 // Someone who may see who is in any list: a sender, staff or a list's owner. An owner couldn't be
 // kept to their own list, since they can make it from any other.

@@ -6,7 +6,7 @@ import server/db { Page, Tx }
 import server/http { Created }
 import server/owned
 import server/verbs { Verbs }
-import ./access { ListOwner, Organizer, Staff, Member }
+import ./access { ListOwner, Member, Organizer, Staff }
 import ./definitions { Definition, ListName, PersonId }
 import ./refusals
 import ./stored_lists

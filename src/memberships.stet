@@ -5,7 +5,7 @@ import server/db { Page, Tx }
 import server/http
 import server/owned
 import server/verbs { Verbs }
-import ./access { Organizer, Member }
+import ./access { Member, Organizer }
 import ./definitions { ListName }
 import ./expansion
 import ./people { Contact }

@@ -9,7 +9,7 @@ import server/http { Created }
 import server/owned
 import server/row
 import server/verbs { Verbs }
-import ./access { Organizer, Profile, Role, Staff, Member }
+import ./access { Member, Organizer, Profile, Role, Staff }
 import ./attributes { AttributeChanges, Attributes }
 import ./definitions { PersonId }
 import ./refusals
