@@ -96,22 +96,33 @@ Each takes a bearer token. A person's role is `member`, `sender` or `staff`, and
 
 ## What's proved, and what isn't
 
-src/meaning.stet says what a definition means for one person. The proofs start from the definitions, opt-outs, attributes and switches that a request has read from the database, and end before it saves anything or writes its JSON. Between those points, these are **proved** for every call that returns:
+src/meaning.stet says what a definition means for one person. The proofs cover working out an answer from the definitions, opt-outs, attributes and switches that a request has loaded. They don't cover reading the request, checking its caller, loading, saving or writing the reply. Nor do they cover a change that's made after loading, so an audience that's being frozen as someone is switched off or opts out may still have them.
 
-- Putting the lists in order loses and changes nothing, and trying an edit changes just that list's definition. Neither their order nor loading more of them changes whom a definition reaches.
-- Expansion gives exactly the people whom the definition reaches, and nobody twice.
-- Someone who opts out of a list loses the mail whose every route to them goes through that list, and keeps the mail that has another route. An opt-out never adds anyone to an audience, and never changes someone else's mail.
-- No expansion has someone who's switched off, whatever the definitions say. Their explanation is `left_out`, with the one reason and no lists.
-- Whether an expansion has someone doesn't depend on who else is switched off.
-- A change of attributes sets those that it gives, removes its nulls and keeps the rest.
-- Whom a definition reaches depends on no attributes but each person's own, and only on the values that it or the loaded lists select by. Those are just the values that are picked out to load.
+Within those bounds, these are **proved** for every call that returns.
+
+Who gets the mail:
+
+- A list or an audience has exactly the people whom its definition reaches, and nobody twice.
+- It never has someone who's switched off, whatever the definitions say. Switching someone off or on changes nobody else's mail.
+- Someone who opts out of a list loses the mail that reaches them only through it, and keeps the mail that reaches them another way. Mail to an overlap has to get through each of its parts.
+- An opt-out never adds anyone to an audience, and never changes someone else's mail.
 - Whatever attributes someone has, a list that they've opted out of doesn't reach them.
-- An explanation's `standing` is right, both overall and for each list that it shows, so it agrees with the expansion.
-- No word of an explanation depends on which other people the definitions name, or on who else has opted out, and it's given nobody else's attributes. That takes the lists in the same order, and loading them in a fixed one is only tested.
-- Of the lists that were loaded, an edit's preview compares just the edited one and those that are made from it, and nobody joins or leaves any other. The sets of people who join and leave are exact.
-- That preview's page has each of those people from past `after` up to its `next`, once and in order, and no more than `limit`. It has a `next` just when someone is left. Its counts are the bit set library's counts of the whole sets, and that library's counting is only tested.
-- Given who has each value and who is switched off, before and after an import, its preview compares every loaded list, in order of name, and the sets of people who join and leave are exact. Working those out from the rows, and writing the reply, are only tested.
-- Once `to` has passed the check below, expanding or explaining it can't panic, short of running out of stack or memory.
+- The only attributes that affect someone's mail are their own, and only the values that a definition selects by.
+- A change of attributes sets those that it gives, removes those that it gives as null, and keeps the rest.
+- It makes no difference in what order the lists are loaded, or whether others are loaded too.
+
+Explanations:
+
+- An explanation's `standing` is right, both overall and for each list that it shows, so it agrees with who gets the mail.
+- Someone who's switched off is `left_out`, with the one reason "they are switched off" and no lists.
+- No word of an explanation depends on whom else the definitions name, on who else has opted out, or on anyone else's attributes. This assumes that the lists are always loaded in the same order, which is only tested.
+- Once a definition has passed the first check below, working out its people or explaining it can't crash, short of running out of time, stack or memory.
+
+Previews:
+
+- An edit's preview tries the new definition, and changes nothing else. It compares the edited list and each loaded list that's made from it, and finds exactly who would join and leave each. Nobody would join or leave any other loaded list.
+- Paging through that preview gives each of those people once, in order, and at most `limit` at a time for each list. A page has a `next` just when someone is left. Its counts are taken from everyone who joins or leaves, but the counting itself is only tested.
+- An import's preview compares every loaded list, in order of name. Given people's attributes and switches before and after, it finds exactly who would join and leave each. Working those out from the rows is only tested.
 
 These are **checked at run time**:
 
@@ -131,7 +142,7 @@ The rest is **only tested**:
 - That a valid request is accepted, and that lists are only called circular when they are. A search sends generated requests, and none may get a 500.
 - An explanation's reasons, and which lists it shows. On drawn lists, a test reads the words back, and checks that each reason is true and that together they settle the answer.
 - An edit preview's order, its `?list=` and its `people`, and the paging of other routes.
-- That only a person's newest token works, and not while they're switched off. A script holds a request to each route open across a switch.
+- That only a person's newest token works, and not while they're switched off. A script holds a request to each route open across a switch. But a request that began just before a token was replaced, or a role was lowered, can still go through (REVIEWS.md, bug 1).
 - That a switch loses none of the person's opt-outs or attributes.
 - Who may do what. The access test tries every route as every role. It can't make up a definition that has parts, so it notes four routes as "Not tested" with those, and the test beside it sends each case to them as each role.
 - That none of a member's replies or refusals depends on who else is in a list, has opted out, is switched off or was sent a message, or on anyone else's attributes (src/privacy.tests). How long a reply takes isn't compared.
@@ -140,7 +151,7 @@ The rest is **only tested**:
 
 With 100,000 people, in a chain of 1,000 lists (test/largest.py) or in 10,000 teams (test/teams.py), freezing an audience of everyone took 3 to 5 s, and other requests under 1.5 s.
 
-Two such audiences at once can get in each other's way while people opt out. With some 30 other writes a second, up to one in three got 503. That saves nothing, so ask again.
+Two such audiences at once can get in each other's way while people opt out. With some 30 other writes a second, up to one in three got 503. That saves nothing, so ask again. One small audience a second can also make a large one get 503, time after time (REVIEWS.md, bug 2).
 
 An import of 20,000 people took 1 to 3 s, and its preview under 1 s (test/directory.py). Switching them all off took under 1 s, and previewing that for 10,000 teams 1.4 s. It rewrites all of a changed person's attributes and keeps the old ones, so with 10 KB for each person it took 15 s, of the 30 s that a request has.
 
