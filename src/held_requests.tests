@@ -1,7 +1,10 @@
 // A caller's token or role changes while their request is still sending its body.
 import tasks
 import server/scenarios { Reply, TestClient, wait }
-import ./scenes { add_user, admin, ids_in, request_audience, with_server, with_token }
+import ./access { Role }
+import ./scenes {
+  add_user, admin, all_saved, ids_in, request_audience, with_server, with_sue, with_token,
+}
 
 with scenarios
 
@@ -57,5 +60,52 @@ test "a held request can't use a token that was replaced" {
       slow => slow.post("/people/import/preview", `{"people":[]}`),
       replace_token,
     ).0 == 401
+  })
+}
+
+// Holds a request to each route, as the role `before`, across `change`. It has to be answered as
+// the role `after` would be, or as a stranger if that's none.
+fn hold_each_request(before: Role, change: fn(), after: Role?) {
+  time = each(1s, 10s)  // After 3 s, the library signs the caller in again.
+  with_sue(_ => {
+    for sample in scenes.reads() + scenes.writes() {
+      _ = set_role(before.name)
+      (status, saved) = hold(
+        replace_token(),
+        slow => sample.send(slow),
+        () => {
+          change()
+          all_saved()
+        },
+        time,
+      )
+
+      refusal: Int? = match after {
+        none => 401
+        some(role) => if Int(role) < Int(sample.least) { 403 } else { none }
+      }
+
+      expect (sample.path, if status < 300 { none } else { some(status) }) == (sample.path, refusal)
+      expect refusal is none or all_saved() == saved
+    }
+  })
+}
+
+test "on every route, a held request goes by the role that its caller has afterwards" {
+  set_time_limit(5m)
+  (before, after) = (each(Role.all), each(Role.all))
+  hold_each_request(before, () => { _ = set_role(after.name) }, after)
+}
+
+test "on every route, a held request is a stranger's once its token is replaced" {
+  set_time_limit(5m)
+  hold_each_request(each(Role.all), () => { _ = replace_token() }, none)
+}
+
+test "a held request doesn't see another sender's audience once its caller isn't staff" {
+  part = each("", "/recipients", "/why/1")
+  with_sue(sue => {
+    path = "/audiences/{freeze(admin()).int_at("id")}{part}"
+    expect hold(sue, slow => slow.call("GET", path, `{}`), () => set_role("sender")) == (404, 204)
   })
 }

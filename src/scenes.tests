@@ -5,6 +5,7 @@ import sql
 import server/db { Schema }
 import server/scenarios { Reply, TestClient, as_user }
 import server/test_db
+import ./access { Role }
 import ./database
 import ./main
 
@@ -98,4 +99,70 @@ pub fn preview_import(rows: [Text], query: Str = "") -> Reply {
 pub fn counts_in(reply: Reply) -> List<Int> {
   expect reply.status() == 200
   [reply.int_at("added"), reply.int_at("changed"), reply.int_at("unchanged")]
+}
+
+// A request that works in `with_sue`'s scene, if she has at least the role `least`.
+pub data Sample { least: Role, method: Text, path: Text, body: Text }
+
+pub fn Sample.send(self, client: TestClient) -> Reply { client.call(@method, @path, @body) }
+
+fn sample(least: Role, method: Str, path: Str, body: Str = `{}`) -> Sample {
+  Sample { least, method, path, body }
+}
+
+// One for each route that saves.
+pub fn writes() -> List<Sample> {
+  [
+    sample(:staff, "POST", "/people", `{"name":"Al","email":"al@example.com","role":"staff"}`),
+    sample(:staff, "PATCH", "/people/2", `{"role":"staff","active":true,"name":"Susan"}`),
+    sample(:staff, "POST", "/people/3/token"),
+    sample(:staff, "POST", "/people/import", import_body([row("Di", "di")])),
+    sample(:staff, "POST", "/lists", `{"name":"late","owner_id":1}`),
+    sample(:staff, "PUT", "/lists/news/definition", `{"definition":{"people":[]},"version":1}`),
+    sample(:staff, "PUT", "/lists/news/owner", `{"owner_id":1}`),
+    sample(:member, "PUT", "/lists/news/opt-out"),
+    sample(:member, "DELETE", "/lists/news/opt-out"),
+    sample(:sender, "POST", "/audiences", `{"message":"Bye","to":{"people":[3]}}`),
+  ]
+}
+
+// One for each of the other routes.
+pub fn reads() -> List<Sample> {
+  [
+    sample(:staff, "POST", "/people/import/preview", import_body([])),
+    sample(:staff, "POST", "/lists/news/preview", `{"definition":{"people":[]}}`),
+    sample(:member, "GET", "/me"),
+    sample(:member, "GET", "/me/opt-outs"),
+    sample(:member, "GET", "/lists"),
+    sample(:sender, "GET", "/people"),
+    sample(:sender, "GET", "/lists/news"),
+    sample(:sender, "GET", "/lists/news/recipients"),
+    sample(:sender, "GET", "/lists/news/why/3"),
+    sample(:sender, "GET", "/audiences"),
+    sample(:sender, "GET", "/audiences/1"),
+    sample(:sender, "GET", "/audiences/1/recipients"),
+    sample(:sender, "GET", "/audiences/1/why/3"),
+  ]
+}
+
+// Sue is person 2 and staff, and has frozen audience 1. Bo is person 3, and owns `news`.
+pub fn with_sue(scene: fn(TestClient)) {
+  with_server(() => {
+    sue = add_user("sue", "staff").client
+    _ = add_list("news", add_user("bo"), `{"people":[2,3]}`)
+    _ = request_audience(sue, `{"list":"news"}`)
+    scene(sue)
+  })
+}
+
+pub fn all_saved() -> List<List<Text?>> {
+  test_db.rows("""
+    select person::text from person
+    union all select attribute_set::text from attribute_set
+    union all select directory::text from directory
+    union all select mailing_list::text from mailing_list
+    union all select opt_out::text from opt_out
+    union all select audience::text from audience
+    order by 1
+    """)
 }
