@@ -19,6 +19,7 @@ None.
 11. No change of attributes alters a frozen audience or its explanation, or undoes an opt-out.
 12. While someone is switched off, no sender can get them into an audience by any route, and their token can do nothing.
 13. Switching someone off or on changes nobody else's mail, and loses none of their opt-outs or attributes.
+14. Once my token is replaced or my role is lowered, no request that I was still sending, or that was waiting for an import, can use what I lost.
 
 ## Other rules
 
@@ -50,6 +51,7 @@ None.
 ### People
 
 - Staff are trusted with the tokens that they hand out. With one they could act as that person, and undo their opt-outs. The person's last token then stops working.
+- A request goes by the token and the role that its caller has once its body has arrived, even if the role is higher than before. So a 403 comes after the body.
 - A name, an attribute's value or a `message` can have line breaks, so whatever sends the mail has to escape them. None can have a NUL.
 - Addresses are ASCII, and two that differ only in case are the same person's.
 - Person 1 is the admin, who is always staff and whom only `ADMIN_TOKEN` signs in, so asking for their token gets 409. Their address is a placeholder until staff change it.

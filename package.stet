@@ -12,5 +12,5 @@ limits src/main.stet
   only src/stored_attributes may use src/access.switched_off_people
   nobody may use db.unchecked
 
-  // Only the callers in access.stet refuse someone who was switched off after their request began.
+  // Only the callers in access.stet go by the token and the role that someone has now.
   nobody may use http.SignedIn.admit, http.Staff.admit, http.MaybeStaff.admit, verbs.HasRole.admit

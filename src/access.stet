@@ -15,7 +15,7 @@ import ./definitions { ListName, PersonId }
 
 // ## Callers
 
-// In order of rank, since the library knows a role by its number.
+// In order of rank.
 pub type Role = member | sender | staff
 pub Role is Json
 pub Role is Row
@@ -23,113 +23,114 @@ pub Role is Row
 // The first migration adds this person, who is staff.
 pub const admin_id = 1
 
-data TokenOwner is Row { id: Int, role: Role, active: Bool }
+// Whose token a request came with, and which. The admin's has no hash.
+pub type Bearer { id: Int, token_hash: List<u8>? }
 
-// The admin's token is a setting. Every other is stored, as its hash.
-pub fn sign_in(request: http.SignInRequest, admin_token: keys.Key) -> auth.SignIn<Text> {
+data TokenOwner is Row { id: Int, active: Bool }
+
+// The admin's token is a setting. Every other is stored, as its hash. Nobody is given a role here,
+// since it could be out of date by the time that it's used.
+pub fn sign_in(request: http.SignInRequest, admin_token: keys.Key) -> auth.SignIn<Bearer> {
   proof = auth.verify_key("ADMIN_TOKEN", request.bearer(), admin_token) catch e {
     return auth.key_unavailable(e)
   }
 
   if proof is not none {
-    return auth.by_proof_lookup(proof, _ => :found("{admin_id}", Int(Role.staff)))
+    return auth.by_proof_lookup_with_id(
+      proof,
+      _ => :found(Bearer { id: admin_id, token_hash: none }, 0),
+      account_id,
+    )
   }
 
-  auth.by_hash(request.bearer(), hash => {
+  auth.by_hash_with_id(request.bearer(), hash => {
     owner = People.whole().find_by_token<TokenOwner>("token_hash", hash) else return :unknown
     if not owner.active { return :unknown }
-    :found("{owner.id}", Int(owner.role))
-  })
+    :found(Bearer { id: owner.id, token_hash: copy hash[..] }, 0)
+  }, account_id)
 }
 
-fn id_of(caller: SignedIn<Text>) -> Int {
-  caller.id.to_int() else panic("sign_in gives each caller a person's id")
-}
+fn account_id(bearer: Bearer) -> Text { "{bearer.id}" }
 
-fn is_staff(caller: SignedIn<Text>) -> Bool { caller.role >= Int(Role.staff) }
+data Identity is Row { id: Int, role: Role }
 
 // A request can wait for its body or for an import, long after `sign_in`. So each kind of caller
-// is checked again, in the request's own transaction. The admin is always active.
-fn check_still_active(edit tx: Tx, caller: SignedIn<Text>) {
-  id = id_of(caller)
-  if id != admin_id and tx.one<Bool>("select active from {People.rows()} where id = {id}") != true {
-    fail error.new(401)
-  }
+// goes by this, in the request's own transaction. The admin is always active, and staff.
+fn identify(edit tx: Tx, by: SignedIn<Bearer>) -> Identity {
+  hash = by.id.token_hash else return Identity { id: admin_id, role: :staff }
+  tx.one<Identity>(
+    "select id, role from {People.rows()} where id = {by.id.id} and token_hash = {hash} and active"
+  ) else fail error.new(401)
 }
 
 // Someone whose role has at least this rank.
-pub check Ranked<least> { pub id: Int, is_staff: Bool }
+pub check Ranked<least> { pub id: Int, role: Role }
 
-pub Ranked<least> is verbs.Caller<Text> {
-  checks = ["active"]
-  role = least
-  fn admit(take by: SignedIn<Text>, _given: (), edit tx: Tx) -> Ranked<least> {
-    check_still_active(edit tx, by)
-    Ranked { id: id_of(by), is_staff: is_staff(by) }
+pub Ranked<least> is verbs.Caller<Bearer> {
+  checks = ["active"] + Role.all[..least].map(role => role.name)
+
+  fn admit(take by: SignedIn<Bearer>, _given: (), edit tx: Tx) -> Ranked<least> {
+    Identity { id, role } = identify(edit tx, by)
+    if Int(role) < least { fail error.forbidden() }
+    Ranked { id, role }
   }
+
+  fn rank(self) -> Int { Int(@role) }
 }
 
 pub type Member = Ranked<0>
 pub type Sender = Ranked<1>
-
-// This goes through the library's own, so that `stet review` knows which routes are for staff.
-pub check Staff {}
-
-pub Staff is verbs.Caller<Text> {
-  checks = ["active"]
-  fn admit(take by: http.Staff<Text>, _given: (), edit tx: Tx) -> Staff {
-    check_still_active(edit tx, http.caller_of_staff(by))
-    Staff {}
-  }
-}
+pub type Staff = Ranked<2>
 
 // Someone who may see who is in any list: a sender, staff or a list's owner. An owner couldn't be
 // kept to their own list, since they can make it from any other.
 pub check Organizer {}
 
-pub Organizer is verbs.Caller<Text> {
+pub Organizer is verbs.Caller<Bearer> {
   checks = ["active", "organizer"]
-  fn admit(take by: SignedIn<Text>, _given: (), edit tx: Tx) -> Organizer {
-    check_still_active(edit tx, by)
-    if not is_organizer(edit tx, by) { fail error.forbidden() }
+  fn admit(take by: SignedIn<Bearer>, _given: (), edit tx: Tx) -> Organizer {
+    if not is_organizer(edit tx, identify(edit tx, by)) { fail error.forbidden() }
     Organizer {}
   }
 }
 
-fn is_organizer(edit tx: Tx, caller: SignedIn<Text>) -> Bool {
-  caller.role >= Int(Role.sender)
-    or tx.one<Int>("select owner_id from {lists()} where owner_id = {id_of(caller)} limit 1")
+fn is_organizer(edit tx: Tx, caller: Identity) -> Bool {
+  caller.role != :member
+    or tx.one<Int>("select owner_id from {lists()} where owner_id = {caller.id} limit 1")
       is not none
 }
 
 // Someone who asks about the person that the path names: that person, or an organizer.
-pub check Inquirer { pub about: PersonId, caller_id: Int, is_staff: Bool }
+pub check Inquirer { pub about: PersonId, caller: Identity }
 
 data AboutPerson { person_id: PersonId }
 
-pub Inquirer is verbs.Caller<Text> {
+pub Inquirer is verbs.Caller<Bearer> {
   checks = ["active", "that person or an organizer"]
-  fn admit(take by: SignedIn<Text>, given: AboutPerson, edit tx: Tx) -> Inquirer {
-    check_still_active(edit tx, by)
-    if given.person_id != id_of(by) and not is_organizer(edit tx, by) { fail error.forbidden() }
+  fn admit(take by: SignedIn<Bearer>, given: AboutPerson, edit tx: Tx) -> Inquirer {
+    caller = identify(edit tx, by)
+    if given.person_id != caller.id and not is_organizer(edit tx, caller) { fail error.forbidden() }
     if unknown_person(edit tx, [given.person_id]) is not none { fail error.not_found() }
-    Inquirer { about: given.person_id, caller_id: id_of(by), is_staff: is_staff(by) }
+    Inquirer { about: given.person_id, caller }
   }
 }
 
 // The owner of the list that the path names, or staff.
-pub check ListOwner { pub list: ListName }
+pub check ListOwner { pub list: ListName, role: Role }
 
 data InList { name: ListName }
 
-pub ListOwner is verbs.Caller<Text> {
+pub ListOwner is verbs.Caller<Bearer> {
   checks = ["active", "list's owner"]
-  fn admit(take by: SignedIn<Text>, given: InList, edit tx: Tx) -> ListOwner {
-    check_still_active(edit tx, by)
+
+  fn admit(take by: SignedIn<Bearer>, given: InList, edit tx: Tx) -> ListOwner {
+    Identity { id, role } = identify(edit tx, by)
     owner_id = error.found(tx.one<Int>("select owner_id from {lists()} where name = {given.name}"))
-    if owner_id != id_of(by) and not is_staff(by) { fail error.forbidden() }
-    ListOwner { list: given.name }
+    if owner_id != id and role != :staff { fail error.forbidden() }
+    ListOwner { list: given.name, role }
   }
+
+  fn rank(self) -> Int { Int(@role) }
 }
 
 // ## Tables
@@ -250,17 +251,17 @@ Recipients is tables.Shared { name = "recipient" }
 
 // Staff see everyone's audiences, and a sender only their own.
 pub fn audiences(sender: Sender) -> sql.Writable<Audiences, sql.Everyone> {
-  if sender.is_staff { return Audiences.rows() }
+  if sender.role == :staff { return Audiences.rows() }
   Audiences.rows().restrict_to("sender_id = {sender.id}")
 }
 
 // People can ask about themselves in any audience, but about others only in one that they can see.
 pub fn audiences_to_explain(inquirer: Inquirer) -> sql.Rows<Audiences> {
-  if inquirer.about == inquirer.caller_id or inquirer.is_staff {
+  if inquirer.about == inquirer.caller.id or inquirer.caller.role == :staff {
     return Audiences.rows().read_only()
   }
 
-  Audiences.rows().where("sender_id = {inquirer.caller_id}").read_only()
+  Audiences.rows().where("sender_id = {inquirer.caller.id}").read_only()
 }
 
 // Someone else's audience gets 404, as if it didn't exist.

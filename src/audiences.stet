@@ -13,7 +13,7 @@ import ./expansion
 import ./stored_attributes
 import ./stored_lists
 
-pub fn add_routes(edit router: http.Router<Text>) {
+pub fn add_routes(edit router: http.Router<access.Bearer>) {
   router.change("POST /audiences", freeze)
   router.read("GET /audiences", list_audiences)
   router.read("GET /audiences/:id", show_audience)

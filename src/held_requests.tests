@@ -109,3 +109,13 @@ test "a held request doesn't see another sender's audience once its caller isn't
     expect hold(sue, slow => slow.call("GET", path, `{}`), () => set_role("sender")) == (404, 204)
   })
 }
+
+test "a repeat is recognized under a new token, but isn't shown the first reply under a lower role" {
+  with_sue(sue => {
+    first = freeze(sue.with_header("idempotency-key", "k"))
+    again = replace_token().with_header("idempotency-key", "k")
+    expect freeze(again).body == first.body
+    _ = set_role("sender")
+    expect freeze(again).status() == 409
+  })
+}

@@ -14,7 +14,7 @@ import ./directories { Directory, Holders }
 import ./imports { Import }
 import ./stored_lists
 
-pub fn add_routes(edit router: http.Router<Text>) {
+pub fn add_routes(edit router: http.Router<access.Bearer>) {
   router.query("POST /people/import/preview", preview)
 }
 

@@ -12,7 +12,7 @@ import ./people { Email, Name }
 import ./refusals
 import ./stored_attributes
 
-pub fn add_routes(edit router: http.Router<Text>) {
+pub fn add_routes(edit router: http.Router<access.Bearer>) {
   router.change("POST /people/import", import_people)
 }
 

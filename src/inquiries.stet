@@ -12,7 +12,7 @@ import ./explanations { Explanation }
 import ./stored_attributes
 import ./stored_lists
 
-pub fn add_routes(edit router: http.Router<Text>) {
+pub fn add_routes(edit router: http.Router<access.Bearer>) {
   router.query("GET /lists/:name/why/:person_id", explain_list)
   router.query("GET /audiences/:id/why/:person_id", explain_audience)
 }

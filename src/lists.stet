@@ -11,7 +11,7 @@ import ./definitions { Definition, ListName, PersonId }
 import ./refusals
 import ./stored_lists
 
-pub fn add_routes(edit router: http.Router<Text>) {
+pub fn add_routes(edit router: http.Router<access.Bearer>) {
   router.change("POST /lists", create_list)
   router.read("GET /lists", list_lists)
   router.query("GET /lists/:name", show_list)

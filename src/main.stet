@@ -8,7 +8,7 @@ import system
 import server/config
 import server/db { Db, Tx }
 import server/http
-import ./access { Role }
+import ./access
 import ./audiences
 import ./database
 import ./import_previews
@@ -20,8 +20,10 @@ import ./people
 import ./previews
 import ./refusals
 
-fn add_routes(edit router: http.Router<Text>) {
-  people.add_routes(edit router)
+fn add_routes(edit router: http.Router<access.Bearer>) {
+  // Every route raises `max_body`. On one that doesn't, a token that ends during a slow body gets
+  // 503 from the library, and not 401.
+  router.with(http.Options { max_body: 64 << 10 }, group => people.add_routes(edit group))
 
   // A definition may name 100,000 people, and expanding a thousand large lists can take longer than
   // the usual CPU limit (test/largest.py).
@@ -52,7 +54,7 @@ fn main() {
     fail config.invalid("ADMIN_TOKEN", "it's under 16 bytes, so it could be guessed")
   }
 
-  http_config = http.Config { max_body: 65_536, staff_role: Int(Role.staff) }
+  http_config = http.Config { max_body: 32 << 10 }
 
   // Check the settings first, since a migration can't be undone.
   http_config.validate(host)

@@ -12,7 +12,7 @@ import ./people { Contact }
 import ./stored_attributes
 import ./stored_lists
 
-pub fn add_routes(edit router: http.Router<Text>) {
+pub fn add_routes(edit router: http.Router<access.Bearer>) {
   router.change("PUT /lists/:name/opt-out", opt_out)
   router.change("DELETE /lists/:name/opt-out", opt_back_in)
   router.read("GET /me/opt-outs", list_opt_outs)

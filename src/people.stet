@@ -15,7 +15,7 @@ import ./definitions { PersonId }
 import ./refusals
 import ./stored_attributes
 
-pub fn add_routes(edit router: http.Router<Text>) {
+pub fn add_routes(edit router: http.Router<access.Bearer>) {
   // Fifty attributes take up to 125 KB, if the client escapes every character.
   router.with(http.Options { max_body: 256 << 10 }, group => {
     group.change("POST /people", add_person)

@@ -15,7 +15,7 @@ import ./refusals
 import ./stored_attributes
 import ./stored_lists
 
-pub fn add_routes(edit router: http.Router<Text>) {
+pub fn add_routes(edit router: http.Router<access.Bearer>) {
   router.query("POST /lists/:name/preview", preview)
 }
 
