@@ -1,6 +1,6 @@
 #!/usr/bin/env python3
 # Runs two copies of the built server on one database, and has their callers act at the same time.
-import contextlib, http.client, json, subprocess, time
+import contextlib, http.client, itertools, json, subprocess, time
 from concurrent.futures import ThreadPoolExecutor
 from harness import PORT, PSQL, add_people, send, serving, sql, wait_until
 
@@ -204,6 +204,39 @@ def wait_for_own_switch(pool):
     assert send("GET", "/me", token=token)[0] == 401
 
 
+# The admin's change waits for an import, and so does a request by the person whom it's about. That
+# came later, so it's refused, whether the import is saved or fails in its last row.
+def wait_for_own_loss(pool):
+    turns = itertools.product(
+        [("PATCH", "", {"role": "member"}, 403), ("POST", "/token", {}, 401), ("PATCH", "", {"active": False}, 401)],
+        [
+            ("POST", "/people", {"name": "Late", "email": "late@example.com"}),
+            ("PATCH", "/people/3", {"name": "Late"}),
+            ("PATCH", "/people/{}", {"name": "Late", "role": "staff", "active": True}),
+            ("POST", "/people/{}/token", {}),
+            ("POST", "/people/import", {"people": [{"name": "Late", "email": "late@example.com"}]}),
+        ],
+        [200, 400],
+    )
+    wrong = []
+    for turn, ((method, part, body, refusal), late, imported) in enumerate(turns):
+        id, token = add_staff(f"loser{turn}")
+        rows = [{"name": "Row", "email": f"row{n}@example.com"} for n in range(300)]
+        with locked("attribute_set"):
+            importing = pool.submit(call, 0, "POST", "/people/import", {"people": rows + rows[: imported == 400]})
+            wait_until(lambda: requests_waiting() == 1, "the import to begin")
+            changing = pool.submit(call, 0, method, f"/people/{id}{part}", body)
+            wait_until(lambda: requests_waiting() == 2, "the admin's change to begin")
+            asking = pool.submit(send, late[0], late[1].format(id), late[2], PORT + 1, token)
+            wait_until(lambda: asking.done() or requests_waiting() == 3, "the late request to begin")
+
+        assert importing.result()[0] == imported and changing.result()[0] in (201, 204)
+        if asking.result()[0] != refusal:
+            wrong.append((body, late[:2], imported, asking.result()[0]))
+    assert wrong == [], f"these used what their caller had lost: {wrong}"
+    assert sql("select count(*) from person where name = 'Late'") == "0"
+
+
 # Whichever side of a switch an audience falls on, its explanation has to agree.
 def freeze_during_switches(pool):
     flo, _ = add_staff("flo")
@@ -234,4 +267,5 @@ with serving(copies=2), ThreadPoolExecutor(8) as pool:
     fill_attributes(pool)
     finish_requests_late()
     wait_for_own_switch(pool)
+    wait_for_own_loss(pool)
     freeze_during_switches(pool)
