@@ -90,7 +90,7 @@ Each takes a bearer token. A person's role is `member`, `sender` or `staff`, and
 - Long replies come in pages. Pass a page's `next` as `?after=`, and `?limit=` for a smaller one.
 - An edit's preview has whole counts, and shows 100 people for each list, or up to 1,000 with `?limit=`. For the rest of one list, pass `?list=` and its `next` as `?after=`.
 - An import's preview has whole counts too, and shows the first 100 addresses that join and leave each list, in row order. `?list=` gives one list, with all of them.
-- While an import runs, other imports and changes to people wait for it.
+- Imports, additions, patches and new tokens are made one at a time, so while an import runs, the others wait for it.
 - A write that's retried with the same `idempotency-key` header is done once, apart from making a token.
 - A refusal is `{"error": "…"}`, often with a `code`. A circle gets 409 and `circular`, and the message shows the circle. A bad row of an import gets 400, with a `field` such as `people[2].email`.
 

@@ -66,13 +66,17 @@ fn identify(edit tx: Tx, by: SignedIn<Bearer>) -> Identity {
 // Someone whose role has at least this rank.
 pub check Ranked<least> { pub id: Int, role: Role }
 
+pub fn Ranked.identify<least>(edit tx: Tx, by: SignedIn<Bearer>) -> Ranked<least> {
+  caller = identify(edit tx, by)
+  if Int(caller.role) < least { fail error.forbidden() }
+  Ranked { id: caller.id, role: caller.role }
+}
+
 pub Ranked<least> is verbs.Caller<Bearer> {
   checks = ["active"] + Role.all[..least].map(role => role.name)
 
   fn admit(take by: SignedIn<Bearer>, _given: (), edit tx: Tx) -> Ranked<least> {
-    Identity { id, role } = identify(edit tx, by)
-    if Int(role) < least { fail error.forbidden() }
-    Ranked { id, role }
+    Ranked<least>.identify(edit tx, by)
   }
 
   fn rank(self) -> Int { Int(@role) }
@@ -81,6 +85,17 @@ pub Ranked<least> is verbs.Caller<Bearer> {
 pub type Member = Ranked<0>
 pub type Sender = Ranked<1>
 pub type Staff = Ranked<2>
+
+// Staff whose turn it is to change people. Those changes are made one at a time, in the order that
+// they came, so an import never has to start over. Add its routes with `turns.change`.
+pub check Registrar { pub staff: Staff }
+
+// package.stet lets only turns.stet call this.
+pub fn Registrar.wait_for_turn(edit tx: Tx, by: SignedIn<Bearer>) -> Registrar {
+  _ = Staff.identify(edit tx, by)  // Nobody else may join the queue.
+  _ = tx.one<Text>("select pg_advisory_xact_lock(hashtext(current_schema() || '.person'))::text")
+  Registrar { staff: Staff.identify(edit tx, by) }
+}
 
 // Someone who may see who is in any list: a sender, staff or a list's owner. An owner couldn't be
 // kept to their own list, since they can make it from any other.
@@ -138,7 +153,9 @@ pub ListOwner is verbs.Caller<Bearer> {
 pub type People {}
 People is tables.Shared { name = "person" }
 
-pub fn people_for_staff(_: Staff) -> sql.Writable<People, sql.Everyone> { People.rows() }
+pub fn people_to_change(_: Registrar) -> sql.Writable<People, sql.Everyone> { People.rows() }
+
+pub fn people_for_staff(_: Staff) -> sql.Rows<People> { People.rows().read_only() }
 
 pub fn own_person(caller: Member) -> sql.Rows<People> {
   People.rows().where("id = {caller.id}").read_only()
@@ -196,7 +213,7 @@ pub fn current_attributes() -> sql.Rows<AttributeSets> {
   AttributeSets.rows().where("until is null").read_only()
 }
 
-pub fn attribute_sets_for_staff(_: Staff) -> sql.Writable<AttributeSets, sql.Everyone> {
+pub fn attribute_sets_to_change(_: Registrar) -> sql.Writable<AttributeSets, sql.Everyone> {
   AttributeSets.rows()
 }
 
@@ -209,7 +226,7 @@ Revision is tables.Shared { name = "directory" }
 
 pub fn revision() -> sql.Rows<Revision> { Revision.rows().read_only() }
 
-pub fn revision_for_staff(_: Staff) -> sql.Writable<Revision, sql.Everyone> { Revision.rows() }
+pub fn revision_to_change(_: Registrar) -> sql.Writable<Revision, sql.Everyone> { Revision.rows() }
 
 pub type Lists {}
 

@@ -4,16 +4,16 @@ import json { Json }
 import sql { Row }
 import server/db { Tx }
 import server/http
-import server/verbs { Verbs }
-import ./access { Profile, Staff }
+import ./access { Profile, Registrar, Staff }
 import ./attributes { AttributeChanges, Attributes }
 import ./definitions { PersonId }
 import ./people { Email, Name }
 import ./refusals
 import ./stored_attributes
+import ./turns
 
 pub fn add_routes(edit router: http.Router<access.Bearer>) {
-  router.change("POST /people/import", import_people)
+  turns.change(edit router, "POST /people/import", import_people)
 }
 
 // The database would refuse a NUL too, but without naming the row, and not in a preview.
@@ -118,20 +118,19 @@ pub fn Import.plan(
 fn known_people(edit tx: Tx, staff: Staff, emails: [Text]) -> Map<Text, Profile> {
   people =
     access.people_for_staff(staff).where("lower(email) in (select lower(unnest({emails}::text[])))")
-  found = tx.all<Profile>("select * from {access.with_attributes(people.read_only())}")
+  found = tx.all<Profile>("select * from {access.with_attributes(people)}")
   Map.of(found, person => (person.email.lower_ascii(), copy person))
 }
 
-fn import_people(staff: Staff, edit tx: Tx, given: Import) -> Counts {
-  // From here on, any other import or change to a person waits for this one.
-  revision = stored_attributes.next_revision(edit tx, staff)
-  given.plan(edit tx, staff, (same, steps) => save(edit same, staff, revision, steps))
+fn import_people(registrar: Registrar, edit tx: Tx, given: Import) -> Counts {
+  revision = stored_attributes.next_revision(edit tx, registrar)
+  given.plan(edit tx, registrar.staff, (same, steps) => save(edit same, registrar, revision, steps))
 }
 
 data Added is Row { email: Text, id: PersonId }
 
-fn save(edit tx: Tx, staff: Staff, revision: Int, steps: [Step]) {
-  people = access.people_for_staff(staff)
+fn save(edit tx: Tx, registrar: Registrar, revision: Int, steps: [Step]) {
+  people = access.people_to_change(registrar)
   new = steps.filter(step => step.id is none)
   added = tx.execute_all<Added>("""
     insert into {people} (name, email, role)
@@ -151,10 +150,10 @@ fn save(edit tx: Tx, staff: Staff, revision: Int, steps: [Step]) {
     """)
 
   switched = steps.filter(step => step.is_switch()).map(step => step.id else new_ids[step.email])
-  stored_attributes.switch(edit tx, staff, revision, switched)
+  stored_attributes.switch(edit tx, registrar, revision, switched)
 
   sets = steps
     .filter(step => step.after != step.before)
     .map(step => (step.id else new_ids[step.email], copy step.after))
-  stored_attributes.save(edit tx, staff, revision, sets)
+  stored_attributes.save(edit tx, registrar, revision, sets)
 }

@@ -1,7 +1,9 @@
+import tasks
 import server/scenarios
 import server/test_db
 import ./scenes {
-  add_user, admin, counts_in, import_rows, preview_import, row, set_attributes, with_server,
+  add_user, admin, counts_in, import_body, import_rows, preview_import, row, set_attributes,
+  with_server,
 }
 
 with scenarios
@@ -107,5 +109,18 @@ test "whatever fails, an import happens whole or not at all" {
     expect scenarios.becomes_true(1m, () => admin().get("/me").end is :status(200))
     counts = counts_in(import_rows(rows))
     expect counts == [0, 0, 2] or (counts == [1, 1, 0] and first.end is not :status(200))
+  })
+}
+
+test "changes to people that share an idempotency key are done once, even if they come together" {
+  (path, body) =
+    each(("/people", row("Di", "di")), ("/people/import", import_body([row("Di", "di")])))
+  with_server(() => {
+    staff = admin().with_header("idempotency-key", "k")
+    expect staff.post(path, `{}`).status() == 400  // A refusal doesn't use the key up.
+    (first, second) = tasks.all(() => staff.post(path, body), () => staff.post(path, body))
+    expect first.status() < 300 and (second.status(), second.body) == (first.status(), first.body)
+    expect staff.patch("/people/2", `{"name":"Diana"}`).text_at("code") == "key_reused"
+    expect test_db.rows("select name from person where id > 1") == [["Di"]]
   })
 }

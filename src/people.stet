@@ -9,24 +9,25 @@ import server/http { Created }
 import server/owned
 import server/row
 import server/verbs { Verbs }
-import ./access { Member, Organizer, Profile, Role, Staff }
+import ./access { Member, Organizer, Profile, Registrar, Role }
 import ./attributes { AttributeChanges, Attributes }
 import ./definitions { PersonId }
 import ./refusals
 import ./stored_attributes
+import ./turns
 
 pub fn add_routes(edit router: http.Router<access.Bearer>) {
   // Fifty attributes take up to 125 KB, if the client escapes every character.
   router.with(http.Options { max_body: 256 << 10 }, group => {
-    group.change("POST /people", add_person)
-    group.change("PATCH /people/:id", change_person)
+    turns.change(edit group, "POST /people", add_person)
+    turns.change(edit group, "PATCH /people/:id", change_person)
   })
 
   router.query("GET /people", list_people)
   router.read("GET /me", show_me)
 
   // A token is never stored, so a retry can't be sent the same one. It gets a new one.
-  router.change("POST /people/:id/token", replace_token, key: :ignored)
+  turns.change(edit router, "POST /people/:id/token", replace_token, key: :ignored)
 }
 
 pub type Name = Text where 1 <= it.char_count() <= 100
@@ -43,22 +44,22 @@ data Given is Json {
   attributes: AttributeChanges = Map(),
 }
 
-fn add_person(staff: Staff, edit tx: Tx, new: Given) -> Created<Added> {
+fn add_person(registrar: Registrar, edit tx: Tx, new: Given) -> Created<Added> {
   added = tx.execute_one<Added>("""
-    insert into {access.people_for_staff(staff)} (name, email, role)
+    insert into {access.people_to_change(registrar)} (name, email, role)
     values ({new.name}, {new.email}, {new.role})
     on conflict do nothing returning id
     """)
     else fail email_taken()
 
-  revise(edit tx, staff, added.id, new.attributes, is_switched: not new.active)
+  revise(edit tx, registrar, added.id, new.attributes, is_switched: not new.active)
   Created(added)
 }
 
 data Editable is Row { id: Int, details: Details, active: Bool }
 
-fn change_person(staff: Staff, edit tx: Tx, id: Int, patch: http.Patch<Given>) {
-  people = access.people_for_staff(staff)
+fn change_person(registrar: Registrar, edit tx: Tx, id: Int, patch: http.Patch<Given>) {
+  people = access.people_to_change(registrar)
   current = error.found(tx.find<Editable>(people, id))
   Details { name, email, role } = current.details
   given = patch.applied_to(Given { name, email, role, active: current.active })
@@ -73,27 +74,31 @@ fn change_person(staff: Staff, edit tx: Tx, id: Int, patch: http.Patch<Given>) {
   holder = tx.one<Int>("select id from {people} where lower(email) = lower({given.email})")
   if holder is some(other) and other != id { fail email_taken() }
 
-  revise(edit tx, staff, id, given.attributes, is_switched: given.active != current.active)
+  revise(edit tx, registrar, id, given.attributes, is_switched: given.active != current.active)
   details = Details { name: given.name, email: given.email, role: given.role }
   tx.save(people, current, Editable { id, details, active: current.active })
 }
 
 // Changes the person's attributes, and may switch them off or on, in one revision.
-fn revise(edit tx: Tx, staff: Staff, id: Int, changes: AttributeChanges, is_switched: Bool) {
-  if changes.is_empty() and not is_switched {
-    return stored_attributes.wait_for_import(edit tx, staff)
-  }
+fn revise(
+  edit tx: Tx,
+  registrar: Registrar,
+  id: Int,
+  changes: AttributeChanges,
+  is_switched: Bool,
+) {
+  if changes.is_empty() and not is_switched { return }
 
-  revision = stored_attributes.next_revision(edit tx, staff)
+  revision = stored_attributes.next_revision(edit tx, registrar)
   if is_switched {
-    stored_attributes.switch(edit tx, staff, revision, [PersonId(id)])
+    stored_attributes.switch(edit tx, registrar, revision, [PersonId(id)])
   }
 
   before = stored_attributes.current(edit tx, id)
   after = attributes.changed(before, changes)
   if after.size > attributes.max_attributes { fail refusals.too_many_attributes("attributes") }
   if after != before {
-    stored_attributes.save(edit tx, staff, revision, [(PersonId(id), after)])
+    stored_attributes.save(edit tx, registrar, revision, [(PersonId(id), after)])
   }
 }
 
@@ -102,15 +107,14 @@ fn email_taken() -> error.Error {
 }
 
 // The person's last token stops working. No request can end the admin's, so they get no other.
-fn replace_token(staff: Staff, edit tx: Tx, id: Int) -> http.Response {
+fn replace_token(registrar: Registrar, edit tx: Tx, id: Int) -> http.Response {
   if id == access.admin_id {
     fail error.conflict("the admin's token is the ADMIN_TOKEN setting", code: "admin_token")
   }
 
-  stored_attributes.wait_for_import(edit tx, staff)
   token = auth.new_token()
   tx.must_change(
-    "update {access.people_for_staff(staff)} set token_hash = {token.hash} where id = {id}"
+    "update {access.people_to_change(registrar)} set token_hash = {token.hash} where id = {id}"
   )
   http.json_with_token(201, "token", token)
 }

@@ -4,7 +4,7 @@ import json { AsText }
 import sql { Row }
 import server/db { Tx }
 import server/row
-import ./access { Inquirer, Staff }
+import ./access { Inquirer, Registrar }
 import ./attributes { Attribute, Attributes }
 import ./catalogs { Catalog }
 import ./definitions { Definition, PersonId }
@@ -67,25 +67,19 @@ pub fn directory(edit tx: Tx, catalog: Catalog, other: Definition) -> Directory 
 
 // Call this once in a transaction that saves attributes or switches anyone. The counter stays
 // locked until the commit, so revisions are committed in order.
-pub fn next_revision(edit tx: Tx, staff: Staff) -> Int {
+pub fn next_revision(edit tx: Tx, registrar: Registrar) -> Int {
   row.required(
     tx.execute_one<Int>(
-      "update {access.revision_for_staff(staff)} set revision = revision + 1 returning revision"
+      "update {access.revision_to_change(registrar)} set revision = revision + 1 returning revision"
     )
   )
-}
-
-// Call this, or else `next_revision`, in each transaction that changes a person. If one committed
-// during an import, that could have to start over, so a stream of them could keep it from ending.
-pub fn wait_for_import(edit tx: Tx, staff: Staff) {
-  _ = tx.one<Int>("select revision from {access.revision_for_staff(staff)} for share")
 }
 
 data NewSet is Row { person_id: PersonId, since: Int, attributes: AsText<Attributes> }
 
 // Replaces all the attributes of each of these people.
-pub fn save(edit tx: Tx, staff: Staff, revision: Int, people: [(PersonId, Attributes)]) {
-  sets = access.attribute_sets_for_staff(staff)
+pub fn save(edit tx: Tx, registrar: Registrar, revision: Int, people: [(PersonId, Attributes)]) {
+  sets = access.attribute_sets_to_change(registrar)
   tx.execute("""
     update {sets} set until = {revision}
     where until is null and person_id = any({people.map(person => person.0)})
@@ -98,10 +92,10 @@ pub fn save(edit tx: Tx, staff: Staff, revision: Int, people: [(PersonId, Attrib
 }
 
 // Switches each of these people off if they're active, and otherwise on.
-pub fn switch(edit tx: Tx, staff: Staff, revision: Int, ids: [PersonId]) {
+pub fn switch(edit tx: Tx, registrar: Registrar, revision: Int, ids: [PersonId]) {
   if ids.is_empty() { return }
   tx.execute("""
-    update {access.people_for_staff(staff)}
+    update {access.people_to_change(registrar)}
     set active = not active, switched_at = array_append(switched_at, {revision}::bigint)
     where id = any({ids})
     """)

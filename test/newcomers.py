@@ -44,7 +44,7 @@ def change_during_imports(pool):
             assert reply[0] in (201, 204), reply
 
     def ids_skipped():
-        return sql("select max(id) - count(*) from person")
+        return sql("select (select last_value from person_id_seq) - count(*) from person")
 
     for kind, change in changes.items():
         skipped, stop = ids_skipped(), threading.Event()
