@@ -24,6 +24,11 @@ None.
 
 ## Other rules
 
+### Requests
+
+- A caller who may not make a write gets 401 or 403, even if it has a query. A bare `?` isn't a query.
+- A request for a token ignores its body, since its path says whose it is.
+
 ### Opt-outs
 
 - Someone can opt out of a list that they aren't in yet, and the opt-out outlasts any edit.

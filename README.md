@@ -91,6 +91,7 @@ Each takes a bearer token. A person's role is `member`, `sender` or `staff`, and
 - An edit's preview has whole counts, and shows 100 people for each list, or up to 1,000 with `?limit=`. For the rest of one list, pass `?list=` and its `next` as `?after=`.
 - An import's preview has whole counts too, and shows the first 100 addresses that join and leave each list, in row order. `?list=` gives one list, with all of them.
 - Imports, additions, patches and new tokens are made one at a time, so while an import runs, the others wait for it.
+- A request that saves gets 400 if it has any query parameter. So does an opt-out, or opting back in, whose body is neither empty nor `{}`.
 - A write that's retried with the same `idempotency-key` header is done once, apart from making a token.
 - A refusal is `{"error": "…"}`, often with a `code`. A circle gets 409 and `circular`, and the message shows the circle. A bad row of an import gets 400, with a `field` such as `people[2].email`.
 

@@ -63,6 +63,16 @@ fn identify(edit tx: Tx, by: SignedIn<Bearer>) -> Identity {
   ) else fail error.new(401)
 }
 
+// No route that saves reads a query, so one like ?preview=true would be ignored. Each kind of
+// caller that may write checks this last.
+fn check_query(request: http.Request) {
+  if request.may_write() and request.target().cut('?').1 is some(query) and not query.is_empty() {
+    fail error.bad_request("a request that saves takes no query parameters", code: "unread_query")
+  }
+}
+
+data Asked { request: http.Request }
+
 // Someone whose role has at least this rank.
 pub check Ranked<least> { pub id: Int, role: Role }
 
@@ -75,8 +85,10 @@ pub fn Ranked.identify<least>(edit tx: Tx, by: SignedIn<Bearer>) -> Ranked<least
 pub Ranked<least> is verbs.Caller<Bearer> {
   checks = ["active"] + Role.all[..least].map(role => role.name)
 
-  fn admit(take by: SignedIn<Bearer>, _given: (), edit tx: Tx) -> Ranked<least> {
-    Ranked<least>.identify(edit tx, by)
+  fn admit(take by: SignedIn<Bearer>, given: Asked, edit tx: Tx) -> Ranked<least> {
+    caller = Ranked<least>.identify(edit tx, by)
+    check_query(given.request)
+    caller
   }
 
   fn rank(self) -> Int { Int(@role) }
@@ -91,8 +103,13 @@ pub type Staff = Ranked<2>
 pub check Registrar { pub staff: Staff }
 
 // package.stet lets only turns.stet call this.
-pub fn Registrar.wait_for_turn(edit tx: Tx, by: SignedIn<Bearer>) -> Registrar {
+pub fn Registrar.wait_for_turn(
+  edit tx: Tx,
+  by: SignedIn<Bearer>,
+  request: http.Request,
+) -> Registrar {
   _ = Staff.identify(edit tx, by)  // Nobody else may join the queue.
+  check_query(request)
   _ = tx.one<Text>("select pg_advisory_xact_lock(hashtext(current_schema() || '.person'))::text")
   Registrar { staff: Staff.identify(edit tx, by) }
 }
@@ -103,6 +120,7 @@ pub check Organizer {}
 
 pub Organizer is verbs.Caller<Bearer> {
   checks = ["active", "organizer"]
+  may_write = false
   fn admit(take by: SignedIn<Bearer>, _given: (), edit tx: Tx) -> Organizer {
     if not is_organizer(edit tx, identify(edit tx, by)) { fail error.forbidden() }
     Organizer {}
@@ -122,6 +140,7 @@ data AboutPerson { person_id: PersonId }
 
 pub Inquirer is verbs.Caller<Bearer> {
   checks = ["active", "that person or an organizer"]
+  may_write = false
   fn admit(take by: SignedIn<Bearer>, given: AboutPerson, edit tx: Tx) -> Inquirer {
     caller = identify(edit tx, by)
     if given.person_id != caller.id and not is_organizer(edit tx, caller) { fail error.forbidden() }
@@ -133,7 +152,7 @@ pub Inquirer is verbs.Caller<Bearer> {
 // The owner of the list that the path names, or staff.
 pub check ListOwner { pub list: ListName, role: Role }
 
-data InList { name: ListName }
+data InList { name: ListName, request: http.Request }
 
 pub ListOwner is verbs.Caller<Bearer> {
   checks = ["active", "list's owner"]
@@ -142,6 +161,7 @@ pub ListOwner is verbs.Caller<Bearer> {
     Identity { id, role } = identify(edit tx, by)
     owner_id = error.found(tx.one<Int>("select owner_id from {lists()} where name = {given.name}"))
     if owner_id != id and role != :staff { fail error.forbidden() }
+    check_query(given.request)
     ListOwner { list: given.name, role }
   }
 

@@ -43,7 +43,10 @@ fn set_up(name: Str) -> Customer {
 
   others = "{list}-of-admin"
   _ = add_list(others, User { id: 1, client: admin() }, `{"people":[1]}`)
-  _ = member.client.put("/lists/{list}/opt-out", "")
+  for method in ["PUT", "DELETE", "PUT"] {
+    _ = member.client.call(method, "/lists/{list}/opt-out", "")
+  }
+
   id = request_audience(sender.client, "\{\"list\":\"{list}\"}").int_at("id")
   _ = sender.client.get("/audiences/{id}/why/{owner.id}")
   _ = sender.client.get("/lists/{list}/why/{owner.id}")

@@ -1,4 +1,5 @@
 // Members opt out of lists, and organizers see whom a list reaches.
+import error
 import json { Json }
 import sql { Row }
 import server/db { Page, Tx }
@@ -19,8 +20,22 @@ pub fn add_routes(edit router: http.Router<access.Bearer>) {
   router.query("GET /lists/:name/recipients", list_recipients)
 }
 
+data NoFields is Json {}
+
+// A body could only name someone else, or ask for something that wouldn't be done.
+fn check_empty(body: http.Body) {
+  if body.bytes.is_empty() { return }
+  _ = json.decode_strict<NoFields>(body.bytes) catch _ {
+    fail error.bad_request(
+      "this is only about the caller, so it takes no body",
+      code: "unread_body",
+    )
+  }
+}
+
 // The caller needn't be in the list yet, and the opt-out outlasts any edit to it.
-fn opt_out(caller: Member, edit tx: Tx, name: ListName) {
+fn opt_out(caller: Member, edit tx: Tx, name: ListName, body: http.Body) {
+  check_empty(body)
   stored_lists.check_exists(edit tx, name)
   tx.execute("""
     insert into {access.own_opt_outs(caller)} (list, person_id) values ({name}, {caller.id})
@@ -28,7 +43,8 @@ fn opt_out(caller: Member, edit tx: Tx, name: ListName) {
     """)
 }
 
-fn opt_back_in(caller: Member, edit tx: Tx, name: ListName) {
+fn opt_back_in(caller: Member, edit tx: Tx, name: ListName, body: http.Body) {
+  check_empty(body)
   stored_lists.check_exists(edit tx, name)
   tx.execute("delete from {access.own_opt_outs(caller)} where list = {name}")
 }

@@ -27,6 +27,11 @@ fn set_up() -> Office {
   Office { ann, bo, cy }
 }
 
+// two_worlds makes up a body for these two routes, which they refuse, so it needs examples.
+fn opt_out_and_back(user: User, list: Str) {
+  for method in ["PUT", "DELETE"] { _ = user.client.call(method, "/lists/{list}/opt-out", "") }
+}
+
 fn explanations() -> List<Text> {
   [
     "/lists/north", "/lists/south", "/lists/temps", "/lists/staff", "/lists/news", "/audiences/1",
@@ -47,6 +52,7 @@ test "a member can't tell who else is in a list" {
         () => edit_list(office.ann, list, definition),
       )
       _ = request_audience(admin(), `{"list":"staff"}`)
+      opt_out_and_back(office.bo, list)
       _ = office.bo.client.put("/lists/{list}/opt-out", "")
       worlds.also_get(explanations())
     },
@@ -66,6 +72,7 @@ test "a member can't tell who else has opted out" {
         () => office.cy.client.put("/lists/{list}/opt-out", ""),
       )
       _ = request_audience(admin(), `{"list":"staff"}`)
+      opt_out_and_back(office.bo, list)
       _ = office.bo.client.put("/lists/{list}/opt-out", "")
       worlds.also_get(explanations())
     },
@@ -84,6 +91,7 @@ test "a member can't tell whom else a message was sent to" {
         () => request_audience(admin(), `{"people":[2,4]}`),
         () => request_audience(admin(), `{"people":[]}`),
       )
+      opt_out_and_back(office.bo, "south")
       worlds.also_get(explanations())
     },
   )
@@ -103,6 +111,7 @@ test "a member can't tell what attributes anyone else has" {
       )
       _ = set_attributes(office.bo.id, `{"office":"north"}`)
       _ = request_audience(admin(), `{"list":"staff"}`)
+      opt_out_and_back(office.bo, "south")
       worlds.also_get(explanations())
     },
   )
@@ -120,6 +129,7 @@ test "a member can't tell who else is switched off" {
         () => set_active(office.cy.id, false),
       )
       _ = request_audience(admin(), `{"list":"staff"}`)
+      opt_out_and_back(office.bo, "south")
       worlds.also_get(explanations())
     },
   )

@@ -21,7 +21,7 @@ pub fn change<A: record of Input, R: Reply>(
   router.writes(
     route.planned,
     call => db.read_committed(tx => {
-      registrar = Registrar.wait_for_turn(edit tx, call.verified())
+      registrar = Registrar.wait_for_turn(edit tx, call.verified(), call.request)
       sent = repeats.key_sent(call, key)
         else return handler(registrar, edit tx, ..call.inputs<A>()).respond()
       match tx.claim_key(sent) {
