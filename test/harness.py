@@ -6,12 +6,12 @@ PSQL = ["psql", "-qAtv", "ON_ERROR_STOP=1", os.environ["DATABASE_URL"]]
 
 
 # Sends a request as the admin unless it's given a token, and returns the reply's status and JSON.
-def send(method, path, body=None, port=PORT, token=TOKEN):
+def send(method, path, body=None, port=PORT, token=TOKEN, headers={}):
     request = urllib.request.Request(
         f"http://127.0.0.1:{port}{path}",
         method=method,
         data=None if body is None else json.dumps(body).encode(),
-        headers={"authorization": f"Bearer {token}", "content-type": "application/json"},
+        headers={"authorization": f"Bearer {token}", "content-type": "application/json", **headers},
     )
     try:
         reply = urllib.request.urlopen(request, timeout=60)

@@ -2,7 +2,7 @@
 # Runs two copies of the built server on one database, and has their callers act at the same time.
 import contextlib, http.client, itertools, json, subprocess, time
 from concurrent.futures import ThreadPoolExecutor
-from harness import PORT, PSQL, add_people, send, serving, sql, wait_until
+from harness import PORT, PSQL, TOKEN, add_people, send, serving, sql, wait_until
 
 
 def call(copy, method, path, body=None):
@@ -47,13 +47,17 @@ def freeze_during_edits(pool):
     flipping.result()
 
 
-# Holds up any request when it comes to write to this table.
 @contextlib.contextmanager
-def locked(table):
+def holding(lock):
     with subprocess.Popen(PSQL, stdin=subprocess.PIPE, stdout=subprocess.PIPE, text=True) as session:
-        print(f"begin; lock {table} in share mode; select 'locked';", file=session.stdin, flush=True)
+        print(f"begin; {lock}; select 'locked';", file=session.stdin, flush=True)
         assert session.stdout.readline() == "locked\n"
         yield
+
+
+# Holds up any request when it comes to write to this table.
+def locked(table):
+    return holding(f"lock {table} in share mode")
 
 
 def requests_waiting():
@@ -96,6 +100,47 @@ def write_during_freezes(pool):
         if freezing.result()["id"] != last["id"] + 1:
             restarts.append(write)
     assert restarts == [], f"these made a freeze start over: {restarts}"
+
+
+# Nor may another audience, alone or along with any other kind of write. The first is held up once
+# it has written its recipients, as it checks that one of them exists.
+def freeze_during_freezes(pool):
+    held, _ = add_staff("held")
+    _, other_sender = add_staff("other")
+    add_list("both", {"people": [1, held]})
+    sql("analyze audience, recipient, acted_once")  # They're still small, so Postgres will scan them.
+    turns = itertools.count()
+
+    def freeze(copy, to, token, has_key):
+        headers = {"idempotency-key": f"k{next(turns)}"} if has_key else {}
+        status, audience = send("POST", "/audiences", {"message": "News", "to": to}, PORT + copy, token, headers)
+        assert status == 201, audience
+        return audience
+
+    def edit_both():
+        return edit(1, "both", {"people": [1, held]}, call(1, "GET", "/lists/both")[1]["version"])
+
+    writes = {
+        "nothing": lambda: (200,),
+        "opt-out": lambda: send("PUT", "/lists/both/opt-out", token=other_sender),
+        "return": lambda: send("DELETE", "/lists/both/opt-out", token=other_sender),
+        "edit": edit_both,
+        "patch": lambda: call(1, "PATCH", "/people/3", {"name": f"Cy {next(turns)}"}),
+        "import": lambda: call(1, "POST", "/people/import", {"people": [{"name": "Cy", "email": "cy@example.com"}]}),
+    }
+    restarts = []
+    for token, has_key, kind in itertools.product([TOKEN, other_sender], [False, True], writes):
+        last = freeze(0, {"people": []}, TOKEN, False)["id"]
+        with holding(f"do $$ begin perform from person where id = {held} for update; end $$"):
+            freezing = pool.submit(freeze, 0, {"list": "both"}, TOKEN, has_key)
+            wait_until(lambda: requests_waiting() == 1, "the freeze to begin")
+            assert writes[kind]()[0] in (200, 204), kind
+            ids = [freeze(copy, {"people": [1]}, token, has_key)["id"] for copy in (0, 1)]
+
+        assert freezing.result()["size"] == 2
+        if [freezing.result()["id"], *ids] != [last + 1, last + 2, last + 3]:
+            restarts.append((token == TOKEN, has_key, kind))
+    assert restarts == [], f"{len(restarts)} made a freeze start over: {restarts}"
 
 
 # The same goes for a large import. It's held up in its first batch, and renames Bo in a later one.
@@ -261,8 +306,9 @@ def freeze_during_switches(pool):
 with serving(copies=2), ThreadPoolExecutor(8) as pool:
     for ring in range(21):
         close_a_ring(pool, ring, 2 + ring % 7)
-    freeze_during_edits(pool)
     write_during_freezes(pool)
+    freeze_during_freezes(pool)
+    freeze_during_edits(pool)
     write_during_imports(pool)
     fill_attributes(pool)
     finish_requests_late()
