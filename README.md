@@ -136,7 +136,7 @@ These are **checked at run time**:
 
 The rest is **only tested**:
 
-- Loading and saving, which includes finding the lists to load, and that a frozen audience's explanation reads back the same, with the attributes and switches of its time. The tests compare the whole server with a slow model, inject faults while an audience is frozen, and race two real copies. They also make each other kind of write in the middle of a freeze, which mustn't have to start over.
+- Loading and saving, which includes finding the lists to load, and that a frozen audience's explanation reads back the same, with the attributes and switches of its time. The tests compare the whole server with a slow model, inject faults while an audience is frozen, and race two real copies. They also make each kind of write, and other freezes, in the middle of a freeze, which mustn't have to start over.
 - That an import happens whole or not at all, refuses bad rows, and does what its preview said. The tests compare drawn imports with the model, inject faults, freeze audiences during one, and make each kind of change to a person in the middle of one.
 - That nobody has over 50 attributes.
 - That a list takes memory only for its own people, and that no request reads the database many times over, however the opt-outs are spread.
@@ -152,7 +152,7 @@ The rest is **only tested**:
 
 With 100,000 people, in a chain of 1,000 lists (test/largest.py) or in 10,000 teams (test/teams.py), freezing an audience of everyone took 3 to 5 s, and other requests under 1.5 s.
 
-Two such audiences at once can get in each other's way while people opt out. With some 30 other writes a second, up to one in three got 503. That saves nothing, so ask again. One small audience a second can also make a large one get 503, time after time (REVIEWS.md, bug 2).
+Other audiences and other writes don't make a freeze start over. With one small audience a second beside it, one of everyone took 3 to 4 s (test/small_audiences.py).
 
 An import of 20,000 people took 1 to 3 s, and its preview under 1 s (test/directory.py). Switching them all off took under 1 s, and previewing that for 10,000 teams 1.4 s. It rewrites all of a changed person's attributes and keeps the old ones, so with 10 KB for each person it took 15 s, of the 30 s that a request has.
 

@@ -15,5 +15,7 @@ limits src/main.stet
   // Only the callers in access.stet go by the token and the role that someone has now.
   nobody may use http.SignedIn.admit, http.Staff.admit, http.MaybeStaff.admit, verbs.HasRole.admit
 
-  // A Registrar's transaction has to be at read committed, and no other may be.
-  only src/turns may use src/access.Registrar.wait_for_turn, db.read_committed
+  // A Registrar's transaction has to be at read committed. The only other is one that saves an
+  // audience, which has already been worked out.
+  only src/turns may use src/access.Registrar.wait_for_turn
+  only src/turns, src/audiences may use db.read_committed

@@ -74,11 +74,16 @@ fn check_query(request: http.Request) {
 data Asked { request: http.Request }
 
 // Someone whose role has at least this rank.
-pub check Ranked<least> { pub id: Int, role: Role }
+pub check Ranked<least> { pub id: Int, pub role: Role }
 
-pub fn Ranked.identify<least>(edit tx: Tx, by: SignedIn<Bearer>) -> Ranked<least> {
+pub fn Ranked.identify<least>(
+  edit tx: Tx,
+  by: SignedIn<Bearer>,
+  request: http.Request,
+) -> Ranked<least> {
   caller = identify(edit tx, by)
   if Int(caller.role) < least { fail error.forbidden() }
+  check_query(request)
   Ranked { id: caller.id, role: caller.role }
 }
 
@@ -86,9 +91,7 @@ pub Ranked<least> is verbs.Caller<Bearer> {
   checks = ["active"] + Role.all[..least].map(role => role.name)
 
   fn admit(take by: SignedIn<Bearer>, given: Asked, edit tx: Tx) -> Ranked<least> {
-    caller = Ranked<least>.identify(edit tx, by)
-    check_query(given.request)
-    caller
+    Ranked<least>.identify(edit tx, by, given.request)
   }
 
   fn rank(self) -> Int { Int(@role) }
@@ -108,10 +111,9 @@ pub fn Registrar.wait_for_turn(
   by: SignedIn<Bearer>,
   request: http.Request,
 ) -> Registrar {
-  _ = Staff.identify(edit tx, by)  // Nobody else may join the queue.
-  check_query(request)
+  _ = Staff.identify(edit tx, by, request)  // Nobody else may join the queue.
   _ = tx.one<Text>("select pg_advisory_xact_lock(hashtext(current_schema() || '.person'))::text")
-  Registrar { staff: Staff.identify(edit tx, by) }
+  Registrar { staff: Staff.identify(edit tx, by, request) }
 }
 
 // Someone who may see who is in any list: a sender, staff or a list's owner. An owner couldn't be

@@ -5,16 +5,28 @@ import sql { Row }
 import server/db { Page, Tx }
 import server/http { Created }
 import server/owned
+import server/repeats
 import server/row
 import server/verbs { Verbs }
 import ./access { Sender }
-import ./definitions { Definition }
+import ./definitions { Definition, PersonId }
 import ./expansion
+import ./people { Contact }
 import ./stored_attributes
 import ./stored_lists
+import ./writes
 
 pub fn add_routes(edit router: http.Router<access.Bearer>) {
-  router.change("POST /audiences", freeze)
+  // A draft is kept until it's saved, so this needs more memory than a read of the same lists.
+  router.with(
+    http.Options { memory: 512 << 20 },
+    group => group.writes(
+      freeze_route.planned,
+      call => freeze(call),
+      before_body: call => db.snapshot(tx => { _ = sender_of(edit tx, call) }),
+    ),
+  )
+
   router.read("GET /audiences", list_audiences)
   router.read("GET /audiences/:id", show_audience)
   router.query("GET /audiences/:id/recipients", list_recipients)
@@ -26,22 +38,81 @@ type Message = Text where 1 <= it.char_count() <= 1_000
 data NewAudience is Json { message: Message, to: Definition }
 data Receipt is Json, Row { id: Int, size: Int, frozen_at: Moment }
 
-// The lists and opt-outs are saved too, as they are now, along with the directory's revision, so
-// that the audience can still be explained once they've changed.
-fn freeze(sender: Sender, edit tx: Tx, new: NewAudience) -> Created<Receipt> {
-  catalog = stored_lists.catalog(edit tx, stored_lists.check_definition(edit tx, new.to))
-  ids = expansion.recipients(catalog, stored_attributes.directory(edit tx, catalog, new.to), new.to)
+data Asked { new: NewAudience }
 
+const freeze_route: writes.Route<Sender, Asked> = "POST /audiences"
+
+// In one serializable transaction, two freezes would conflict, since Postgres takes the checks on
+// each one's rows to have read the other's. So an audience is worked out from a snapshot, and saved
+// at read committed, which never makes it start over. Nothing that it saves has to be up to date.
+fn freeze(call: writes.Call) -> http.Response {
+  // A repeat gets its first reply, even if the audience could no longer be worked out.
+  if call.request.header("idempotency-key") is not none {
+    first = db.read_committed(tx => {
+      sender = sender_of(edit tx, call)
+      writes.first_reply(edit tx, sender.role, repeats.key_sent(call))
+    })
+
+    if first is some(reply) { return reply }
+  }
+
+  draft = db.snapshot(tx => draft_of(sender_of(edit tx, call), edit tx, call.inputs<Asked>().new))
+  db.read_committed(tx => {
+    sender = sender_of(edit tx, call)
+    writes.once(
+      edit tx,
+      sender.role,
+      repeats.key_sent(call),
+      same => save(sender, edit same, draft).respond(),
+    )
+  })
+}
+
+fn sender_of(edit tx: Tx, call: writes.Call) -> Sender {
+  Sender.identify(edit tx, call.verified(), call.request)
+}
+
+// An audience as it was at one moment. The lists and opt-outs are saved too, along with the
+// directory's revision, so that it can still be explained once they've changed.
+data Draft { new: NewAudience, lists: Text, when: When, recipients: List<Contact> }
+
+data When is Row { now: Moment, revision: Int }
+
+fn draft_of(sender: Sender, edit tx: Tx, take new: NewAudience) -> Draft {
+  when = row.required(tx.one<When>("select now(), revision from {access.revision()}"))
+  (ids, lists) = expand(edit tx, new.to)
+  recipients = tx.all<Contact>(
+    "select id, name, email from {access.people_for_sender(sender)} where id = any({ids})"
+  )
+  Draft { new, lists, when, recipients }
+}
+
+// Returns who gets the message, and the encoded lists behind that.
+fn expand(edit tx: Tx, to: Definition) -> (List<PersonId>, Text) {
+  catalog = stored_lists.catalog(edit tx, stored_lists.check_definition(edit tx, to))
+  ids = expansion.recipients(catalog, stored_attributes.directory(edit tx, catalog, to), to)
+  (ids, catalog.encode())
+}
+
+fn save(sender: Sender, edit tx: Tx, draft: Draft) -> Created<Receipt> {
+  Draft { new, lists, when, recipients } = draft
   receipt = row.required(tx.execute_one<Receipt>("""
-    insert into {access.audiences(sender)} (sender_id, message, size, sent_to, lists, revision)
-    values ({sender.id}, {new.message}, {ids.size},
-      {new.to.encode()}::json, {catalog.encode()}::json, (select revision from {access.revision()}))
+    insert into {access.audiences(sender)}
+      (sender_id, message, size, frozen_at, sent_to, lists, revision)
+    values ({sender.id}, {new.message}, {recipients.size}, {when.now},
+      {new.to.encode()}::json, {lists}::json, {when.revision})
     returning id, size, frozen_at
     """))
-  tx.execute("""
-    insert into {access.new_recipients(sender)} (audience_id, person_id, name, email)
-    select {receipt.id}, id, name, email from {access.people_for_sender(sender)} where id = any({ids})
-    """)
+  for batch in recipients.chunks(10_000) {
+    _ = tx.execute_and_count("""
+      insert into {access.new_recipients(sender)} (audience_id, person_id, name, email)
+      select {receipt.id}, id, name, email from unnest(
+        {batch.map(each => each.id)}::bigint[],
+        {batch.map(each => copy each.name)}::text[],
+        {batch.map(each => copy each.email)}::text[]) as given (id, name, email)
+      """)
+  }
+
   Created(receipt)
 }
 

@@ -1,3 +1,4 @@
+import tasks
 import server/db { Db }
 import server/scenarios { kill, start }
 import server/test_db
@@ -64,6 +65,20 @@ test "the database refuses any change to a frozen audience" {
     }
 
     expect ids_in(sam.client.get("/audiences/1/recipients")) == [sam.id]
+  })
+}
+
+test "requests that share an idempotency key make one audience, even if they come at once" {
+  with_server(() => {
+    sam = add_user("sam", "sender").client.with_header("idempotency-key", "k")
+    to = `{"people":[1,2]}`
+    (first, twin) = tasks.all(() => request_audience(sam, to), () => request_audience(sam, to))
+    expect first.status() == 201 and twin.status() == 201 and twin.body == first.body
+    for other in [`{"people":[1]}`, `{"list":"unknown"}`] {
+      expect request_audience(sam, other).text_at("code") == "key_reused"
+    }
+
+    expect ids_in(sam.get("/audiences")) == [first.int_at("id")]
   })
 }
 

@@ -143,7 +143,25 @@ def freeze_during_freezes(pool):
     assert restarts == [], f"{len(restarts)} made a freeze start over: {restarts}"
 
 
-# The same goes for a large import. It's held up in its first batch, and renames Bo in a later one.
+# An import comes between working an audience out and saving it. The audience has none of it.
+def import_during_freeze(pool):
+    def move(office):
+        rows = [{"name": f"Jo {office}", "email": "jo@example.com", "attributes": {"site": office}}]
+        assert call(1, "POST", "/people/import", {"people": rows})[0] == 200
+
+    move("north")
+    with locked("audience"):
+        to = {"having": {"attribute": "site", "values": ["north"]}}
+        freezing = pool.submit(call, 0, "POST", "/audiences", {"message": "North", "to": to})
+        wait_until(lambda: requests_waiting() == 1, "the freeze to begin")
+        move("south")
+
+    path = f"/audiences/{freezing.result()[1]['id']}"
+    [jo] = call(0, "GET", f"{path}/recipients")[1]["items"]
+    assert jo["name"] == "Jo north" and call(0, "GET", f"{path}/why/{jo['id']}")[1]["standing"] == "included"
+
+
+# No write may make a large import start over either. It's held up in its first batch, and renames Bo in a later one.
 def write_during_imports(pool):
     def next_id():
         return int(sql("select nextval('person_id_seq')"))
@@ -309,6 +327,7 @@ with serving(copies=2), ThreadPoolExecutor(8) as pool:
     write_during_freezes(pool)
     freeze_during_freezes(pool)
     freeze_during_edits(pool)
+    import_during_freeze(pool)
     write_during_imports(pool)
     fill_attributes(pool)
     finish_requests_late()
