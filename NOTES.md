@@ -21,6 +21,7 @@ None.
 13. Switching someone off or on changes nobody else's mail, and loses none of their opt-outs or attributes.
 14. Once my token is replaced or my role is lowered, no request that I was still sending, or that was waiting for an import, can use what I lost.
 15. A valid import or audience doesn't fail just because small audiences, or single changes to people, keep coming while it runs.
+16. Every audience that was frozen can be explained, for anyone.
 
 ## Other rules
 

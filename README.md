@@ -158,7 +158,14 @@ An import of 20,000 people took 1 to 3 s, and its preview under 1 s (test/direct
 
 A request that selects by attributes reads everyone's. With 100,000 people, one attribute took 0.05 s. Selecting 20,000 people by 50 attributes at once took 2 s.
 
-A request loads every list that it depends on, and has 256 MiB for that. For an import's preview, those are all the lists that follow the directory, or every list if a row gives `active`, unless it's asked for one. Past it, a read gets 507 and a write 500.
+An audience is refused with 409 and `too_large`, and nothing is saved, if it's past either of two limits. Those count every list that it's made from, at any depth, once.
 
-- Lists that named 10 million people between them fitted. With 12 million an audience couldn't be frozen, although edits were still accepted.
+- The lists and `to` can have 1,000,000 parts between them, where a `having` counts as four.
+- The lists' definitions and opt-outs can take 100 MB as JSON, which is about 17 million names in a directory of 100,000.
+
+Explaining an audience whose lists named 9.9 million people took under 1 s (test/named_lists.py). At the limits it took up to 3 s and 900 MB, for a reply of over 300 MB (slow/largest_audiences.py). That request may use 4 GiB, which was enough for the largest audiences that could be frozen before there were limits.
+
+Any other request loads every list that it depends on, and has 256 MiB for that, or 512 MiB for a freeze. For an import's preview, those are all the lists that follow the directory, or every list if a row gives `active`, unless it's asked for one. Past it, a read gets 507 and a write 500.
+
+- Lists that named 10 million people between them fitted. A freeze was still told `too_large` at 20 million, but gets 500 once the lists don't fit.
 - A large list takes up to 25 KB more, for each 100,000 people in the directory. 9,000 lists that each had 2,000 people were too many for one preview.

@@ -3,7 +3,7 @@
 # explained, even for someone whose reasons are as long as can be. It takes minutes, so run it by
 # hand: stet build && PROGRAM=tmp/main PORT=8080 kit/bin/with-database slow/largest_audiences.py
 # It needs an empty database, so set DATA to a new folder.
-import json, pathlib, sys
+import json, pathlib, sys, time
 
 sys.path.append(str(pathlib.Path(__file__).parent.parent / "test"))
 from harness import add_people, call, send, serving, sql
@@ -74,7 +74,9 @@ def faults_of(shape, counts):
             return
 
         reached = call("GET", f"/audiences/{reply['id']}/recipients?limit=2", timed=False)["items"]
+        started = time.monotonic()
         status, explanation = send("GET", f"/audiences/{reply['id']}/why/2")
+        print(f"{time.monotonic() - started:6.2f} s  to explain them", flush=True)
         if status != 200:
             yield f"{count} lists of {shape} were frozen, but asking why got {status}"
         else:

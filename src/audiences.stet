@@ -11,6 +11,7 @@ import server/verbs { Verbs }
 import ./access { Sender }
 import ./definitions { Definition, PersonId }
 import ./expansion
+import ./inquiries
 import ./people { Contact }
 import ./stored_attributes
 import ./stored_lists
@@ -91,7 +92,7 @@ fn draft_of(sender: Sender, edit tx: Tx, take new: NewAudience) -> Draft {
 fn expand(edit tx: Tx, to: Definition) -> (List<PersonId>, Text) {
   catalog = stored_lists.catalog(edit tx, stored_lists.check_definition(edit tx, to))
   ids = expansion.recipients(catalog, stored_attributes.directory(edit tx, catalog, to), to)
-  (ids, catalog.encode())
+  (ids, inquiries.lists_to_save(catalog, to))
 }
 
 fn save(sender: Sender, edit tx: Tx, draft: Draft) -> Created<Receipt> {

@@ -40,6 +40,7 @@ pub data Outline {
   lists: Set<Text> = Set(),
   people: List<PersonId> = [],
   parts: Int = 0,
+  selections: Int = 0,
   nesting: Int = 0,
   has_empty_overlap: Bool = false,
 }
@@ -55,7 +56,7 @@ fn Outline.add(edit self, definition: Definition, level: Int) {
   @nesting = max(@nesting, level)
   match definition {
     :people(ids) => @people.extend(ids)
-    :having(_) => {}
+    :having(_) => @selections += 1
     :list(name) => @lists.add(name)
     :union(parts) => for part in parts { @add(part, level + 1) }
     :overlap(parts) => {

@@ -16,6 +16,13 @@ pub data Explanation is Json {
 
 pub data ListExplanation is Json { list: Text, standing: Standing, because: List<Text> }
 
+// For anyone, the JSON that explains a definition takes at most 400 bytes for each unit of this. A
+// selection's reason quotes the person's value, which can take 1,200.
+pub fn weight(definition: Definition) -> Int {
+  outline = definition.outline()
+  outline.parts + 3 * outline.selections
+}
+
 pub fn explain(catalog: Catalog, to: Definition, person: Person) -> Explanation {
   require catalog.covers(to)
   claim never panics except ["deep recursion"]
@@ -193,12 +200,12 @@ fn Explainer.reasons_of_parts(
 ) -> List<Text> {
   proved require every part in parts { is_made_from(part, @all_lists) }
 
-  var because = List<Text>()
+  var because = Set<Text>()
   for at, part in parts {
     if deciding is none or deciding == @standing(part) {
-      for reason in @reasons(part, "{path}[{at}]", edit cited) { because.push_unique(reason) }
+      for reason in @reasons(part, "{path}[{at}]", edit cited) { because.add(reason) }
     }
   }
 
-  because
+  because.keys()
 }

@@ -272,3 +272,35 @@ test "each reason is true, and together they settle the answer" (seed: u64) {
     }
   }
 }
+
+fn longest_name(name: Str) -> ListName { ListName(name.pad_end(64, '-')) }
+
+// Gives each list and attribute the longest name that it could have.
+fn stretched(definition: Definition) -> Definition {
+  match definition {
+    :people(ids) => :people(ids)
+    :having(selection) => having(longest_name(selection.attribute), selection.values)
+    :list(name) => :list(longest_name(name))
+    :union(parts) => :union(parts.map(part => stretched(part)))
+    :overlap(parts) => :overlap(parts.map(part => stretched(part)))
+    :except(exclusion) => except(stretched(exclusion.from), stretched(exclusion.without))
+  }
+}
+
+test "nobody's explanation takes over 400 bytes for each unit of weight" (seed: u64) {
+  var rng = random.new(seed)
+  lists = samples.random_lists(edit rng)
+    .map(list => samples.list(longest_name(list.name), stretched(list.definition), list.opted_out))
+
+  // The deepest parts have the longest places.
+  var to = stretched(:union(List.filled_by(20, _ => samples.random_definition(edit rng, 6, 0))))
+  for _ in 0..rng.below(15) { to = except(:people(samples.everyone), to) }
+
+  allowed = 400 * (weight(to) + lists.sum(list => weight(list.definition)))
+  value = each("\u{1}", "\u{2028}", "\u{1f600}").repeat(200)
+  attributes = samples.attribute_names.map(name => Attribute { name: longest_name(name), value })
+  for id in samples.everyone {
+    person = Person { id, attributes, is_active: true }
+    expect json.encode(explain(Catalog.of(lists), to, person)).size <= allowed
+  }
+}

@@ -9,12 +9,17 @@ import ./attributes { Person }
 import ./catalogs { Catalog }
 import ./definitions { Definition, ListName }
 import ./explanations { Explanation }
+import ./refusals
 import ./stored_attributes
 import ./stored_lists
 
 pub fn add_routes(edit router: http.Router<access.Bearer>) {
   router.query("GET /lists/:name/why/:person_id", explain_list)
-  router.query("GET /audiences/:id/why/:person_id", explain_audience)
+
+  // This leaves room for audiences that were frozen before there were limits on them.
+  router.with(http.Options { memory: 4 << 30, cpu: 30s }, group => {
+    group.read("GET /audiences/:id/why/:person_id", explain_audience)
+  })
 }
 
 fn explain_list(inquirer: Inquirer, edit tx: Tx, name: ListName) -> Explanation {
@@ -27,23 +32,40 @@ fn explain_list(inquirer: Inquirer, edit tx: Tx, name: ListName) -> Explanation 
   explanations.explain(stored_lists.catalog(edit tx, [name]), :list(name), person)
 }
 
+// An audience past either of these isn't frozen, so that `explain_audience` always has enough
+// memory and time (slow/largest_audiences.py). The first is of `explanations.weight`.
+const max_weight = 1_000_000
+const max_stored_bytes = 100_000_000
+
+// Returns the lists to save with an audience, or fails if they'd be too much to explain.
+pub fn lists_to_save(catalog: Catalog, to: Definition) -> Text {
+  weight = explanations.weight(to) + catalog.lists.sum(list => explanations.weight(list.definition))
+  if weight > max_weight { fail refusals.too_large("they have over a million parts") }
+
+  stored = catalog.encode()
+  if stored.size > max_stored_bytes { fail refusals.too_large("they take over 100 MB") }
+  stored
+}
+
 data Basis is Row { sent_to: Text, lists: Text, revision: Int }
 
 // This goes by what was saved with the audience, and not by the lists or the person as they are
-// now.
-fn explain_audience(inquirer: Inquirer, edit tx: Tx, id: Int) -> Explanation {
+// now. The longest explanations take more time than a transaction may be idle for.
+fn explain_audience(inquirer: Inquirer, id: Int) -> Explanation {
+  (basis, person) = db.snapshot(tx => load_basis(inquirer, edit tx, id))
+  explanations.explain(Catalog.decode(basis.lists), Definition.decode(basis.sent_to), person)
+}
+
+fn load_basis(inquirer: Inquirer, edit tx: Tx, id: Int) -> (Basis, Person) {
   basis = error.found(
     tx.one<Basis>(
       "select sent_to, lists, revision from {access.audiences_to_explain(inquirer)} where id = {id}"
     )
   )
-  explanations.explain(
-    Catalog.decode(basis.lists),
-    Definition.decode(basis.sent_to),
-    Person.of(
-      inquirer.about,
-      stored_attributes.as_of(edit tx, inquirer, basis.revision),
-      stored_attributes.was_active(edit tx, inquirer, basis.revision),
-    ),
+  person = Person.of(
+    inquirer.about,
+    stored_attributes.as_of(edit tx, inquirer, basis.revision),
+    stored_attributes.was_active(edit tx, inquirer, basis.revision),
   )
+  (basis, person)
 }

@@ -41,6 +41,10 @@ pub fn admin_switched_off(field: Str) -> Error {
   )
 }
 
+pub fn too_large(reason: Literal) -> Error {
+  error.conflict("this audience's lists would be too large to explain: {reason}", code: "too_large")
+}
+
 pub fn unknown_list(name: Str) -> Error {
   naming(error.bad_request(code: "unknown_list"), "there is no list called", name)
 }
