@@ -50,6 +50,7 @@ None.
 
 ### Audiences and explanations
 
+- An audience's `frozen_at` is the moment whose lists, opt-outs and directory it goes by. If its sender loses their token or their role before it's worked out, it's refused.
 - An audience may be empty, and asking twice for the same `message` makes two audiences, unless the requests have the same `idempotency-key`.
 - Anyone can ask about themselves in any audience. That shows them the names of the lists behind it, but not its message.
 - Someone's own explanation shows them how the lists that it names are put together, but not whom else they name.

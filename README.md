@@ -4,7 +4,7 @@ An HTTP service, on Postgres, for mailing lists that are made from other lists, 
 
 ## Running it
 
-Build it with `stet build`, and give it a Postgres database, of version 14 or later, in `DATABASE_URL`. It makes its own tables, and any number of copies can share them. Stop any copy that's from before `active` first, since it would ignore that. Such a build then won't start again. `HOST` and `PORT` say where it listens.
+Build it with `stet build`, and give it a Postgres database, of version 14 or later, in `DATABASE_URL`. It makes its own tables, and any number of copies can share them. Stop any copy that's from before `active` first, since it would ignore that. Such a build then won't start again. After an upgrade from a build that had no `too_large`, a sender's or staff's repeat of an earlier `idempotency-key` may get 409, and isn't done again. `HOST` and `PORT` say where it listens.
 
     export ADMIN_TOKEN=$(openssl rand -hex 16)
     kit/bin/with-database tmp/main &    # starts a development database if DATABASE_URL isn't set
@@ -92,7 +92,7 @@ Each takes a bearer token. A person's role is `member`, `sender` or `staff`, and
 - An import's preview has whole counts too, and shows the first 100 addresses that join and leave each list, in row order. `?list=` gives one list, with all of them.
 - Imports, additions, patches and new tokens are made one at a time, so while an import runs, the others wait for it.
 - A request that saves gets 400 if it has any query parameter. So does an opt-out, or opting back in, whose body is neither empty nor `{}`.
-- A write that's retried with the same `idempotency-key` header is done once, apart from making a token.
+- A write that's retried with the same `idempotency-key` header is done once, apart from making a token. A repeat gets 409 and `role_lowered` if its caller's role has been lowered since.
 - A refusal is `{"error": "…"}`, often with a `code`. A circle gets 409 and `circular`, and the message shows the circle. A bad row of an import gets 400, with a `field` such as `people[2].email`.
 
 ## What's proved, and what isn't
@@ -137,13 +137,16 @@ These are **checked at run time**:
 The rest is **only tested**:
 
 - Loading and saving, which includes finding the lists to load, and that a frozen audience's explanation reads back the same, with the attributes and switches of its time. The tests compare the whole server with a slow model, inject faults while an audience is frozen, and race two real copies. They also make each kind of write, and other freezes, in the middle of a freeze, which mustn't have to start over.
-- That an import happens whole or not at all, refuses bad rows, and does what its preview said. The tests compare drawn imports with the model, inject faults, freeze audiences during one, and make each kind of change to a person in the middle of one.
+- That an import happens whole or not at all, refuses bad rows, and does what its preview said. The tests compare drawn imports with the model, inject faults, freeze audiences during one, and make each kind of change to a person in the middle of one. A stream of such changes mustn't make it start over.
 - That nobody has over 50 attributes.
 - That a list takes memory only for its own people, and that no request reads the database many times over, however the opt-outs are spread.
 - That a valid request is accepted, and that lists are only called circular when they are. A search sends generated requests, and none may get a 500.
 - An explanation's reasons, and which lists it shows. On drawn lists, a test reads the words back, and checks that each reason is true and that together they settle the answer.
 - An edit preview's order, its `?list=` and its `people`, and the paging of other routes.
-- That only a person's newest token works, and not while they're switched off. A script holds a request to each route open across a switch. But a request that began just before a token was replaced, or a role was lowered, can still go through (REVIEWS.md, bug 1).
+- That only a person's newest token works, and not while they're switched off. A script holds a request to each route open across a switch.
+- That a request goes by the token and the role that its caller has once it has stopped waiting. The tests hold a request to each route across each change of role and a new token, and queue each change to people behind an import.
+- That a write with a query, or an opt-out with a body, is refused and saves nothing.
+- That every frozen audience can be explained, for anyone. On drawn lists, a test bounds an explanation's size by its parts. A script in slow/, which is run by hand, explains six shapes of audience at the limits.
 - That a switch loses none of the person's opt-outs or attributes.
 - Who may do what. The access test tries every route as every role. It can't make up a definition that has parts, so it notes four routes as "Not tested" with those, and the test beside it sends each case to them as each role.
 - That none of a member's replies or refusals depends on who else is in a list, has opted out, is switched off or was sent a message, or on anyone else's attributes (src/privacy.tests). How long a reply takes isn't compared.
