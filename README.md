@@ -166,7 +166,7 @@ An audience is refused with 409 and `too_large`, and nothing is saved, if it's p
 - The lists and `to` can have 1,000,000 parts between them, where a `having` counts as four.
 - The lists' definitions and opt-outs can take 100 MB as JSON, which is about 17 million names in a directory of 100,000.
 
-Explaining an audience whose lists named 9.9 million people took under 1 s (test/named_lists.py). At the limits it took up to 3 s and 900 MB, for a reply of over 300 MB (slow/largest_audiences.py). That request may use 4 GiB, which was enough for the largest audiences that could be frozen before there were limits.
+Explaining an audience whose lists named 9.9 million people took under 1 s (test/named_lists.py). At the limits it took up to 4 s and 900 MB, for a reply of over 300 MB (slow/largest_audiences.py). That request may use 4 GiB, which was enough for the largest audiences that could be frozen before there were limits.
 
 Any other request loads every list that it depends on, and has 256 MiB for that, or 512 MiB for a freeze. For an import's preview, those are all the lists that follow the directory, or every list if a row gives `active`, unless it's asked for one. Past it, a read gets 507 and a write 500.
 
