@@ -3,7 +3,7 @@ import server/request_search
 import server/scenarios { anonymous }
 import server/test_db
 import ./scenes {
-  User, add_list, add_user, admin, edit_list, import_rows, preview_edit, preview_import,
+  User, add_list, add_user, admin, admin_user, edit_list, import_rows, preview_edit, preview_import,
   request_audience, row, set_active, set_attributes, with_server,
 }
 
@@ -42,7 +42,7 @@ fn set_up(name: Str) -> Customer {
   }
 
   others = "{list}-of-admin"
-  _ = add_list(others, User { id: 1, client: admin() }, `{"people":[1]}`)
+  _ = add_list(others, admin_user(), `{"people":[1]}`)
   for method in ["PUT", "DELETE", "PUT"] {
     _ = member.client.call(method, "/lists/{list}/opt-out", "")
   }

@@ -1,10 +1,6 @@
 import random
 import ./definitions { Exclusion, ListName }
-import ./samples
-
-fn list(name: Str, definition: Definition) -> MailingList {
-  MailingList { name, definition, opted_out: [] }
-}
+import ./samples { list }
 
 test "each list comes after those that it's made from" {
   catalog = Catalog.of([

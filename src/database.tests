@@ -66,10 +66,15 @@ test "the database refuses a circle" {
   })
 }
 
+// The next two tests start from an older build's database, which has run only the steps that come
+// before the one named here. Steps are only added at the end, so these counts never change.
+const steps_before_uses_match_definition = 11
+const steps_before_admin_has_no_stored_token = 14
+
 test "the rules are added to a database that already has lists" {
   test_db.run(
     main.main,
-    Migrations.steps[..11],
+    Migrations.steps[..steps_before_uses_match_definition],
     settings: ["ADMIN_TOKEN={scenes.admin_token}"],
     inserts: [
       `insert into mailing_list values ('a', 1, 1, '{"people":[1]}'), ('b', 1, 1, '{"union":[{"list":"a"},{"list":"a"}]}')`,
@@ -85,7 +90,7 @@ test "the rules are added to a database that already has lists" {
 test "a token that was stored for the admin stops working, and anyone else's goes on" {
   test_db.run(
     main.main,
-    Migrations.steps[..14],
+    Migrations.steps[..steps_before_admin_has_no_stored_token],
     settings: ["ADMIN_TOKEN={scenes.admin_token}"],
     inserts: [
       "insert into person (name, email, role) values ('sue', 'sue@example.com', 'staff')",

@@ -3,7 +3,7 @@ import tasks
 import server/scenarios { Reply, TestClient, wait }
 import ./access { Role }
 import ./scenes {
-  add_user, admin, all_saved, ids_in, request_audience, with_server, with_sue, with_token,
+  add_user, admin, all_saved, ids_in, request_audience, with_new_token, with_server, with_sue,
 }
 
 with scenarios
@@ -28,9 +28,7 @@ fn set_role(role: Str) -> Int {
   admin().patch("/people/2", `{"role":"` + role + `"}`).status()
 }
 
-fn replace_token() -> TestClient {
-  with_token("sue", admin().post("/people/2/token", "").text_at("token"))
-}
+fn replace_token() -> TestClient { with_new_token("sue", 2).client }
 
 fn freeze(client: TestClient) -> Reply { request_audience(client, `{"people":[1]}`) }
 

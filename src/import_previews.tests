@@ -1,7 +1,7 @@
 import server/scenarios { Reply }
 import ./scenes {
-  User, add_list, add_user, admin, counts_in, ids_in, import_body, import_rows, preview_edit,
-  preview_import, reached_by, request_audience, row, set_attributes, with_server, with_token,
+  add_list, add_user, admin, admin_user, counts_in, ids_in, import_body, import_rows, preview_edit,
+  preview_import, reached_by, request_audience, row, set_attributes, with_new_token, with_server,
 }
 
 with scenarios
@@ -39,7 +39,7 @@ test "lists follow the directory through an import, as its preview said" {
     expect counts_in(import_rows(first)) == [0, 0, 3]
     (ann, bo, cy, di) = (2, 3, 4, 5)
 
-    staff = User { id: 1, client: admin() }
+    staff = admin_user()
     north_or_south = having("office", ["north", "south"])
     agency = having("contract", ["agency"])
     _ = add_list("north", staff, having("office", ["north"]))
@@ -55,7 +55,7 @@ test "lists follow the directory through an import, as its preview said" {
     expect request_audience(admin(), `{"list":"north"}`).int_at("size") == 2
     expect request_audience(admin(), having("office", ["North"])).int_at("size") == 0
 
-    as_bo = with_token("bo", admin().post("/people/{bo}/token", "").text_at("token"))
+    as_bo = with_new_token("bo", bo).client
     _ = as_bo.put("/lists/north/opt-out", "")
     second = [
       row("Ann", "ANN", `{"office":"south"}`),
@@ -120,7 +120,7 @@ test "a preview shows whom a row switches off or on, even in a list that only na
       row("Bo", "bo", in_north, active: "false"),
       row("Cy", "cy", active: "false"),
     ])
-    staff = User { id: 1, client: admin() }
+    staff = admin_user()
     _ = add_list("north", staff, having("office", ["north"]))
     _ = add_list("named", staff, `{"people":[2,3,4]}`)
     _ = add_list("outer", staff, `{"list":"named"}`)

@@ -1,8 +1,5 @@
 import server/scenarios
-import ./scenes {
-  add_list, add_user, admin, edit_list, ids_in, import_body, preview_import, reached_by, row,
-  set_attributes, with_server,
-}
+import ./scenes { add_list, add_user, edit_list, reached_by, set_attributes, with_server }
 
 with scenarios
 
@@ -66,28 +63,5 @@ test "being selected is a route of its own, and no change of attributes undoes a
     }
 
     expect reached_by("north") == [] and reached_by("news") == [ann.id]
-  })
-}
-
-test "a write that says more than its route reads is refused" {
-  with_server(() => {
-    (bo, cy) = (add_user("bo"), add_user("cy"))
-    _ = add_list("news", cy, `{"people":[2,3]}`)
-    di = [row("Di", "di")]
-    expect admin().post("/people/import?preview=true", import_body(di)).status() == 400
-    expect ids_in(admin().get("/people")) == [1, 2, 3]
-
-    emptied = `{"definition":{"people":[]},"version":1}`
-    expect admin().put("/lists/news/definition?preview=true", emptied).status() == 400
-    expect admin().get("/lists/news").int_at("version") == 1
-
-    path = "/lists/news/opt-out"
-    expect bo.client.put("{path}?person_id=3", "").status() == 400
-    expect bo.client.put(path, `{"person_id":3}`).status() == 400
-    expect reached_by("news") == [2, 3]
-    expect bo.client.put(path, "").status() == 204 and reached_by("news") == [3]
-    expect bo.client.delete("{path}?person_id=3").status() == 400 and reached_by("news") == [3]
-    expect bo.client.call("DELETE", path, `{}`).status() == 204 and reached_by("news") == [2, 3]
-    expect preview_import(di, "?list=news").status() == 200
   })
 }

@@ -8,8 +8,9 @@ import ./catalogs { MailingList }
 import ./definitions { Definition, ListName, PersonId }
 import ./samples { attribute_names, attribute_values, everyone, model_recipients, name_at }
 import ./scenes {
-  User, add_list, admin, counts_in, edit_list, ids_in, import_rows, preview_edit, preview_import,
-  row, reached_by, request_audience, set_active, set_attributes, with_server, with_token,
+  User, add_list, admin, admin_user, counts_in, edit_list, ids_in, import_rows, preview_edit,
+  preview_import, row, reached_by, request_audience, set_active, set_attributes, with_new_token,
+  with_server,
 }
 
 with scenarios
@@ -199,15 +200,7 @@ test "the server agrees with the model" {
         """,
     ],
     () => {
-      users = everyone.map(id => User {
-        id,
-        client: if id == 1 {
-          admin()
-        } else {
-          with_token("p{id}", admin().post("/people/{id}/token", "").text_at("token"))
-        },
-      })
-
+      users = everyone.map(id => if id == 1 { admin_user() } else { with_new_token("p{id}", id) })
       var lists = List.filled_by(
         list_count,
         i => samples.list(name_at(i), samples.random_definition(edit rng, i)),

@@ -1,8 +1,9 @@
 import json
 import server/scenarios { anonymous, start }
 import ./scenes {
-  add_list, counts_in, edit_list, ids_in, import_rows, reached_by, request_audience, row, User,
-  add_user, admin, admin_token, set_active, set_attributes, with_server, with_token,
+  add_list, counts_in, edit_list, ids_in, import_rows, reached_by, request_audience, row,
+  admin_user, with_new_token, add_user, admin, admin_token, set_active, set_attributes, with_server,
+  with_token,
 }
 
 with scenarios
@@ -152,7 +153,7 @@ test "someone who's switched off stays so through other changes, and their newes
 
     expect admin().patch("/people/{ann.id}", `{"name":"Anne","attributes":{"a":"1"}}`).status()
       == 204
-    newest = with_token("anne", admin().post("/people/{ann.id}/token", "").text_at("token"))
+    newest = with_new_token("anne", ann.id).client
     expect newest.patch("/people/{ann.id}", `{"active":true}`).status() == 401
     expect admin().get("/people").json_at("items.1")
       == `{"id":2,"name":"Anne","email":"ann@example.com","role":"staff","active":false,"attributes":{"a":"1"}}`
@@ -202,12 +203,8 @@ test "people leave and come back, and no list has to be edited" {
     ])
     expect active_in_directory() == ["true", "true", "true", "true"]
 
-    staff = User { id: 1, client: admin() }
-    owner = User {
-      id: 3,
-      client: with_token("bo", admin().post("/people/{bo}/token", "").text_at("token")),
-    }
-
+    staff = admin_user()
+    owner = with_new_token("bo", bo)
     having_north = `{"having":{"attribute":"office","values":["north"]}}`
     _ = add_list("north", staff, having_north)
     _ = add_list("committee", owner, `{"people":[3,4]}`)

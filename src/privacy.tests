@@ -1,8 +1,8 @@
 // Who is in a list, who has opted out or is switched off, and what attributes they have are
 // private. Each test plays a scene with and without a secret about Cy, and then has a member try
 // every route. They must be sent the same bytes in both.
-import server/scenarios { anonymous }
-import server/two_worlds
+import server/scenarios { TestClient, anonymous }
+import server/two_worlds { Worlds }
 import ./scenes {
   User, add_list, add_user, admin, edit_list, request_audience, set_active, set_attributes,
   with_server,
@@ -27,10 +27,7 @@ fn set_up() -> Office {
   Office { ann, bo, cy }
 }
 
-// two_worlds makes up a body for these two routes, which they refuse, so it needs examples.
-fn opt_out_and_back(user: User, list: Str) {
-  for method in ["PUT", "DELETE"] { _ = user.client.call(method, "/lists/{list}/opt-out", "") }
-}
+fn Office.outsiders(self) -> List<TestClient> { [copy @bo.client, anonymous()] }
 
 fn explanations() -> List<Text> {
   [
@@ -38,99 +35,85 @@ fn explanations() -> List<Text> {
   ].flat_map(path => [3, 4].map(person => "{path}/why/{person}"))
 }
 
+// Plays `scene`, which makes the secret, in both worlds. Bo then opts out of the list `bo_leaves`,
+// if there is one.
+fn check_secret_is_kept(bo_leaves: Str? = none, scene: concurrent fn(edit Worlds, Office)) {
+  two_worlds.run(
+    play => with_server(play),
+    worlds => {
+      office = set_up()
+      scene(edit worlds, office)
+
+      // two_worlds makes up a body for these two routes, which they refuse, so it needs examples.
+      for method in ["PUT", "DELETE"] {
+        _ = office.bo.client.call(method, "/lists/{bo_leaves else "south"}/opt-out", "")
+      }
+
+      if bo_leaves is some(list) { _ = office.bo.client.put("/lists/{list}/opt-out", "") }
+      worlds.also_get(explanations())
+    },
+  )
+}
+
+fn freeze_staff() { _ = request_audience(admin(), `{"list":"staff"}`) }
+
 test "a member can't tell who else is in a list" {
   set_time_limit(5m)
   (list, definition) =
     each(("north", `{"people":[3,4]}`), ("south", `{"people":[]}`), ("temps", `{"people":[4]}`))
-  two_worlds.run(
-    scene => with_server(scene),
-    worlds => {
-      office = set_up()
-      _ = worlds.secretly(
-        owner: office.ann.client,
-        outsiders: [office.bo.client, anonymous()],
-        () => edit_list(office.ann, list, definition),
-      )
-      _ = request_audience(admin(), `{"list":"staff"}`)
-      opt_out_and_back(office.bo, list)
-      _ = office.bo.client.put("/lists/{list}/opt-out", "")
-      worlds.also_get(explanations())
-    },
-  )
+  check_secret_is_kept(bo_leaves: list, (worlds, office) => {
+    _ = worlds.secretly(
+      owner: office.ann.client,
+      office.outsiders(),
+      () => edit_list(office.ann, list, definition),
+    )
+    freeze_staff()
+  })
 }
 
 test "a member can't tell who else has opted out" {
   set_time_limit(5m)
   list = each("south", "staff")
-  two_worlds.run(
-    scene => with_server(scene),
-    worlds => {
-      office = set_up()
-      _ = worlds.secretly(
-        owner: office.cy.client,
-        outsiders: [office.bo.client, anonymous()],
-        () => office.cy.client.put("/lists/{list}/opt-out", ""),
-      )
-      _ = request_audience(admin(), `{"list":"staff"}`)
-      opt_out_and_back(office.bo, list)
-      _ = office.bo.client.put("/lists/{list}/opt-out", "")
-      worlds.also_get(explanations())
-    },
-  )
+  check_secret_is_kept(bo_leaves: list, (worlds, office) => {
+    _ = worlds.secretly(
+      owner: office.cy.client,
+      office.outsiders(),
+      () => office.cy.client.put("/lists/{list}/opt-out", ""),
+    )
+    freeze_staff()
+  })
 }
 
 test "a member can't tell whom else a message was sent to" {
   set_time_limit(5m)
-  two_worlds.run(
-    scene => with_server(scene),
-    worlds => {
-      office = set_up()
-      _ = worlds.secretly_either(
-        owner: admin(),
-        outsiders: [office.bo.client, anonymous()],
-        () => request_audience(admin(), `{"people":[2,4]}`),
-        () => request_audience(admin(), `{"people":[]}`),
-      )
-      opt_out_and_back(office.bo, "south")
-      worlds.also_get(explanations())
-    },
-  )
+  check_secret_is_kept((worlds, office) => {
+    _ = worlds.secretly_either(
+      owner: admin(),
+      office.outsiders(),
+      () => request_audience(admin(), `{"people":[2,4]}`),
+      () => request_audience(admin(), `{"people":[]}`),
+    )
+  })
 }
 
 test "a member can't tell what attributes anyone else has" {
   set_time_limit(5m)
-  two_worlds.run(
-    scene => with_server(scene),
-    worlds => {
-      office = set_up()
-      _ = edit_list(office.ann, "north", `{"having":{"attribute":"office","values":["north"]}}`)
-      _ = worlds.secretly(
-        owner: admin(),
-        outsiders: [office.bo.client, anonymous()],
-        () => set_attributes(office.cy.id, `{"office":"north","grade":"manager"}`),
-      )
-      _ = set_attributes(office.bo.id, `{"office":"north"}`)
-      _ = request_audience(admin(), `{"list":"staff"}`)
-      opt_out_and_back(office.bo, "south")
-      worlds.also_get(explanations())
-    },
-  )
+  check_secret_is_kept((worlds, office) => {
+    _ = edit_list(office.ann, "north", `{"having":{"attribute":"office","values":["north"]}}`)
+    _ = worlds.secretly(
+      owner: admin(),
+      office.outsiders(),
+      () => set_attributes(office.cy.id, `{"office":"north","grade":"manager"}`),
+    )
+    _ = set_attributes(office.bo.id, `{"office":"north"}`)
+    freeze_staff()
+  })
 }
 
 test "a member can't tell who else is switched off" {
   set_time_limit(5m)
-  two_worlds.run(
-    scene => with_server(scene),
-    worlds => {
-      office = set_up()
-      _ = worlds.secretly(
-        owner: admin(),
-        outsiders: [office.bo.client, anonymous()],
-        () => set_active(office.cy.id, false),
-      )
-      _ = request_audience(admin(), `{"list":"staff"}`)
-      opt_out_and_back(office.bo, "south")
-      worlds.also_get(explanations())
-    },
-  )
+  check_secret_is_kept((worlds, office) => {
+    _ = worlds.secretly(owner: admin(), office.outsiders(), () => set_active(office.cy.id, false))
+    freeze_staff()
+  })
 }

@@ -29,13 +29,16 @@ pub fn admin() -> TestClient { with_token("admin", admin_token) }
 
 pub data User { id: Size, client: TestClient }
 
+pub fn admin_user() -> User { User { id: access.admin_id, client: admin() } }
+
+// Has the admin give this person a new token, which ends their last.
+pub fn with_new_token(name: Str, id: Size) -> User {
+  User { id, client: with_token(name, admin().post("/people/{id}/token", "").text_at("token")) }
+}
+
 pub fn add_user(name: Str, role: Str = "member") -> User {
   body = json.object().text("name", name).text("email", "{name}@example.com").text("role", role)
-  id = admin().post("/people", body.finish()).int_at("id")
-  User {
-    id: Size(id),
-    client: with_token(name, admin().post("/people/{id}/token", "").text_at("token")),
-  }
+  with_new_token(name, Size(admin().post("/people", body.finish()).int_at("id")))
 }
 
 pub fn set_attributes(person: Int, changes: Str) -> Reply {

@@ -1,6 +1,9 @@
 // A write mustn't go ahead while ignoring part of what it was asked.
 import server/scenarios { anonymous }
-import ./scenes { add_user, all_saved, with_sue }
+import ./scenes {
+  add_list, add_user, admin, all_saved, ids_in, import_body, preview_import, reached_by, row,
+  with_server, with_sue,
+}
 
 with scenarios
 
@@ -34,7 +37,7 @@ test "an opt-out or a return takes no body but an empty one or an empty object" 
     path = "/lists/news/opt-out"
     for body in ["", `{}`, "\{ }\n"] {
       expect sue.call(method, path, body, kind).status() == 204
-      expect scenes.reached_by("news").has(2) == (method == "DELETE")
+      expect reached_by("news").has(2) == (method == "DELETE")
       _ = sue.call(undo, path, "")
     }
 
@@ -55,5 +58,28 @@ test "an opt-out or a return takes no body but an empty one or an empty object" 
     }
 
     expect all_saved() == saved
+  })
+}
+
+test "a write that says more than its route reads is refused" {
+  with_server(() => {
+    (bo, cy) = (add_user("bo"), add_user("cy"))
+    _ = add_list("news", cy, `{"people":[2,3]}`)
+    di = [row("Di", "di")]
+    expect admin().post("/people/import?preview=true", import_body(di)).status() == 400
+    expect ids_in(admin().get("/people")) == [1, 2, 3]
+
+    emptied = `{"definition":{"people":[]},"version":1}`
+    expect admin().put("/lists/news/definition?preview=true", emptied).status() == 400
+    expect admin().get("/lists/news").int_at("version") == 1
+
+    path = "/lists/news/opt-out"
+    expect bo.client.put("{path}?person_id=3", "").status() == 400
+    expect bo.client.put(path, `{"person_id":3}`).status() == 400
+    expect reached_by("news") == [2, 3]
+    expect bo.client.put(path, "").status() == 204 and reached_by("news") == [3]
+    expect bo.client.delete("{path}?person_id=3").status() == 400 and reached_by("news") == [3]
+    expect bo.client.call("DELETE", path, `{}`).status() == 204 and reached_by("news") == [2, 3]
+    expect preview_import(di, "?list=news").status() == 200
   })
 }
