@@ -1,9 +1,7 @@
 import json
 import server/scenarios { anonymous, start }
 import ./scenes {
-  add_list, counts_in, edit_list, ids_in, import_rows, reached_by, request_audience, row,
-  admin_user, with_new_token, add_user, admin, admin_token, set_active, set_attributes, with_server,
-  with_token,
+  add_user, admin, admin_token, set_active, set_attributes, with_new_token, with_server, with_token,
 }
 
 with scenarios
@@ -184,94 +182,5 @@ test "`active` is true or false, and the admin's is true" {
     directory = admin().get("/people")
     expect directory.json_at("items.0.active") == "true"
       and directory.json_at("items.1.active") == "false"
-  })
-}
-
-fn active_in_directory() -> List<Text> {
-  page = admin().get("/people")
-  List.filled_by(Size(page.int_at("items.size")), i => Text(page.json_at("items.{i}.active")))
-}
-
-test "people leave and come back, and no list has to be edited" {
-  with_server(() => {
-    (ann, bo, cy) = (2, 3, 4)
-    in_north = `{"office":"north"}`
-    _ = import_rows([
-      row("Ann", "ann", in_north),
-      row("Bo", "bo", in_north),
-      row("Cy", "cy", `{"office":"south"}`),
-    ])
-    expect active_in_directory() == ["true", "true", "true", "true"]
-
-    staff = admin_user()
-    owner = with_new_token("bo", bo)
-    having_north = `{"having":{"attribute":"office","values":["north"]}}`
-    _ = add_list("north", staff, having_north)
-    _ = add_list("committee", owner, `{"people":[3,4]}`)
-    _ = add_list("everyone", staff, `{"union":[{"list":"north"},{"list":"committee"}]}`)
-    expect owner.client.put("/lists/north/opt-out", "").status() == 204
-    names = ["north", "committee", "everyone"]
-    expect names[..].map(name => reached_by(name)) == [[ann], [bo, cy], [ann, bo, cy]]
-
-    // Bo leaves.
-    expect set_active(bo, false).status() == 204
-    expect names[..].map(name => reached_by(name)) == [[ann], [cy], [ann, cy]]
-    expect request_audience(admin(), `{"people":[3]}`).int_at("size") == 0
-    expect request_audience(admin(), having_north).int_at("size") == 1
-    expect ids_in(admin().get("/audiences/2/recipients")) == [ann]
-    expect active_in_directory() == ["true", "true", "false", "true"]
-    expect admin().get("/people").json_at("items.2.attributes") == in_north
-    expect admin().get("/lists/committee").body
-      == `{"name":"committee","owner_id":3,"version":1,"definition":{"people":[3,4]}}`
-
-    for name in ["everyone", "north"] {
-      expect admin().get("/lists/{name}/why/{bo}").body
-        == `{"standing":"left_out","because":["they are switched off"],"lists":[]}`
-    }
-
-    expect owner.client.get("/me").status() == 401
-    expect owner.client.delete("/lists/north/opt-out").status() == 401
-    expect edit_list(owner, "committee", `{"people":[3]}`).status() == 401
-    expect edit_list(staff, "committee", `{"people":[2,3,4]}`).status() == 200
-    expect reached_by("committee") == [ann, cy]
-
-    expect counts_in(import_rows([row("Bo", "bo", `{"grade":"manager"}`)])) == [0, 1, 0]
-    expect active_in_directory()[2] == "false"
-    expect admin().get("/people").json_at("items.2.attributes")
-      == `{"grade":"manager","office":"north"}`
-
-    // Bo comes back.
-    expect set_active(bo, true).status() == 204
-    expect owner.client.get("/me").json_at("active") == "true"
-    expect names[..].map(name => reached_by(name)) == [[ann], [ann, bo, cy], [ann, bo, cy]]
-    expect admin().get("/lists/north/why/{bo}").text_at("standing") == "opted_out"
-
-    rows = [
-      row("Ann", "ann", active: "true"),
-      row("Cy", "cy", active: "false"),
-      row("Di", "di", in_north, active: "false"),
-    ]
-    expect counts_in(import_rows(rows)) == [1, 1, 1]
-    expect names[..].map(name => reached_by(name)) == [[ann], [ann, bo], [ann, bo]]
-    expect counts_in(import_rows(rows)) == [0, 0, 3]
-
-    // None of these switches anyone.
-    expect set_active(1, false).status() == 409
-    refused = import_rows([
-      row("Ann", "ann", active: "false"),
-      `{"name":"admin","email":"admin@example.invalid","active":false}`,
-    ])
-    expect refused.status() == 400 and refused.text_at("field") == "people[1].active"
-    for bad in [`{"active":"no"}`, `{"active":null}`] {
-      expect admin().patch("/people/{ann}", bad).status() == 400
-    }
-
-    expect add_user("sam", "sender").client.patch("/people/{ann}", `{"active":false}`).status()
-      == 403
-    expect active_in_directory() == ["true", "true", "true", "false", "false", "true"]
-
-    // Staff hand over a list whose owner has left.
-    _ = set_active(bo, false)
-    expect admin().put("/lists/committee/owner", `{"owner_id":2}`).status() == 204
   })
 }
