@@ -64,6 +64,11 @@ test "a bad row is pointed out by an import and by its preview, and nothing is s
       (row("Cy", "cy", active: "null"), "active"),
       (row("Cy", "cy", active: `"no"`), "active"),
       (Text(`{"name":"admin","email":"Admin@example.invalid","active":false}`), "active"),
+      (
+        `{"name":"admin","email":"admin@example.invalid","active":false,"attributes":`
+          + fifty.replace("}", `,"more":"x"}}`),
+        "attributes",
+      ),
       (Text(`{"name":"Cy"}`), "email"),
       (Text(`{"name":"Cy","email":"cy@example.com","role":"staff"}`), "role"),
     ] {

@@ -73,6 +73,30 @@ test "an audience goes by who was switched off when it was frozen" {
   })
 }
 
+test "an audience tells a patch's switch from its change of attributes, and keeps the old name" {
+  with_server(() => {
+    bo = add_user("bo")
+    sizes = [
+      `{"attributes":{"office":"north"}}`,
+      `{"name":"Bob","active":false,"attributes":{"office":"south"}}`,
+      `{"active":true}`,
+    ].map(patch => {
+      expect admin().patch("/people/{bo.id}", patch).status() == 204
+      request_audience(admin(), `{"having":{"attribute":"office","values":["north"]}}`)
+        .int_at("size")
+    })
+
+    expect sizes == [1, 0, 0]
+    expect [1, 2, 3].map(id => Text(admin().get("/audiences/{id}/why/{bo.id}").json_at("because")))
+      == [
+        `["their office is north, which the definition selects"]`,
+        `["they are switched off"]`,
+        `["their office is south, which the definition doesn't select"]`,
+      ]
+    expect admin().get("/audiences/1/recipients").text_at("items.0.name") == "bo"
+  })
+}
+
 test "a member can only ask about themselves" {
   with_server(() => {
     users = [

@@ -141,3 +141,23 @@ test "a patch or an import that's refused switches nobody" {
     expect active_in_directory() == ["true", "true", "false", "true", "true"]
   })
 }
+
+test "a newcomer at a leaver's address takes over their role and their token" {
+  with_server(() => {
+    sue = add_user("sue", "staff")
+    _ = set_active(sue.id, false)
+    expect counts_in(import_rows([row("Susan", "sue", active: "true")])) == [0, 1, 0]
+    expect sue.client.get("/me").text_at("role") == "staff"
+  })
+}
+
+test "a newcomer at a leaver's former address is someone else" {
+  with_server(() => {
+    leaver = add_user("bo", "staff")
+    gone = `{"active":false,"email":"gone@example.com"}`
+    expect admin().patch("/people/{leaver.id}", gone).status() == 204
+    expect counts_in(import_rows([row("Bob", "bo", active: "true")])) == [1, 0, 0]
+    expect admin().get("/people?email=bo@example.com").text_at("items.0.role") == "member"
+    expect leaver.client.get("/me").status() == 401
+  })
+}

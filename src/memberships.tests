@@ -65,3 +65,20 @@ test "being selected is a route of its own, and no change of attributes undoes a
     expect reached_by("north") == [] and reached_by("news") == [ann.id]
   })
 }
+
+test "opting out of an exception to an exclusion doesn't stop the mail" {
+  with_server(() => {
+    (bo, cy) = (add_user("bo"), add_user("cy"))
+    _ = add_list("staff", bo, `{"people":[2,3]}`)
+    for name in ["contractors", "kept"] { _ = add_list(name, bo, `{"people":[3]}`) }
+    excluded = `{"except":{"from":{"list":"contractors"},"without":{"list":"kept"}}}`
+    _ = add_list("mail", bo, `{"except":{"from":{"list":"staff"},"without":` + excluded + "}}")
+
+    expect cy.client.put("/lists/kept/opt-out?", "").status() == 204  // A bare ? isn't a query.
+    expect reached_by("kept") == [] and reached_by("mail") == [bo.id, cy.id]
+
+    _ = cy.client.put("/lists/staff/opt-out", "")
+    expect reached_by("mail") == [bo.id]
+    expect cy.client.get("/lists/mail/why/{cy.id}").text_at("standing") == "opted_out"
+  })
+}

@@ -1,7 +1,8 @@
 import json
 import server/scenarios { anonymous, start }
 import ./scenes {
-  add_user, admin, admin_token, set_active, set_attributes, with_new_token, with_server, with_token,
+  add_user, admin, admin_token, ids_in, set_active, set_attributes, with_new_token, with_server,
+  with_token,
 }
 
 with scenarios
@@ -33,6 +34,22 @@ test "staff can't get a token that signs them in as the admin" {
     asked = sue.client.post("/people/1/token", "")
     expect asked.status() == 409 and asked.text_at("code") == "admin_token"
     expect admin().get("/me").int_at("id") == 1
+  })
+}
+
+test "a request for a token ignores its idempotency key and its body" {
+  with_server(() => {
+    (bo, cy) = (add_user("bo"), add_user("cy"))
+    staff = admin().with_header("idempotency-key", "k")
+    holders = List.filled_by(2, _ => {
+      reply = staff.post("/people/{bo.id}/token", "\{\"person_id\":{cy.id}}")
+      expect reply.status() == 201
+      with_token("holder", reply.text_at("token"))
+    })
+
+    expect holders[0].get("/me").status() == 401
+    expect holders[1].get("/me").int_at("id") == bo.id
+    expect cy.client.get("/me").status() == 200
   })
 }
 
@@ -182,5 +199,34 @@ test "`active` is true or false, and the admin's is true" {
     directory = admin().get("/people")
     expect directory.json_at("items.0.active") == "true"
       and directory.json_at("items.1.active") == "false"
+  })
+}
+
+test "a patch with several faults is refused for the first of them, and saves nothing" {
+  with_server(() => {
+    (bo, _) = (add_user("bo"), add_user("cy"))
+    directory = admin().get("/people").body
+    too_many = List.filled_by(51, i => "\"a{i}\":\"x\"").join(",")
+    rest = `,"active":false,"attributes":{` + too_many + "}}"
+
+    for (id, start_of_body, status, code) in [
+      (1, `{"role":"member"`, 409, "admin_is_staff"),
+      (1, `{"email":"CY@EXAMPLE.COM"`, 409, "admin_is_active"),
+      (2, `{"email":"CY@EXAMPLE.COM"`, 409, "email_taken"),
+      (2, `{"name":"Bob","role":"staff"`, 400, "too_many_attributes"),
+    ] {
+      refused = admin().patch("/people/{id}", start_of_body + rest)
+      expect (refused.status(), refused.text_at("code")) == (status, code)
+    }
+
+    expect admin().get("/people").body == directory
+    expect bo.client.get("/me").status() == 200
+  })
+}
+
+test "a search with no address gives the whole directory" {
+  with_server(() => {
+    _ = add_user("bo")
+    expect ids_in(admin().get("/people?email=")) == [1, 2]
   })
 }
