@@ -6,13 +6,9 @@
 import json, pathlib, sys, time
 
 sys.path.append(str(pathlib.Path(__file__).parent.parent / "test"))
-from harness import add_people, call, send, serving, sql
+from harness import add_people, call, having, send, serving, sql, union
 
 PEOPLE, ATTRIBUTE = 100_000, "a" * 64
-
-
-def having(values):
-    return {"having": {"attribute": ATTRIBUTE, "values": values}}
 
 
 # A reason gives its part's place, so the deepest parts have the longest.
@@ -33,15 +29,15 @@ def in_exclusions(part):
 # Each has a list's definition, and how many such lists to try. The first number has to be accepted.
 SHAPES = {
     "names": ({"people": list(range(1, PEOPLE + 1))}, [140, 169, 200]),
-    "values": ({"union": [having([f"{n:0200}" for n in range(100)])] * 90}, [40, 54, 70]),
+    "values": ({"union": [having(ATTRIBUTE, *[f"{n:0200}" for n in range(100)])] * 90}, [40, 54, 70]),
     "places": (in_unions({"people": []}), [4_970, 10_000]),
-    "selections": (in_unions(having(["x"])), [1_320, 2_500]),
+    "selections": (in_unions(having(ATTRIBUTE, "x")), [1_320, 2_500]),
     "excluded-places": (in_exclusions({"people": []}), [4_970, 10_000]),
-    "excluded-selections": (in_exclusions(having(["x"])), [1_390, 2_500]),
+    "excluded-selections": (in_exclusions(having(ATTRIBUTE, "x")), [1_390, 2_500]),
 }
 
 
-def add_lists(shape, definition, count):
+def insert_lists(shape, definition, count):
     text = json.dumps(definition, separators=(",", ":"))
     sql(f"insert into mailing_list (name, owner_id, definition) select '{shape}' || n, 1, '{text}' from generate_series(1, {count}) n")
 
@@ -51,15 +47,15 @@ def union_of(shape, count):
     groups = []
     for first in range(1, count + 1, 199):
         name, parts = f"{shape}-{count}-{first}", range(first, min(first + 199, count + 1))
-        definition = json.dumps({"union": [{"list": f"{shape}{n}"} for n in parts]})
+        definition = json.dumps(union(f"{shape}{n}" for n in parts))
         sql(f"""
             begin;
             insert into mailing_list (name, owner_id, definition) values ('{name}', 1, '{definition}');
             insert into list_use select '{name}', '{shape}' || n from generate_series({first}, {parts[-1]}) n;
             commit""")
-        groups.append({"list": name})
+        groups.append(name)
     sql("analyze mailing_list, list_use")
-    return {"union": groups}
+    return union(groups)
 
 
 def faults_of(shape, counts):
@@ -89,6 +85,6 @@ with serving():
     call("PATCH", "/people/2", {"attributes": {ATTRIBUTE: "\x01" * 200}}, 204)
     faults = []
     for shape, (definition, counts) in SHAPES.items():
-        add_lists(shape, definition, counts[-1])
+        insert_lists(shape, definition, counts[-1])
         faults += faults_of(shape, counts)
     assert faults == [], "\n".join([f"{len(faults)} faults:", *faults])

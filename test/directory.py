@@ -1,15 +1,12 @@
 #!/usr/bin/env python3
 # Runs the built server on imports of 20,000 people.
-import http.client, json, string, time
+import http.client, json, string
 from concurrent.futures import ThreadPoolExecutor, wait
-from harness import PORT, TOKEN, call, serving, sql
+from harness import PORT, TOKEN, add_list, call, freeze, having, serving, sql
 
 ROWS, TEAMS, MAX_BODY = 20_000, 200, 8 << 20
+SECONDS = 10  # Only the largest requests may take longer.
 emails = [f"p{n}@example.com" for n in range(ROWS)]
-
-
-def having(attribute, value):
-    return {"having": {"attribute": attribute, "values": [value]}}
 
 
 def records(attributes_of, count=ROWS):
@@ -18,21 +15,6 @@ def records(attributes_of, count=ROWS):
 
 def move_to(office):
     return records(lambda _: {"office": office})
-
-
-def quickly(method, path, body=None, status=200, timed=True):
-    started = time.monotonic()
-    reply = call(method, path, body, status, timed)
-    assert time.monotonic() - started < 10, f"{method} {path} took over 10 s"
-    return reply
-
-
-def add_list(name, definition):
-    quickly("POST", "/lists", {"name": name, "owner_id": 1, "definition": definition}, 201, timed=False)
-
-
-def freeze(to, timed=True):
-    return quickly("POST", "/audiences", {"message": "Hello", "to": to}, 201, timed)
 
 
 def counts(added=0, changed=0, unchanged=0):
@@ -46,34 +28,34 @@ def start_small():
     for n in range(12):
         for path in ["/people/import/preview", "/people/import"]:
             call("POST", path, records(lambda _: {"office": f"start{n}"}, 20), timed=False)
-        freeze(having("office", f"start{n}"), timed=False)
+        freeze(having("office", f"start{n}"), timed=False, within=SECONDS)
 
 
 def load():
     staff = records(lambda n: {"office": "west", "team": f"t{n % TEAMS}", "grade": "a", "floor": "1", "desk": f"d{n}"})
-    assert quickly("POST", "/people/import", staff) == counts(added=ROWS - 20, changed=20)
-    assert quickly("POST", "/people/import", staff) == counts(unchanged=ROWS)
+    assert call("POST", "/people/import", staff, within=SECONDS) == counts(added=ROWS - 20, changed=20)
+    assert call("POST", "/people/import", staff, within=SECONDS) == counts(unchanged=ROWS)
     assert sql("select email from person where id > 1 order by id").split() == emails
     for n in range(TEAMS):
-        add_list(f"team{n}", having("team", f"t{n}"))
-    add_list("west", having("office", "west"))
-    assert freeze({"list": "west"})["size"] == ROWS
+        add_list(f"team{n}", having("team", f"t{n}"), within=SECONDS)
+    add_list("west", having("office", "west"), within=SECONDS)
+    assert freeze({"list": "west"}, within=SECONDS)["size"] == ROWS
 
 
 def preview_a_move():
     west = {"list": "west", "joining_count": 0, "leaving_count": ROWS, "joining": []}
     for query, shown in [("", emails[:100]), ("?list=west", emails)]:
-        preview = quickly("POST", f"/people/import/preview{query}", move_to("east"))
+        preview = call("POST", f"/people/import/preview{query}", move_to("east"), within=SECONDS)
         assert preview == {**counts(changed=ROWS), "lists": [{**west, "leaving": shown}]}
 
 
 # Audiences are frozen, and the list is read, for as long as each move takes.
 def freeze_during_moves(pool):
     for office in ["east", "west"]:
-        moving = pool.submit(quickly, "POST", "/people/import", move_to(office))
-        freezing = pool.submit(freeze, {"list": "west"})
+        moving = pool.submit(call, "POST", "/people/import", move_to(office), within=SECONDS)
+        freezing = pool.submit(freeze, {"list": "west"}, within=SECONDS)
         while wait([moving], timeout=0.1).not_done:
-            ends = freeze({"overlap": [{"list": "west"}, {"people": [2, ROWS + 1]}]}, timed=False)
+            ends = freeze({"overlap": [{"list": "west"}, {"people": [2, ROWS + 1]}]}, timed=False, within=SECONDS)
             assert ends["size"] in (0, 2)
             page = call("GET", "/lists/west/recipients", timed=False)["items"]
             assert [person["email"] for person in page] in ([], emails[:1000])
@@ -88,30 +70,30 @@ def freeze_during_moves(pool):
 
 # Everyone leaves, and comes back. An audience that's frozen meanwhile has all of them or none.
 def switch_everyone(pool):
-    add_list("named", {"people": list(range(2, ROWS + 2))})
+    add_list("named", {"people": list(range(2, ROWS + 2))}, within=SECONDS)
     for active, way in [(False, "leaving"), (True, "joining")]:
         switch = {"people": [{"email": email, "name": "P", "active": active} for email in emails]}
-        preview = quickly("POST", "/people/import/preview", switch)
+        preview = call("POST", "/people/import/preview", switch, within=SECONDS)
         assert {each["list"]: each[f"{way}_count"] for each in preview["lists"]} == {
             "named": ROWS, "west": ROWS, **{f"team{n}": ROWS // TEAMS for n in range(TEAMS)}}
 
-        freezing = pool.submit(freeze, {"list": "named"})
-        assert quickly("POST", "/people/import", switch) == counts(changed=ROWS)
+        freezing = pool.submit(freeze, {"list": "named"}, within=SECONDS)
+        assert call("POST", "/people/import", switch, within=SECONDS) == counts(changed=ROWS)
         assert freezing.result()["size"] in (0, ROWS)
-        assert freeze({"union": [{"list": "named"}, {"list": "west"}]})["size"] == ROWS * active
+        assert freeze({"union": [{"list": "named"}, {"list": "west"}]}, within=SECONDS)["size"] == ROWS * active
 
 
 # Each row has as many attributes as fit in 8 MiB, and one list selects by them all.
 def send_the_largest():
     names = string.ascii_lowercase + string.digits[:9]
-    add_list("all", {"overlap": [having(name, "x") for name in names]})
+    add_list("all", {"overlap": [having(name, "x") for name in names]}, within=SECONDS)
     largest = records(lambda _: dict.fromkeys(names, "x"))
     assert MAX_BODY - 10 * ROWS < len(json.dumps(largest)) <= MAX_BODY
 
     preview = call("POST", "/people/import/preview", largest)
     assert [(each["list"], each["joining_count"]) for each in preview["lists"]] == [("all", ROWS)]
     assert call("POST", "/people/import", largest) == counts(changed=ROWS)
-    assert call("POST", "/audiences", {"message": "All", "to": {"list": "all"}}, 201)["size"] == ROWS
+    assert freeze({"list": "all"})["size"] == ROWS
 
 
 # A small import has to read and write all that its people already have.

@@ -5,10 +5,11 @@ PORT, TOKEN = int(os.environ["PORT"]), secrets.token_hex(16)
 PSQL = ["psql", "-qAtv", "ON_ERROR_STOP=1", os.environ["DATABASE_URL"]]
 
 
-# Sends a request as the admin unless it's given a token, and returns the reply's status and JSON.
-def send(method, path, body=None, port=PORT, token=TOKEN, headers={}):
+# Sends a request to one copy of the server, as the admin unless it's given a token. Returns the
+# reply's status and JSON.
+def send(method, path, body=None, copy=0, token=TOKEN, headers={}):
     request = urllib.request.Request(
-        f"http://127.0.0.1:{port}{path}",
+        f"http://127.0.0.1:{PORT + copy}{path}",
         method=method,
         data=None if body is None else json.dumps(body).encode(),
         headers={"authorization": f"Bearer {token}", "content-type": "application/json", **headers},
@@ -20,14 +21,40 @@ def send(method, path, body=None, port=PORT, token=TOKEN, headers={}):
     return reply.status, json.loads(reply.read() or "null")
 
 
-# Like `send`, for a request that has to get this status.
-def call(method, path, body=None, status=200, timed=True):
+# Like `send`, for a request that has to get this status, and may have to get it `within` so many
+# seconds. Returns the JSON, and prints how long it took if it's `timed`.
+def call(method, path, body=None, status=200, timed=True, within=None, **options):
     started = time.monotonic()
-    got, reply = send(method, path, body)
+    got, reply = send(method, path, body, **options)
+    took = time.monotonic() - started
     if timed:
-        print(f"{time.monotonic() - started:6.2f} s  {method} {path}", flush=True)
+        print(f"{took:6.2f} s  {method} {path}", flush=True)
     assert got == status, (method, path, got, str(reply)[:300])
+    assert within is None or took < within, f"{method} {path} took over {within} s"
     return reply
+
+
+def having(attribute, *values):
+    return {"having": {"attribute": attribute, "values": values}}
+
+
+def union(names):
+    return {"union": [{"list": name} for name in names]}
+
+
+# The admin owns it.
+def add_list(name, definition, timed=False, **options):
+    call("POST", "/lists", {"name": name, "owner_id": 1, "definition": definition}, 201, timed, **options)
+
+
+def freeze(to, status=201, **options):
+    return call("POST", "/audiences", {"message": "Hello", "to": to}, status, **options)
+
+
+# Returns their id and their token. Their address is their name, at example.com.
+def add_user(name, role):
+    id = call("POST", "/people", {"name": name, "email": f"{name}@example.com", "role": role}, 201, timed=False)["id"]
+    return id, call("POST", f"/people/{id}/token", status=201, timed=False)["token"]
 
 
 def sql(statement):

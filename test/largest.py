@@ -2,7 +2,7 @@
 # Runs the built server on a large organization: 100,000 people, and 1,000 lists in one chain.
 import json
 from concurrent.futures import ThreadPoolExecutor, wait
-from harness import add_people, call, leavers, serving, sql
+from harness import add_list, add_people, call, freeze, leavers, serving, sql
 
 PEOPLE, LISTS = 100_000, 1_000
 everyone = list(range(1, PEOPLE + 1))
@@ -12,7 +12,7 @@ everyone = list(range(1, PEOPLE + 1))
 # that one can have, and names 1,000 people too. One person in ten has opted out of each of l0 to l9.
 def fill():
     add_people(PEOPLE)
-    call("POST", "/lists", {"name": "l0", "owner_id": 1, "definition": {"people": everyone}}, 201)
+    add_list("l0", {"people": everyone}, timed=True)
     rows = []
     for n in range(1, LISTS):
         below = {"list": f"l{n - 1}"}
@@ -33,8 +33,8 @@ def check():
     top = f"l{LISTS - 1}"
     reached = [id for id in everyone if id % 10 != 0]
 
-    assert call("POST", "/audiences", {"message": "All", "to": {"people": everyone}}, 201)["size"] == PEOPLE
-    audience = call("POST", "/audiences", {"message": "Most", "to": {"list": top}}, 201)
+    assert freeze({"people": everyone})["size"] == PEOPLE
+    audience = freeze({"list": top})
     ids, after = [], ""
     while after is not None:
         page = call("GET", f"/audiences/{audience['id']}/recipients?after={after}", timed=not ids)
@@ -67,7 +67,7 @@ def check():
 # Staff give the newest people their tokens, one a second, while a message goes to everyone.
 def freeze_during_welcomes():
     with ThreadPoolExecutor(1) as pool:
-        freezing = pool.submit(call, "POST", "/audiences", {"message": "All", "to": {"people": everyone}}, 201)
+        freezing = pool.submit(freeze, {"people": everyone})
         newcomers = reversed(everyone)
         while wait([freezing], timeout=1).not_done:
             call("POST", f"/people/{next(newcomers)}/token", status=201, timed=False)

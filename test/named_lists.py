@@ -1,13 +1,13 @@
 #!/usr/bin/env python3
 # Has the built server explain an audience whose 150 lists name 9.9 million people between them.
 import json
-from harness import add_people, call, serving, sql
+from harness import add_list, add_people, call, freeze, serving, sql, union
 
 PEOPLE, NAMED, LISTS = 100_000, 66_000, 150
 first, last = 2, PEOPLE + 1
 
 
-def add_lists(prefix, count):
+def insert_lists(prefix, count):
     named = json.dumps({"people": list(range(first, first + NAMED))}, separators=(",", ":"))
     return sql(f"""
         insert into mailing_list (name, owner_id, definition)
@@ -20,17 +20,15 @@ def explanations():
 
 with serving():
     add_people(last)
-    names = add_lists("l", LISTS)
-    call("POST", "/lists", {"name": "all", "owner_id": 1, "definition": {"union": [{"list": name} for name in names]}}, 201)
-    assert call("POST", "/audiences", {"message": "All", "to": {"list": "all"}}, 201)["size"] == NAMED
+    names = insert_lists("l", LISTS)
+    add_list("all", union(names), timed=True)
+    assert freeze({"list": "all"})["size"] == NAMED
 
     before = explanations()
     assert [each["standing"] for each in before] == ["included", "left_out"]
 
     # With 110 more such lists, they take over 100 MB.
-    more = [{"list": name} for name in add_lists("more", 110)]
-    too_large = {"message": "More", "to": {"union": [{"list": "all"}, *more]}}
-    assert call("POST", "/audiences", too_large, 409)["code"] == "too_large"
+    assert freeze(union(["all", *insert_lists("more", 110)]), 409)["code"] == "too_large"
     assert sql("select count(*) from audience") == "1"
 
     for name in names:

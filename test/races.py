@@ -2,15 +2,11 @@
 # Runs two copies of the built server on one database, and has their callers act at the same time.
 import contextlib, http.client, itertools, json, subprocess, time
 from concurrent.futures import ThreadPoolExecutor
-from harness import PORT, PSQL, TOKEN, add_people, send, serving, sql, wait_until
+from harness import PORT, PSQL, TOKEN, add_list, add_people, add_user, send, serving, sql, wait_until
 
 
 def call(copy, method, path, body=None):
-    return send(method, path, body, PORT + copy % 2)
-
-
-def add_list(name, definition):
-    assert call(0, "POST", "/lists", {"name": name, "owner_id": 1, "definition": definition})[0] == 201
+    return send(method, path, body, copy % 2)
 
 
 def edit(copy, name, definition, version):
@@ -105,15 +101,15 @@ def write_during_freezes(pool):
 # Nor may another audience, alone or along with any other kind of write. The first is held up once
 # it has written its recipients, as it checks that one of them exists.
 def freeze_during_freezes(pool):
-    held, _ = add_staff("held")
-    _, other_sender = add_staff("other")
+    held, _ = add_user("held", "staff")
+    _, other_sender = add_user("other", "staff")
     add_list("both", {"people": [1, held]})
     sql("analyze audience, recipient, acted_once")  # They're still small, so Postgres will scan them.
     turns = itertools.count()
 
     def freeze(copy, to, token, has_key):
         headers = {"idempotency-key": f"k{next(turns)}"} if has_key else {}
-        status, audience = send("POST", "/audiences", {"message": "News", "to": to}, PORT + copy, token, headers)
+        status, audience = send("POST", "/audiences", {"message": "News", "to": to}, copy, token, headers)
         assert status == 201, audience
         return audience
 
@@ -207,18 +203,13 @@ def fill_attributes(pool):
     assert call(0, "GET", "/me")[1]["attributes"] == {f"a{i}": "x" for i in range(60) if statuses[i] != 400}
 
 
-def add_staff(name):
-    id = call(0, "POST", "/people", {"name": name, "email": f"{name}@example.com", "role": "staff"})[1]["id"]
-    return id, call(0, "POST", f"/people/{id}/token")[1]["token"]
-
-
 def set_active(id, active):
     assert call(1, "PATCH", f"/people/{id}", {"active": active})[0] == 204
 
 
 # Sue begins a request to every route, and holds back the end of each until she's been switched off.
 def finish_requests_late():
-    sue, token = add_staff("sue")
+    sue, token = add_user("sue", "staff")
     nobody = {"people": []}
     held = []
     for method, path, body in [
@@ -255,12 +246,12 @@ def finish_requests_late():
 
 # Sid asks to be active while he still is, and that waits for the import that switches him off.
 def wait_for_own_switch(pool):
-    sid, token = add_staff("sid")
+    sid, token = add_user("sid", "staff")
     with locked("attribute_set"):
         rows = [{"name": "sid", "email": "sid@example.com", "active": False}]
         importing = pool.submit(call, 0, "POST", "/people/import", {"people": rows})
         wait_until(lambda: requests_waiting() == 1, "the import to begin")
-        patching = pool.submit(send, "PATCH", f"/people/{sid}", {"active": True}, PORT + 1, token)
+        patching = pool.submit(send, "PATCH", f"/people/{sid}", {"active": True}, 1, token)
         wait_until(lambda: requests_waiting() == 2, "the patch to begin")
 
     assert importing.result()[0] == 200 and patching.result()[0] == 401
@@ -283,14 +274,14 @@ def wait_for_own_loss(pool):
     )
     wrong = []
     for turn, ((method, part, body, refusal), late, imported) in enumerate(turns):
-        id, token = add_staff(f"loser{turn}")
+        id, token = add_user(f"loser{turn}", "staff")
         rows = [{"name": "Row", "email": f"row{n}@example.com"} for n in range(300)]
         with locked("attribute_set"):
             importing = pool.submit(call, 0, "POST", "/people/import", {"people": rows + rows[: imported == 400]})
             wait_until(lambda: requests_waiting() == 1, "the import to begin")
             changing = pool.submit(call, 0, method, f"/people/{id}{part}", body)
             wait_until(lambda: requests_waiting() == 2, "the admin's change to begin")
-            asking = pool.submit(send, late[0], late[1].format(id), late[2], PORT + 1, token)
+            asking = pool.submit(send, late[0], late[1].format(id), late[2], 1, token)
             wait_until(lambda: asking.done() or requests_waiting() == 3, "the late request to begin")
 
         assert importing.result()[0] == imported and changing.result()[0] in (201, 204)
@@ -302,7 +293,7 @@ def wait_for_own_loss(pool):
 
 # Whichever side of a switch an audience falls on, its explanation has to agree.
 def freeze_during_switches(pool):
-    flo, _ = add_staff("flo")
+    flo, _ = add_user("flo", "staff")
 
     def flip():
         for turn in range(60):

@@ -1,15 +1,11 @@
 #!/usr/bin/env python3
 # Runs the built server on a wide organization: 100,000 people in 10,000 teams and 100 departments.
 import json
-from harness import add_people, call, leavers, serving, sql, wait_until
+from harness import add_people, call, freeze, leavers, serving, sql, union, wait_until
 
 PEOPLE, TEAMS, DEPARTMENTS = 100_000, 10_000, 100
 TABLES = ["person", "mailing_list", "list_use", "opt_out", "audience", "recipient"]
 everyone = list(range(1, PEOPLE + 1))
-
-
-def union(names):
-    return {"union": [{"list": name} for name in names]}
 
 
 # Each team leaves out whoever is away, so every list is made from that one.
@@ -45,7 +41,7 @@ def check_expansions():
     assert [each["list"] for each in preview["lists"] if each["leaving"] == [PEOPLE]] == ["all", "department99", "team9999"]
 
     assert [person["id"] for person in call("GET", "/lists/all/recipients")["items"]] == everyone[:1000]
-    assert call("POST", "/audiences", {"message": "All", "to": {"list": "all"}}, 201)["size"] == PEOPLE
+    assert freeze({"list": "all"})["size"] == PEOPLE
     assert call("GET", "/audiences/1/why/5")["standing"] == "included"
 
 
@@ -55,7 +51,7 @@ def check_leavers():
     preview = call("POST", "/people/import/preview", leaving)
     assert [each["leaving_count"] for each in preview["lists"]] == [20_000] + [200] * DEPARTMENTS + [2] * TEAMS
     assert call("POST", "/people/import", leaving)["changed"] == 20_000
-    assert call("POST", "/audiences", {"message": "Most", "to": {"list": "all"}}, 201)["size"] == PEOPLE - 20_000
+    assert freeze({"list": "all"})["size"] == PEOPLE - 20_000
 
 
 # Postgres adds to these counts as each connection closes, so call this while no server is running.
