@@ -69,7 +69,7 @@ def faults_of(shape, counts):
             assert sql("select count(*) from audience") == saved
             return
 
-        reached = call("GET", f"/audiences/{reply['id']}/recipients?limit=2", timed=False)["items"]
+        reached = call("GET", f"/audiences/{reply['id']}/recipients?limit=2")["items"]
         started = time.monotonic()
         status, explanation = send("GET", f"/audiences/{reply['id']}/why/2")
         print(f"{time.monotonic() - started:6.2f} s  to explain them", flush=True)

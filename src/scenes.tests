@@ -1,6 +1,6 @@
 // What the scenes share. They run the real server beside an empty database, on a simulated network
 // and clock.
-import json
+import json { Json, RawJson }
 import sql
 import server/db { Schema }
 import server/scenarios { Reply, TestClient, as_user }
@@ -105,48 +105,20 @@ pub fn counts_in(reply: Reply) -> List<Int> {
 }
 
 // A request that works in `with_sue`'s scene, if she has at least the role `least`.
-pub data Sample { least: Role, method: Text, path: Text, body: Text }
+pub data Sample is Json { least: Role, method: Text, path: Text, body: RawJson }
 
-pub fn Sample.send(self, client: TestClient) -> Reply { client.call(@method, @path, @body) }
+pub fn Sample.send(self, client: TestClient) -> Reply { client.call(@method, @path, @body.text()) }
 
-fn sample(least: Role, method: Str, path: Str, body: Str = `{}`) -> Sample {
-  Sample { least, method, path, body }
-}
+// This has a sample for every route. test/races.py sends them too.
+const routes_file: [u8] = embed "../test/routes.json"
+
+data Routes is Json { writes: List<Sample>, reads: List<Sample> }
 
 // One for each route that saves.
-pub fn writes() -> List<Sample> {
-  [
-    sample(:staff, "POST", "/people", `{"name":"Al","email":"al@example.com","role":"staff"}`),
-    sample(:staff, "PATCH", "/people/2", `{"role":"staff","active":true,"name":"Susan"}`),
-    sample(:staff, "POST", "/people/3/token"),
-    sample(:staff, "POST", "/people/import", import_body([row("Di", "di")])),
-    sample(:staff, "POST", "/lists", `{"name":"late","owner_id":1}`),
-    sample(:staff, "PUT", "/lists/news/definition", `{"definition":{"people":[]},"version":1}`),
-    sample(:staff, "PUT", "/lists/news/owner", `{"owner_id":1}`),
-    sample(:member, "PUT", "/lists/news/opt-out"),
-    sample(:member, "DELETE", "/lists/news/opt-out"),
-    sample(:sender, "POST", "/audiences", `{"message":"Bye","to":{"people":[3]}}`),
-  ]
-}
+pub fn writes() -> List<Sample> { json.decode_strict<Routes>(routes_file).writes }
 
 // One for each of the other routes.
-pub fn reads() -> List<Sample> {
-  [
-    sample(:staff, "POST", "/people/import/preview", import_body([])),
-    sample(:staff, "POST", "/lists/news/preview", `{"definition":{"people":[]}}`),
-    sample(:member, "GET", "/me"),
-    sample(:member, "GET", "/me/opt-outs"),
-    sample(:member, "GET", "/lists"),
-    sample(:sender, "GET", "/people"),
-    sample(:sender, "GET", "/lists/news"),
-    sample(:sender, "GET", "/lists/news/recipients"),
-    sample(:sender, "GET", "/lists/news/why/3"),
-    sample(:sender, "GET", "/audiences"),
-    sample(:sender, "GET", "/audiences/1"),
-    sample(:sender, "GET", "/audiences/1/recipients"),
-    sample(:sender, "GET", "/audiences/1/why/3"),
-  ]
-}
+pub fn reads() -> List<Sample> { json.decode_strict<Routes>(routes_file).reads }
 
 // Sue is person 2 and staff, and has frozen audience 1. Bo is person 3, and owns `news`.
 pub fn with_sue(scene: fn(TestClient)) {

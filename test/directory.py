@@ -27,8 +27,8 @@ def start_small():
     sql("analyze")
     for n in range(12):
         for path in ["/people/import/preview", "/people/import"]:
-            call("POST", path, records(lambda _: {"office": f"start{n}"}, 20), timed=False)
-        freeze(having("office", f"start{n}"), timed=False, within=SECONDS)
+            call("POST", path, records(lambda _: {"office": f"start{n}"}, 20))
+        freeze(having("office", f"start{n}"), within=SECONDS)
 
 
 def load():
@@ -55,16 +55,16 @@ def freeze_during_moves(pool):
         moving = pool.submit(call, "POST", "/people/import", move_to(office), within=SECONDS)
         freezing = pool.submit(freeze, {"list": "west"}, within=SECONDS)
         while wait([moving], timeout=0.1).not_done:
-            ends = freeze({"overlap": [{"list": "west"}, {"people": [2, ROWS + 1]}]}, timed=False, within=SECONDS)
+            ends = freeze({"overlap": [{"list": "west"}, {"people": [2, ROWS + 1]}]}, within=SECONDS)
             assert ends["size"] in (0, 2)
-            page = call("GET", "/lists/west/recipients", timed=False)["items"]
+            page = call("GET", "/lists/west/recipients")["items"]
             assert [person["email"] for person in page] in ([], emails[:1000])
 
         assert moving.result() == counts(changed=ROWS)
         audience = freezing.result()
         assert audience["size"] in (0, ROWS)
         for id in [2, ROWS + 1]:
-            standing = call("GET", f"/audiences/{audience['id']}/why/{id}", timed=False)["standing"]
+            standing = call("GET", f"/audiences/{audience['id']}/why/{id}")["standing"]
             assert standing == ("included" if audience["size"] else "left_out")
 
 
@@ -101,7 +101,7 @@ def change_the_fullest():
     fullest = {f"{n:064}": "\U0001f600" * 200 for n in range(50)}
     people = [{"email": f"full{n}@example.com", "name": "P"} for n in range(1_000)]
     for at in range(0, len(people), 50):
-        call("POST", "/people/import", {"people": [{**row, "attributes": fullest} for row in people[at : at + 50]]}, timed=False)
+        call("POST", "/people/import", {"people": [{**row, "attributes": fullest} for row in people[at : at + 50]]})
 
     small = {"people": [{**row, "attributes": {"0" * 64: "x"}} for row in people]}
     assert call("POST", "/people/import/preview", small) == {**counts(changed=len(people)), "lists": []}

@@ -2,7 +2,8 @@
 import contextlib, json, os, secrets, subprocess, time, urllib.error, urllib.request
 
 PORT, TOKEN = int(os.environ["PORT"]), secrets.token_hex(16)
-PSQL = ["psql", "-qAtv", "ON_ERROR_STOP=1", os.environ["DATABASE_URL"]]
+DATABASE_URL = os.environ["DATABASE_URL"]
+PSQL = ["psql", "-qAtv", "ON_ERROR_STOP=1", DATABASE_URL]
 
 
 # Sends a request to one copy of the server, as the admin unless it's given a token. Returns the
@@ -22,12 +23,12 @@ def send(method, path, body=None, copy=0, token=TOKEN, headers={}):
 
 
 # Like `send`, for a request that has to get this status, and may have to get it `within` so many
-# seconds. Returns the JSON, and prints how long it took if it's `timed`.
-def call(method, path, body=None, status=200, timed=True, within=None, **options):
+# seconds. Returns the JSON, and prints how long it took if that was long enough to notice.
+def call(method, path, body=None, status=200, within=None, **options):
     started = time.monotonic()
     got, reply = send(method, path, body, **options)
     took = time.monotonic() - started
-    if timed:
+    if took > 0.1:
         print(f"{took:6.2f} s  {method} {path}", flush=True)
     assert got == status, (method, path, got, str(reply)[:300])
     assert within is None or took < within, f"{method} {path} took over {within} s"
@@ -43,8 +44,8 @@ def union(names):
 
 
 # The admin owns it.
-def add_list(name, definition, timed=False, **options):
-    call("POST", "/lists", {"name": name, "owner_id": 1, "definition": definition}, 201, timed, **options)
+def add_list(name, definition, **options):
+    call("POST", "/lists", {"name": name, "owner_id": 1, "definition": definition}, 201, **options)
 
 
 def freeze(to, status=201, **options):
@@ -53,8 +54,8 @@ def freeze(to, status=201, **options):
 
 # Returns their id and their token. Their address is their name, at example.com.
 def add_user(name, role):
-    id = call("POST", "/people", {"name": name, "email": f"{name}@example.com", "role": role}, 201, timed=False)["id"]
-    return id, call("POST", f"/people/{id}/token", status=201, timed=False)["token"]
+    id = call("POST", "/people", {"name": name, "email": f"{name}@example.com", "role": role}, 201)["id"]
+    return id, call("POST", f"/people/{id}/token", status=201)["token"]
 
 
 def sql(statement):
@@ -86,6 +87,13 @@ def is_up(port):
         return urllib.request.urlopen(f"http://127.0.0.1:{port}/healthz").status == 200
     except OSError:
         return False
+
+
+# From now on, `sql` and any server that's started use new, empty tables, in a schema of this name.
+def use_new_schema(name):
+    sql(f"create schema {name}")
+    os.environ["PGOPTIONS"] = f"-c search_path={name}"
+    os.environ["DATABASE_URL"] = f"{DATABASE_URL}{'&' if '?' in DATABASE_URL else '?'}schema={name}"
 
 
 # Runs copies of the built server, on PORT and the ports after it.

@@ -12,7 +12,7 @@ everyone = list(range(1, PEOPLE + 1))
 # that one can have, and names 1,000 people too. One person in ten has opted out of each of l0 to l9.
 def fill():
     add_people(PEOPLE)
-    add_list("l0", {"people": everyone}, timed=True)
+    add_list("l0", {"people": everyone})
     rows = []
     for n in range(1, LISTS):
         below = {"list": f"l{n - 1}"}
@@ -37,7 +37,7 @@ def check():
     audience = freeze({"list": top})
     ids, after = [], ""
     while after is not None:
-        page = call("GET", f"/audiences/{audience['id']}/recipients?after={after}", timed=not ids)
+        page = call("GET", f"/audiences/{audience['id']}/recipients?after={after}")
         ids += [recipient["id"] for recipient in page["items"]]
         after = page.get("next")
     assert ids == reached
@@ -70,7 +70,7 @@ def freeze_during_welcomes():
         freezing = pool.submit(freeze, {"people": everyone})
         newcomers = reversed(everyone)
         while wait([freezing], timeout=1).not_done:
-            call("POST", f"/people/{next(newcomers)}/token", status=201, timed=False)
+            call("POST", f"/people/{next(newcomers)}/token", status=201)
         assert freezing.result()["size"] == PEOPLE
 
 

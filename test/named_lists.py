@@ -21,7 +21,7 @@ def explanations():
 with serving():
     add_people(last)
     names = insert_lists("l", LISTS)
-    add_list("all", union(names), timed=True)
+    add_list("all", union(names))
     assert freeze({"list": "all"})["size"] == NAMED
 
     before = explanations()
@@ -32,7 +32,7 @@ with serving():
     assert sql("select count(*) from audience") == "1"
 
     for name in names:
-        call("PUT", f"/lists/{name}/definition", {"version": 1, "definition": {"people": []}}, timed=False)
+        call("PUT", f"/lists/{name}/definition", {"version": 1, "definition": {"people": []}})
 
 with serving():
     assert explanations() == before

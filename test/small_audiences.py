@@ -8,7 +8,7 @@ PEOPLE, ROWS = 100_000, 20_000
 
 
 def freeze_one(token):
-    assert freeze({"people": [2]}, token=token, timed=False)["size"] == 1
+    assert freeze({"people": [2]}, token=token)["size"] == 1
 
 
 def keep_freezing(token, stop):
