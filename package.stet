@@ -17,5 +17,5 @@ limits src/main.stet
 
   // A Registrar's transaction has to be at read committed. The only other is one that saves an
   // audience, which has already been worked out.
-  only src/turns may use src/access.Registrar.wait_for_turn
-  only src/turns, src/audiences may use db.read_committed
+  only src/writes may use src/access.Registrar.wait_for_turn
+  only src/writes may use db.read_committed

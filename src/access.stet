@@ -65,7 +65,7 @@ fn identify(edit tx: Tx, by: SignedIn<Bearer>) -> Identity {
 
 // No route that saves reads a query, so one like ?preview=true would be ignored. Each kind of
 // caller that may write checks this last.
-fn check_query(request: http.Request) {
+fn refuse_query_on_write(request: http.Request) {
   if request.may_write() and request.target().cut('?').1 is some(query) and not query.is_empty() {
     fail error.bad_request("a request that saves takes no query parameters", code: "unread_query")
   }
@@ -73,47 +73,58 @@ fn check_query(request: http.Request) {
 
 data Asked { request: http.Request }
 
-// Someone whose role has at least this rank.
-pub check Ranked<least> { pub id: Int, pub role: Role }
+// A type's parameter can't be a role, so each of these types stands for one.
+pub trait Least { const role: Role }
 
-pub fn Ranked.identify<least>(
+pub type AtLeastMember {}
+pub type AtLeastSender {}
+pub type AtLeastStaff {}
+pub AtLeastMember is Least { role = :member }
+pub AtLeastSender is Least { role = :sender }
+pub AtLeastStaff is Least { role = :staff }
+
+// Someone who has the role L, or a higher one.
+pub check Ranked<L> { pub id: Int, pub role: Role }
+
+// Fails unless the caller has the role, and then if the request is a write with a query.
+pub fn Ranked.admit_request<L: Least>(
   edit tx: Tx,
   by: SignedIn<Bearer>,
   request: http.Request,
-) -> Ranked<least> {
+) -> Ranked<L> {
   caller = identify(edit tx, by)
-  if Int(caller.role) < least { fail error.forbidden() }
-  check_query(request)
+  if Int(caller.role) < Int(L.role) { fail error.forbidden() }
+  refuse_query_on_write(request)
   Ranked { id: caller.id, role: caller.role }
 }
 
-pub Ranked<least> is verbs.Caller<Bearer> {
-  checks = ["active"] + Role.all[..least].map(role => role.name)
+pub Ranked<L: Least> is verbs.Caller<Bearer> {
+  checks = ["active"] + Role.all[..Int(L.role)].map(role => role.name)
 
-  fn admit(take by: SignedIn<Bearer>, given: Asked, edit tx: Tx) -> Ranked<least> {
-    Ranked<least>.identify(edit tx, by, given.request)
+  fn admit(take by: SignedIn<Bearer>, given: Asked, edit tx: Tx) -> Ranked<L> {
+    Ranked<L>.admit_request(edit tx, by, given.request)
   }
 
   fn rank(self) -> Int { Int(@role) }
 }
 
-pub type Member = Ranked<0>
-pub type Sender = Ranked<1>
-pub type Staff = Ranked<2>
+pub type Member = Ranked<AtLeastMember>
+pub type Sender = Ranked<AtLeastSender>
+pub type Staff = Ranked<AtLeastStaff>
 
 // Staff whose turn it is to change people. Those changes are made one at a time, in the order that
-// they came, so an import never has to start over. Add its routes with `turns.change`.
+// they came, so an import never has to start over. Add its routes with `writes.change_in_turn`.
 pub check Registrar { pub staff: Staff }
 
-// package.stet lets only turns.stet call this.
+// package.stet lets only writes.stet call this.
 pub fn Registrar.wait_for_turn(
   edit tx: Tx,
   by: SignedIn<Bearer>,
   request: http.Request,
 ) -> Registrar {
-  _ = Staff.identify(edit tx, by, request)  // Nobody else may join the queue.
+  _ = Staff.admit_request(edit tx, by, request)  // Nobody else may join the queue.
   _ = tx.one<Text>("select pg_advisory_xact_lock(hashtext(current_schema() || '.person'))::text")
-  Registrar { staff: Staff.identify(edit tx, by, request) }
+  Registrar { staff: Staff.admit_request(edit tx, by, request) }
 }
 
 // Someone who may see who is in any list: a sender, staff or a list's owner. An owner couldn't be
@@ -163,7 +174,7 @@ pub ListOwner is verbs.Caller<Bearer> {
     Identity { id, role } = identify(edit tx, by)
     owner_id = error.found(tx.one<Int>("select owner_id from {lists()} where name = {given.name}"))
     if owner_id != id and role != :staff { fail error.forbidden() }
-    check_query(given.request)
+    refuse_query_on_write(given.request)
     ListOwner { list: given.name, role }
   }
 

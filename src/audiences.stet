@@ -5,7 +5,6 @@ import sql { Row }
 import server/db { Page, Tx }
 import server/http { Created }
 import server/owned
-import server/repeats
 import server/row
 import server/verbs { Verbs }
 import ./access { Sender }
@@ -18,15 +17,12 @@ import ./stored_lists
 import ./writes
 
 pub fn add_routes(edit router: http.Router<access.Bearer>) {
-  // A draft is kept until it's saved, so this needs more memory than a read of the same lists.
-  router.with(
-    http.Options { memory: 512 << 20 },
-    group => group.writes(
-      freeze_route.planned,
-      call => freeze(call),
-      before_body: call => db.snapshot(tx => { _ = sender_of(edit tx, call) }),
-    ),
-  )
+  // In one serializable transaction, two freezes would conflict, since Postgres takes the checks on
+  // each one's rows to have read the other's. So an audience is drafted from a snapshot. The draft
+  // is kept until it's saved, so this needs more memory than a read of the same lists.
+  router.with(http.Options { memory: 512 << 20 }, group => {
+    writes.change_from_snapshot(edit group, "POST /audiences", draft_of, save)
+  })
 
   router.read("GET /audiences", list_audiences)
   router.read("GET /audiences/:id", show_audience)
@@ -38,40 +34,6 @@ type Message = Text where 1 <= it.char_count() <= 1_000
 
 data NewAudience is Json { message: Message, to: Definition }
 data Receipt is Json, Row { id: Int, size: Int, frozen_at: Moment }
-
-data Asked { new: NewAudience }
-
-const freeze_route: writes.Route<Sender, Asked> = "POST /audiences"
-
-// In one serializable transaction, two freezes would conflict, since Postgres takes the checks on
-// each one's rows to have read the other's. So an audience is worked out from a snapshot, and saved
-// at read committed, which never makes it start over. Nothing that it saves has to be up to date.
-fn freeze(call: writes.Call) -> http.Response {
-  // A repeat gets its first reply, even if the audience could no longer be worked out.
-  if call.request.header("idempotency-key") is not none {
-    first = db.read_committed(tx => {
-      sender = sender_of(edit tx, call)
-      writes.first_reply(edit tx, sender.role, repeats.key_sent(call))
-    })
-
-    if first is some(reply) { return reply }
-  }
-
-  draft = db.snapshot(tx => draft_of(sender_of(edit tx, call), edit tx, call.inputs<Asked>().new))
-  db.read_committed(tx => {
-    sender = sender_of(edit tx, call)
-    writes.once(
-      edit tx,
-      sender.role,
-      repeats.key_sent(call),
-      same => save(sender, edit same, draft).respond(),
-    )
-  })
-}
-
-fn sender_of(edit tx: Tx, call: writes.Call) -> Sender {
-  Sender.identify(edit tx, call.verified(), call.request)
-}
 
 // An audience as it was at one moment. The lists and opt-outs are saved too, along with the
 // directory's revision, so that it can still be explained once they've changed.

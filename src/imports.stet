@@ -10,10 +10,10 @@ import ./definitions { PersonId }
 import ./people { Email, Name }
 import ./refusals
 import ./stored_attributes
-import ./turns
+import ./writes
 
 pub fn add_routes(edit router: http.Router<access.Bearer>) {
-  turns.change(edit router, "POST /people/import", import_people)
+  writes.change_in_turn(edit router, "POST /people/import", import_people)
 }
 
 // The database would refuse a NUL too, but without naming the row, and not in a preview.

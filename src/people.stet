@@ -14,20 +14,20 @@ import ./attributes { AttributeChanges, Attributes }
 import ./definitions { PersonId }
 import ./refusals
 import ./stored_attributes
-import ./turns
+import ./writes
 
 pub fn add_routes(edit router: http.Router<access.Bearer>) {
   // Fifty attributes take up to 125 KB, if the client escapes every character.
   router.with(http.Options { max_body: 256 << 10 }, group => {
-    turns.change(edit group, "POST /people", add_person)
-    turns.change(edit group, "PATCH /people/:id", change_person)
+    writes.change_in_turn(edit group, "POST /people", add_person)
+    writes.change_in_turn(edit group, "PATCH /people/:id", change_person)
   })
 
   router.query("GET /people", list_people)
   router.read("GET /me", show_me)
 
   // A token is never stored, so a retry can't be sent the same one. It gets a new one.
-  turns.change(edit router, "POST /people/:id/token", replace_token, key: :ignored)
+  writes.change_in_turn(edit router, "POST /people/:id/token", replace_token, key: :ignored)
 }
 
 pub type Name = Text where 1 <= it.char_count() <= 100

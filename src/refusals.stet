@@ -54,6 +54,13 @@ pub fn circular(circle: Circle) -> Error {
   naming(error.conflict(code: "circular"), "a list can't be made from itself:", path)
 }
 
+// This is a response and not an error, since an error can't carry a header. `x-key-conflict` tells
+// the client that its write may have been saved, although the status is 409.
+pub fn role_lowered() -> http.Response {
+  json_refusal(409, "this key was used before your role changed", "role_lowered")
+    .header("x-key-conflict", "role_lowered")
+}
+
 // An error's own message is logged, so it can't hold what a caller wrote.
 fn naming(take refusal: Error, words: Literal, names: Str) -> Error {
   error.with_sentence(refusal, words, [("names", names)])
@@ -62,5 +69,9 @@ fn naming(take refusal: Error, words: Literal, names: Str) -> Error {
 pub fn respond(request: http.Request, e: Error) -> http.Response {
   (words, values) = e.sentence() else return http.json_errors(request, e)
   message = "{words} {values.map(value => copy value.1).join(" ")}"
-  http.json(e.status, json.object().text("error", message).text("code", e.code).finish())
+  json_refusal(e.status, message, e.code)
+}
+
+fn json_refusal(status: u16, message: Str, code: Str) -> http.Response {
+  http.json(status, json.object().text("error", message).text("code", code).finish())
 }
