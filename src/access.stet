@@ -12,6 +12,7 @@ import server/tables
 import server/verbs
 import ./attributes { Attributes }
 import ./definitions { ListName, PersonId }
+import ./refusals
 
 // ## Callers
 
@@ -67,7 +68,7 @@ fn identify(edit tx: Tx, by: SignedIn<Bearer>) -> Identity {
 // caller that may write checks this last.
 fn refuse_query_on_write(request: http.Request) {
   if request.may_write() and request.target().cut('?').1 is some(query) and not query.is_empty() {
-    fail error.bad_request("a request that saves takes no query parameters", code: "unread_query")
+    fail refusals.unread_query()
   }
 }
 

@@ -8,9 +8,9 @@ import server/owned
 import server/row
 import server/verbs { Verbs }
 import ./access { Sender }
+import ./audience_limits
 import ./definitions { Definition, PersonId }
 import ./expansion
-import ./inquiries
 import ./people { Contact }
 import ./stored_attributes
 import ./stored_lists
@@ -54,7 +54,7 @@ fn draft_of(sender: Sender, edit tx: Tx, take new: NewAudience) -> Draft {
 fn expand(edit tx: Tx, to: Definition) -> (List<PersonId>, Text) {
   catalog = stored_lists.catalog(edit tx, stored_lists.check_definition(edit tx, to))
   ids = expansion.recipients(catalog, stored_attributes.directory(edit tx, catalog, to), to)
-  (ids, inquiries.lists_to_save(catalog, to))
+  (ids, audience_limits.encode_within_limits(catalog, to))
 }
 
 fn save(sender: Sender, edit tx: Tx, draft: Draft) -> Created<Receipt> {

@@ -16,13 +16,6 @@ pub data Explanation is Json {
 
 pub data ListExplanation is Json { list: Text, standing: Standing, because: List<Text> }
 
-// For anyone, the JSON that explains a definition takes at most 400 bytes for each unit of this. A
-// selection's reason quotes the person's value, which can take 1,200.
-pub fn weight(definition: Definition) -> Int {
-  outline = definition.outline()
-  outline.parts + 3 * outline.selections
-}
-
 pub fn explain(catalog: Catalog, to: Definition, person: Person) -> Explanation {
   require catalog.covers(to)
   claim never panics except ["deep recursion"]

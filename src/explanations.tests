@@ -1,4 +1,5 @@
 import random
+import ./audience_limits { counted_parts }
 import ./attributes { Attribute }
 import ./samples { except, having, model_has, office }
 
@@ -287,7 +288,7 @@ fn stretched(definition: Definition) -> Definition {
   }
 }
 
-test "nobody's explanation takes over 400 bytes for each unit of weight" (seed: u64) {
+test "nobody's explanation takes over 400 bytes for each counted part" (seed: u64) {
   var rng = random.new(seed)
   lists = samples.random_lists(edit rng)
     .map(list => samples.list(longest_name(list.name), stretched(list.definition), list.opted_out))
@@ -296,7 +297,7 @@ test "nobody's explanation takes over 400 bytes for each unit of weight" (seed: 
   var to = stretched(:union(List.filled_by(20, _ => samples.random_definition(edit rng, 6, 0))))
   for _ in 0..rng.below(15) { to = except(:people(samples.everyone), to) }
 
-  allowed = 400 * (weight(to) + lists.sum(list => weight(list.definition)))
+  allowed = 400 * (counted_parts(to) + lists.sum(list => counted_parts(list.definition)))
   value = each("\u{1}", "\u{2028}", "\u{1f600}").repeat(200)
   attributes = samples.attribute_names.map(name => Attribute { name: longest_name(name), value })
   for id in samples.everyone {

@@ -101,7 +101,7 @@ pub fn Import.plan(
       }
 
       if step.id == access.admin_id and not step.is_active {
-        fail refusals.admin_switched_off("people[{at}].active")
+        fail refusals.admin_is_active("people[{at}].active")
       }
 
       counts.add(step)

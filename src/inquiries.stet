@@ -9,14 +9,14 @@ import ./attributes { Person }
 import ./catalogs { Catalog }
 import ./definitions { Definition, ListName }
 import ./explanations { Explanation }
-import ./refusals
 import ./stored_attributes
 import ./stored_lists
 
 pub fn add_routes(edit router: http.Router<access.Bearer>) {
   router.query("GET /lists/:name/why/:person_id", explain_list)
 
-  // This leaves room for audiences that were frozen before there were limits on them.
+  // This leaves room for audiences that were frozen before there were limits on them
+  // (audience_limits.stet).
   router.with(http.Options { memory: 4 << 30, cpu: 30s }, group => {
     group.read("GET /audiences/:id/why/:person_id", explain_audience)
   })
@@ -30,21 +30,6 @@ fn explain_list(inquirer: Inquirer, edit tx: Tx, name: ListName) -> Explanation 
     stored_attributes.is_active(edit tx, inquirer),
   )
   explanations.explain(stored_lists.catalog(edit tx, [name]), :list(name), person)
-}
-
-// An audience past either of these isn't frozen, so that `explain_audience` always has enough
-// memory and time (slow/largest_audiences.py). The first is of `explanations.weight`.
-const max_weight = 1_000_000
-const max_stored_bytes = 100_000_000
-
-// Returns the lists to save with an audience, or fails if they'd be too much to explain.
-pub fn lists_to_save(catalog: Catalog, to: Definition) -> Text {
-  weight = explanations.weight(to) + catalog.lists.sum(list => explanations.weight(list.definition))
-  if weight > max_weight { fail refusals.too_large("they have over a million parts") }
-
-  stored = catalog.encode()
-  if stored.size > max_stored_bytes { fail refusals.too_large("they take over 100 MB") }
-  stored
 }
 
 data Basis is Row { sent_to: Text, lists: Text, revision: Int }

@@ -1,5 +1,4 @@
 import server/scenarios
-import ./samples { having, list }
 import ./scenes {
   add_list, add_user, admin, edit_list, ids_in, request_audience, set_active, set_attributes,
   with_server,
@@ -133,13 +132,4 @@ test "the most deeply nested definition can be frozen and explained" {
     expect request_audience(admin(), `{"list":"deep"}`).int_at("size") == 1
     expect admin().get("/audiences/1/why/2").text_at("standing") == "included"
   })
-}
-
-test "an audience's lists and its `to` can have a million parts, where a selection counts as four" {
-  (part, count) = each<(Definition, Size)>((:people([]), 199), (having("a", ["x"]), 31))
-  definition = Definition.union(List.filled(count, part))
-  per_list = if part is :having(_) { 125 } else { 200 }
-  catalog = Catalog.of(List.filled_by(1_000_000 / per_list - 1, i => list("l{i}", definition)))
-  expect lists_to_save(catalog, definition) == catalog.encode()
-  expect lists_to_save(catalog, :union([definition])) fails error.Error { status: 409, .. }
 }

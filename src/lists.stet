@@ -30,7 +30,7 @@ fn create_list(staff: Staff, edit tx: Tx, new: NewList) -> Created<Saved> {
     values ({new.name}, {new.owner_id}, {new.definition.encode()}::json)
     on conflict (name) do nothing returning version
     """)
-    else fail error.conflict("a list already has that name", code: "name_taken")
+    else fail refusals.name_taken()
 
   stored_lists.record_uses(edit tx, new.name, used)
   Created(saved)
@@ -67,7 +67,7 @@ fn redefine(owner: ListOwner, edit tx: Tx, wanted: Edit) -> Saved {
     set definition = {wanted.definition.encode()}::json, version = version + 1
     where version = {wanted.version} returning version
     """)
-    else fail error.conflict("that isn't the list's current version", code: "stale_version")
+    else fail refusals.stale_version()
 
   stored_lists.record_uses(edit tx, owner.list, used)
   saved

@@ -1,5 +1,4 @@
 // Members opt out of lists, and organizers see whom a list reaches.
-import error
 import json { Json }
 import sql { Row }
 import server/db { Page, Tx }
@@ -10,6 +9,7 @@ import ./access { Member, Organizer }
 import ./definitions { ListName }
 import ./expansion
 import ./people { Contact }
+import ./refusals
 import ./stored_attributes
 import ./stored_lists
 
@@ -25,12 +25,7 @@ data NoFields is Json {}
 // A body could only name someone else, or ask for something that wouldn't be done.
 fn check_empty(body: http.Body) {
   if body.bytes.is_empty() { return }
-  _ = json.decode_strict<NoFields>(body.bytes) catch _ {
-    fail error.bad_request(
-      "this is only about the caller, so it takes no body",
-      code: "unread_body",
-    )
-  }
+  _ = json.decode_strict<NoFields>(body.bytes) catch _ { fail refusals.unread_body() }
 }
 
 // The caller needn't be in the list yet, and the opt-out outlasts any edit to it.

@@ -50,7 +50,7 @@ fn add_person(registrar: Registrar, edit tx: Tx, new: Given) -> Created<Added> {
     values ({new.name}, {new.email}, {new.role})
     on conflict do nothing returning id
     """)
-    else fail email_taken()
+    else fail refusals.email_taken()
 
   revise(edit tx, registrar, added.id, new.attributes, is_switched: not new.active)
   Created(added)
@@ -63,16 +63,11 @@ fn change_person(registrar: Registrar, edit tx: Tx, id: Int, patch: http.Patch<G
   current = error.found(tx.find<Editable>(people, id))
   Details { name, email, role } = current.details
   given = patch.applied_to(Given { name, email, role, active: current.active })
-  if id == access.admin_id and given.role != :staff {
-    fail error.conflict("the admin is always staff", code: "admin_is_staff")
-  }
-
-  if id == access.admin_id and not given.active {
-    fail error.conflict("the admin can't be switched off", code: "admin_is_active")
-  }
+  if id == access.admin_id and given.role != :staff { fail refusals.admin_is_staff() }
+  if id == access.admin_id and not given.active { fail refusals.admin_is_active() }
 
   holder = tx.one<Int>("select id from {people} where lower(email) = lower({given.email})")
-  if holder is some(other) and other != id { fail email_taken() }
+  if holder is some(other) and other != id { fail refusals.email_taken() }
 
   revise(edit tx, registrar, id, given.attributes, is_switched: given.active != current.active)
   details = Details { name: given.name, email: given.email, role: given.role }
@@ -102,15 +97,9 @@ fn revise(
   }
 }
 
-fn email_taken() -> error.Error {
-  error.conflict("someone already has that address", code: "email_taken")
-}
-
 // The person's last token stops working. No request can end the admin's, so they get no other.
 fn replace_token(registrar: Registrar, edit tx: Tx, id: Int) -> http.Response {
-  if id == access.admin_id {
-    fail error.conflict("the admin's token is the ADMIN_TOKEN setting", code: "admin_token")
-  }
+  if id == access.admin_id { fail refusals.admin_token() }
 
   token = auth.new_token()
   tx.must_change(
