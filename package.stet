@@ -8,8 +8,8 @@ limits src/main.stet
   // One file says which rows a statement can reach. Plain SQL can reach any.
   only src/access may use server/tables
   only src/stored_lists may use src/access.list_uses, src/access.all_opt_outs
-  only src/access, src/stored_attributes may use src/access.current_attributes, src/access.attribute_sets_to_change
-  only src/stored_attributes may use src/access.switched_off_people
+  only src/access, src/stored_directory may use src/access.current_attributes, src/access.attribute_sets_to_change
+  only src/stored_directory may use src/access.switched_off_people
   nobody may use db.unchecked
 
   // Only the callers in access.stet go by the token and the role that someone has now.

@@ -205,7 +205,7 @@ pub fn person_to_explain(inquirer: Inquirer) -> sql.Rows<People> {
   People.rows().where("id = {inquirer.about}").read_only()
 }
 
-// package.stet lets only stored_attributes.stet call this.
+// package.stet lets only stored_directory.stet call this.
 pub fn switched_off_people() -> sql.Rows<People> { People.rows().where("not active").read_only() }
 
 // Returns one of these ids that is nobody's, if there is one.
@@ -242,7 +242,7 @@ pub data Profile is Json, Row {
   attributes: AsText<Attributes>,
 }
 
-// package.stet lets no other module but stored_attributes.stet call these two.
+// package.stet lets no other module but stored_directory.stet call these two.
 pub fn current_attributes() -> sql.Rows<AttributeSets> {
   AttributeSets.rows().where("until is null").read_only()
 }

@@ -12,7 +12,7 @@ import ./audience_limits
 import ./definitions { Definition, PersonId }
 import ./expansion
 import ./people { Contact }
-import ./stored_attributes
+import ./stored_directory
 import ./stored_lists
 import ./writes
 
@@ -53,7 +53,7 @@ fn draft_of(sender: Sender, edit tx: Tx, take new: NewAudience) -> Draft {
 // Returns who gets the message, and the encoded lists behind that.
 fn expand(edit tx: Tx, to: Definition) -> (List<PersonId>, Text) {
   catalog = stored_lists.catalog(edit tx, stored_lists.check_definition(edit tx, to))
-  ids = expansion.recipients(catalog, stored_attributes.directory(edit tx, catalog, to), to)
+  ids = expansion.recipients(catalog, stored_directory.load(edit tx, catalog, to), to)
   (ids, audience_limits.encode_within_limits(catalog, to))
 }
 

@@ -9,7 +9,7 @@ import ./attributes { AttributeChanges, Attributes }
 import ./definitions { PersonId }
 import ./people { Email, Name }
 import ./refusals
-import ./stored_attributes
+import ./stored_directory
 import ./writes
 
 pub fn add_routes(edit router: http.Router<access.Bearer>) {
@@ -123,7 +123,7 @@ fn known_people(edit tx: Tx, staff: Staff, emails: [Text]) -> Map<Text, Profile>
 }
 
 fn import_people(registrar: Registrar, edit tx: Tx, given: Import) -> Counts {
-  revision = stored_attributes.next_revision(edit tx, registrar)
+  revision = stored_directory.next_revision(edit tx, registrar)
   given.plan(edit tx, registrar.staff, (same, steps) => save(edit same, registrar, revision, steps))
 }
 
@@ -150,10 +150,10 @@ fn save(edit tx: Tx, registrar: Registrar, revision: Int, steps: [Step]) {
     """)
 
   switched = steps.filter(step => step.is_switch()).map(step => step.id else new_ids[step.email])
-  stored_attributes.switch(edit tx, registrar, revision, switched)
+  stored_directory.switch(edit tx, registrar, revision, switched)
 
   sets = steps
     .filter(step => step.after != step.before)
     .map(step => (step.id else new_ids[step.email], copy step.after))
-  stored_attributes.save(edit tx, registrar, revision, sets)
+  stored_directory.save(edit tx, registrar, revision, sets)
 }

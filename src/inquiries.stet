@@ -9,7 +9,7 @@ import ./attributes { Person }
 import ./catalogs { Catalog }
 import ./definitions { Definition, ListName }
 import ./explanations { Explanation }
-import ./stored_attributes
+import ./stored_directory
 import ./stored_lists
 
 pub fn add_routes(edit router: http.Router<access.Bearer>) {
@@ -24,11 +24,7 @@ pub fn add_routes(edit router: http.Router<access.Bearer>) {
 
 fn explain_list(inquirer: Inquirer, edit tx: Tx, name: ListName) -> Explanation {
   stored_lists.check_exists(edit tx, name)
-  person = Person.of(
-    inquirer.about,
-    stored_attributes.current(edit tx, inquirer.about),
-    stored_attributes.is_active(edit tx, inquirer),
-  )
+  person = stored_directory.person_at(edit tx, inquirer, stored_directory.latest)
   explanations.explain(stored_lists.catalog(edit tx, [name]), :list(name), person)
 }
 
@@ -47,10 +43,5 @@ fn load_basis(inquirer: Inquirer, edit tx: Tx, id: Int) -> (Basis, Person) {
       "select sent_to, lists, revision from {access.audiences_to_explain(inquirer)} where id = {id}"
     )
   )
-  person = Person.of(
-    inquirer.about,
-    stored_attributes.as_of(edit tx, inquirer, basis.revision),
-    stored_attributes.was_active(edit tx, inquirer, basis.revision),
-  )
-  (basis, person)
+  (basis, stored_directory.person_at(edit tx, inquirer, basis.revision))
 }

@@ -10,7 +10,7 @@ import ./definitions { ListName }
 import ./expansion
 import ./people { Contact }
 import ./refusals
-import ./stored_attributes
+import ./stored_directory
 import ./stored_lists
 
 pub fn add_routes(edit router: http.Router<access.Bearer>) {
@@ -59,7 +59,7 @@ fn list_recipients(
 ) -> Page<Contact> {
   stored_lists.check_exists(edit tx, name)
   catalog = stored_lists.catalog(edit tx, [name])
-  directory = stored_attributes.directory(edit tx, catalog, :list(name))
+  directory = stored_directory.load(edit tx, catalog, :list(name))
   ids = expansion.recipients(catalog, directory, :list(name))
   tx.page<Contact>(access.directory(organizer).where("id = any({ids})"), "id", paging.page())
 }

@@ -13,7 +13,7 @@ import ./access { Member, Organizer, Profile, Registrar, Role }
 import ./attributes { AttributeChanges, Attributes }
 import ./definitions { PersonId }
 import ./refusals
-import ./stored_attributes
+import ./stored_directory
 import ./writes
 
 pub fn add_routes(edit router: http.Router<access.Bearer>) {
@@ -84,16 +84,16 @@ fn revise(
 ) {
   if changes.is_empty() and not is_switched { return }
 
-  revision = stored_attributes.next_revision(edit tx, registrar)
+  revision = stored_directory.next_revision(edit tx, registrar)
   if is_switched {
-    stored_attributes.switch(edit tx, registrar, revision, [PersonId(id)])
+    stored_directory.switch(edit tx, registrar, revision, [PersonId(id)])
   }
 
-  before = stored_attributes.current(edit tx, id)
+  before = stored_directory.current_attributes(edit tx, id)
   after = attributes.changed(before, changes)
   if after.size > attributes.max_attributes { fail refusals.too_many_attributes("attributes") }
   if after != before {
-    stored_attributes.save(edit tx, registrar, revision, [(PersonId(id), after)])
+    stored_directory.save(edit tx, registrar, revision, [(PersonId(id), after)])
   }
 }
 

@@ -12,7 +12,7 @@ import ./directories { Directory }
 import ./packed_sets { PackedSet }
 import ./people { Contact }
 import ./refusals
-import ./stored_attributes
+import ./stored_directory
 import ./stored_lists
 
 pub fn add_routes(edit router: http.Router<access.Bearer>) {
@@ -47,7 +47,7 @@ fn preview(owner: ListOwner, edit tx: Tx, proposal: Proposal, paging: Paging) ->
     fail refusals.circular(circle)
   }
 
-  directory = stored_attributes.directory(edit tx, before, proposal.definition)
+  directory = stored_directory.load(edit tx, before, proposal.definition)
   lists = pages(before, after, directory, owner.list, paging)
 
   var shown = Set<PersonId>()

@@ -1,51 +1,49 @@
-// Takes people's attributes, and whether they're active, to and from the database. Each change
-// makes a new revision of the directory, and what it replaces is kept.
+// Takes the directory to and from the database: people's attributes, and whether they're active.
+// Each change to those makes a new revision of the directory, and what it replaces is kept.
 import json { AsText }
 import sql { Row }
 import server/db { Tx }
 import server/row
 import ./access { Inquirer, Registrar }
-import ./attributes { Attribute, Attributes }
+import ./attributes { Attribute, Attributes, Person }
 import ./catalogs { Catalog }
 import ./definitions { Definition, PersonId }
 import ./directories { Directory }
 
-pub fn current(edit tx: Tx, id: Int) -> Attributes {
+pub fn current_attributes(edit tx: Tx, id: Int) -> Attributes {
   stored = tx.one<AsText<Attributes>>(
     "select attributes from {access.current_attributes()} where person_id = {id}"
   )
-  if stored is some(found) { found.value } else { Attributes() }
+  stored?.value else Attributes()
 }
 
-// Returns the attributes that the person who's asked about had at that revision.
-pub fn as_of(edit tx: Tx, inquirer: Inquirer, revision: Int) -> Attributes {
+// This comes after every revision, so it stands for the directory as it is now.
+pub const latest = Int.max_value()
+
+// Returns the person who's asked about, as they were at that revision. Everyone starts out active,
+// with no attributes.
+pub fn person_at(edit tx: Tx, inquirer: Inquirer, revision: Int) -> Person {
   stored = tx.one<AsText<Attributes>>("""
     select attributes from {access.attribute_sets_to_explain(inquirer)}
     where since <= {revision} order by since desc limit 1
     """)
-  if stored is some(found) { found.value } else { Attributes() }
-}
-
-// Whether the person who's asked about is active now.
-pub fn is_active(edit tx: Tx, inquirer: Inquirer) -> Bool {
-  row.required(tx.one<Bool>("select active from {access.person_to_explain(inquirer)}"))
-}
-
-// Whether they were at that revision. Everyone starts out active.
-pub fn was_active(edit tx: Tx, inquirer: Inquirer, revision: Int) -> Bool {
   switches =
     row.required(tx.one<List<Int>>("select switched_at from {access.person_to_explain(inquirer)}"))
-  switches.count(at => at <= revision) % 2 == 0
+  Person.of(
+    inquirer.about,
+    stored?.value else Attributes(),
+    is_active: switches.count(at => at <= revision) % 2 == 0,
+  )
 }
 
-pub fn switched_off(edit tx: Tx) -> List<PersonId> {
+fn switched_off(edit tx: Tx) -> List<PersonId> {
   tx.all<PersonId>("select id from {access.switched_off_people()}")
 }
 
 data StoredValue is Row { attribute: Attribute, ids: List<PersonId> }
 
 // Returns who now has each value that these lists or `other` select by, and who is switched off.
-pub fn directory(edit tx: Tx, catalog: Catalog, other: Definition) -> Directory {
+pub fn load(edit tx: Tx, catalog: Catalog, other: Definition) -> Directory {
   var selected = catalog.selected()
   other.add_selected(edit selected)
   if selected.is_empty() { return Directory.of(Map(), switched_off(edit tx)) }
