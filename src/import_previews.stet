@@ -60,12 +60,12 @@ fn preview(staff: Staff, edit tx: Tx, given: Import, only: Only) -> Preview {
       subjects.push(Subject {
         id,
         email: step.email,
-        was_active: step.was_active,
-        is_active: step.is_active,
+        was_active: step.update.before.is_active,
+        is_active: step.update.after.is_active,
       })
 
-      add_holder(edit before, id, step.before, selected)
-      add_holder(edit after, id, step.after, selected)
+      add_holder(edit before, id, step.update.before.attributes, selected)
+      add_holder(edit after, id, step.update.after.attributes, selected)
     }
   })
 

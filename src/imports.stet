@@ -5,11 +5,12 @@ import sql { Row }
 import server/db { Tx }
 import server/http
 import ./access { Profile, Registrar, Staff }
-import ./attributes { AttributeChanges, Attributes }
+import ./attributes { AttributeChanges }
 import ./definitions { PersonId }
 import ./people { Email, Name }
 import ./refusals
 import ./stored_directory
+import ./updates { State, Update }
 import ./writes
 
 pub fn add_routes(edit router: http.Router<access.Bearer>) {
@@ -38,38 +39,28 @@ pub fn Import.may_switch(self) -> Bool { @people.any(row => row.active is not no
 pub data Counts is Json { added: Int = 0, changed: Int = 0, unchanged: Int = 0 }
 
 // What one row does. `id` is none for someone new, and `email` is as the directory will have it.
-pub data Step {
-  id: PersonId?,
-  email: Text,
-  name: Text,
-  is_renamed: Bool,
-  was_active: Bool,
-  is_active: Bool,
-  before: Attributes,
-  after: Attributes,
-}
-
-fn Step.is_switch(self) -> Bool { @is_active != @was_active }
+pub data Step { id: PersonId?, email: Text, name: Text, is_renamed: Bool, update: Update }
 
 fn step_for(row: ImportRow, known: Profile?) -> Step {
-  before = known?.attributes.value else Attributes()
-  was_active = known?.active else true
+  before = if known is some(person) {
+    State { is_active: person.active, attributes: person.attributes.value }
+  } else {
+    State {}
+  }
+
   Step {
     id: known?.id,
     email: known?.email else row.email,
     name: row.name,
     is_renamed: known is some(person) and person.name != row.name,
-    was_active,
-    is_active: row.active else was_active,
-    before,
-    after: attributes.changed(before, row.attributes),
+    update: Update.of(before, row.active, row.attributes),
   }
 }
 
 fn Counts.add(edit self, step: Step) {
   if step.id is none {
     @added += 1
-  } else if step.is_renamed or step.is_switch() or step.after != step.before {
+  } else if step.is_renamed or step.update.is_switch() or step.update.changes_attributes() {
     @changed += 1
   } else {
     @unchanged += 1
@@ -96,11 +87,11 @@ pub fn Import.plan(
       if not seen.add(address) { fail refusals.repeated_address("people[{at}].email") }
 
       step = step_for(row, known.get(address))
-      if step.after.size > attributes.max_attributes {
+      if step.update.has_too_many_attributes() {
         fail refusals.too_many_attributes("people[{at}].attributes")
       }
 
-      if step.id == access.admin_id and not step.is_active {
+      if updates.switches_off_admin(step.id, row.active) {
         fail refusals.admin_is_active("people[{at}].active")
       }
 
@@ -149,11 +140,10 @@ fn save(edit tx: Tx, registrar: Registrar, revision: Int, steps: [Step]) {
     where id = any({ids})
     """)
 
-  switched = steps.filter(step => step.is_switch()).map(step => step.id else new_ids[step.email])
-  stored_directory.switch(edit tx, registrar, revision, switched)
+  var with_ids = List<(PersonId, read Update)>()
+  for step in steps {
+    with_ids.push((step.id else new_ids[step.email], step.update))
+  }
 
-  sets = steps
-    .filter(step => step.after != step.before)
-    .map(step => (step.id else new_ids[step.email], copy step.after))
-  stored_directory.save(edit tx, registrar, revision, sets)
+  stored_directory.save(edit tx, registrar, revision, with_ids)
 }

@@ -10,10 +10,11 @@ import server/owned
 import server/row
 import server/verbs { Verbs }
 import ./access { Member, Organizer, Profile, Registrar, Role }
-import ./attributes { AttributeChanges, Attributes }
+import ./attributes { AttributeChanges }
 import ./definitions { PersonId }
 import ./refusals
 import ./stored_directory
+import ./updates { State, Update }
 import ./writes
 
 pub fn add_routes(edit router: http.Router<access.Bearer>) {
@@ -33,9 +34,9 @@ pub fn add_routes(edit router: http.Router<access.Bearer>) {
 pub type Name = Text where 1 <= it.char_count() <= 100
 pub type Email = Text where smtp.Address.parse(it) is not none, "must be an email address"
 
-data Details is Row { name: Name, email: Email, role: Role = :member }
 data Added is Json, Row { id: Int }
 
+// A new person, or one as a patch leaves them. Its `attributes` are only the changes to theirs.
 data Given is Json {
   name: Name,
   email: Email,
@@ -43,6 +44,8 @@ data Given is Json {
   active: Bool = true,
   attributes: AttributeChanges = Map(),
 }
+
+Given is Row { skip attributes }
 
 fn add_person(registrar: Registrar, edit tx: Tx, new: Given) -> Created<Added> {
   added = tx.execute_one<Added>("""
@@ -52,49 +55,44 @@ fn add_person(registrar: Registrar, edit tx: Tx, new: Given) -> Created<Added> {
     """)
     else fail refusals.email_taken()
 
-  revise(edit tx, registrar, added.id, new.attributes, is_switched: not new.active)
+  revise(edit tx, registrar, added.id, new, was_active: true)
   Created(added)
 }
 
-data Editable is Row { id: Int, details: Details, active: Bool }
-
 fn change_person(registrar: Registrar, edit tx: Tx, id: Int, patch: http.Patch<Given>) {
   people = access.people_to_change(registrar)
-  current = error.found(tx.find<Editable>(people, id))
-  Details { name, email, role } = current.details
-  given = patch.applied_to(Given { name, email, role, active: current.active })
+  current =
+    error.found(tx.one<Given>("select name, email, role, active from {people} where id = {id}"))
+  given = patch.applied_to(current)
   if id == access.admin_id and given.role != :staff { fail refusals.admin_is_staff() }
-  if id == access.admin_id and not given.active { fail refusals.admin_is_active() }
+  if updates.switches_off_admin(id, given.active) { fail refusals.admin_is_active() }
 
   holder = tx.one<Int>("select id from {people} where lower(email) = lower({given.email})")
   if holder is some(other) and other != id { fail refusals.email_taken() }
 
-  revise(edit tx, registrar, id, given.attributes, is_switched: given.active != current.active)
-  details = Details { name: given.name, email: given.email, role: given.role }
-  tx.save(people, current, Editable { id, details, active: current.active })
+  revise(edit tx, registrar, id, given, was_active: current.active)
+  if given.name != current.name or given.email != current.email or given.role != current.role {
+    tx.execute("""
+      update {people} set name = {given.name}, email = {given.email}, role = {given.role}
+      where id = {id}
+      """)
+  }
 }
 
-// Changes the person's attributes, and may switch them off or on, in one revision.
-fn revise(
-  edit tx: Tx,
-  registrar: Registrar,
-  id: Int,
-  changes: AttributeChanges,
-  is_switched: Bool,
-) {
-  if changes.is_empty() and not is_switched { return }
+// Saves what's given for the person's attributes and `active`, in one revision.
+fn revise(edit tx: Tx, registrar: Registrar, id: Int, given: Given, was_active: Bool) {
+  if given.attributes.is_empty() and given.active == was_active { return }
+
+  before = State {
+    is_active: was_active,
+    attributes: stored_directory.current_attributes(edit tx, id),
+  }
+
+  update = Update.of(before, given.active, given.attributes)
+  if update.has_too_many_attributes() { fail refusals.too_many_attributes("attributes") }
 
   revision = stored_directory.next_revision(edit tx, registrar)
-  if is_switched {
-    stored_directory.switch(edit tx, registrar, revision, [PersonId(id)])
-  }
-
-  before = stored_directory.current_attributes(edit tx, id)
-  after = attributes.changed(before, changes)
-  if after.size > attributes.max_attributes { fail refusals.too_many_attributes("attributes") }
-  if after != before {
-    stored_directory.save(edit tx, registrar, revision, [(PersonId(id), after)])
-  }
+  stored_directory.save(edit tx, registrar, revision, [(PersonId(id), update)])
 }
 
 // The person's last token stops working. No request can end the admin's, so they get no other.

@@ -9,6 +9,7 @@ import ./attributes { Attribute, Attributes, Person }
 import ./catalogs { Catalog }
 import ./definitions { Definition, PersonId }
 import ./directories { Directory }
+import ./updates { Update }
 
 pub fn current_attributes(edit tx: Tx, id: Int) -> Attributes {
   stored = tx.one<AsText<Attributes>>(
@@ -73,28 +74,38 @@ pub fn next_revision(edit tx: Tx, registrar: Registrar) -> Int {
   )
 }
 
-data NewSet is Row { person_id: PersonId, since: Int, attributes: AsText<Attributes> }
+// Saves what these updates change, as part of that revision.
+pub fn save(edit tx: Tx, registrar: Registrar, revision: Int, updates: [(PersonId, read Update)]) {
+  var switched = List<PersonId>(), new_sets = List<NewSet>()
+  for (id, update) in updates {
+    if update.is_switch() { switched.push(id) }
+    if update.changes_attributes() {
+      attributes = AsText(update.after.attributes)
+      new_sets.push(NewSet { person_id: id, since: revision, attributes })
+    }
+  }
 
-// Replaces all the attributes of each of these people.
-pub fn save(edit tx: Tx, registrar: Registrar, revision: Int, people: [(PersonId, Attributes)]) {
-  sets = access.attribute_sets_to_change(registrar)
-  tx.execute("""
-    update {sets} set until = {revision}
-    where until is null and person_id = any({people.map(person => person.0)})
-    """)
-  _ = tx.insert_all(sets, people.map(((id, attributes)) => NewSet {
-    person_id: id,
-    since: revision,
-    attributes: AsText(attributes),
-  }))
+  if not switched.is_empty() { switch(edit tx, registrar, revision, switched) }
+  if not new_sets.is_empty() { replace_sets(edit tx, registrar, revision, new_sets) }
 }
 
-// Switches each of these people off if they're active, and otherwise on.
-pub fn switch(edit tx: Tx, registrar: Registrar, revision: Int, ids: [PersonId]) {
-  if ids.is_empty() { return }
+// Switches each of these people off if they're active, and otherwise on. Nothing else may write
+// `active`, since the database wants each switch's revision to be recorded with it.
+fn switch(edit tx: Tx, registrar: Registrar, revision: Int, ids: [PersonId]) {
   tx.execute("""
     update {access.people_to_change(registrar)}
     set active = not active, switched_at = array_append(switched_at, {revision}::bigint)
     where id = any({ids})
     """)
+}
+
+data NewSet is Row { person_id: PersonId, since: Int, attributes: AsText<Attributes> }
+
+fn replace_sets(edit tx: Tx, registrar: Registrar, revision: Int, new_sets: [NewSet]) {
+  sets = access.attribute_sets_to_change(registrar)
+  tx.execute("""
+    update {sets} set until = {revision}
+    where until is null and person_id = any({new_sets.map(set => set.person_id)})
+    """)
+  _ = tx.insert_all(sets, new_sets)
 }
