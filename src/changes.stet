@@ -49,13 +49,7 @@ pub fn between(
     }
   }
 
-  (old_groups, new_groups) =
-    (expansion.groups_of(before, directory), expansion.groups_of(after, directory))
-  names.map(name => Change {
-    list: ListName(name),
-    joining: difference(new_groups[name].reached, old_groups[name].reached),
-    leaving: difference(old_groups[name].reached, new_groups[name].reached),
-  })
+  compare(names, before, directory, after, directory)
 }
 
 // Returns a change for every list, in order of name.
@@ -64,9 +58,25 @@ pub fn between_directories(catalog: Catalog, before: Directory, after: Directory
     == catalog.lists.map(list => copy list.name).sorted()
   claim every change in result { is_exact(change, catalog, before, catalog, after) }
 
+  compare(catalog.lists.map(list => copy list.name).sorted(), catalog, before, catalog, after)
+}
+
+// Returns a change for each of these lists.
+fn compare(
+  names: [Text],
+  before: Catalog,
+  old_directory: Directory,
+  after: Catalog,
+  new_directory: Directory,
+) -> List<Change> {
+  claim result.map(change => Text(change.list)) == names
+  claim every change in result {
+    is_exact(change, before, old_directory, after, new_directory)
+  }
+
   (old_groups, new_groups) =
-    (expansion.groups_of(catalog, before), expansion.groups_of(catalog, after))
-  catalog.lists.map(list => copy list.name).sorted().map(name => Change {
+    (expansion.groups_of(before, old_directory), expansion.groups_of(after, new_directory))
+  names.map(name => Change {
     list: ListName(name),
     joining: difference(new_groups[name].reached, old_groups[name].reached),
     leaving: difference(old_groups[name].reached, new_groups[name].reached),

@@ -227,3 +227,22 @@ test "a preview shows the first 100 in row order, or all of one list, changed or
     }
   })
 }
+
+test "a preview finds a selection in any kind of part, however its owner spelled it" {
+  with_server(() => {
+    _ = add_user("ann")
+    (north, nobody) = (having("office", ["north"]), `{"people":[]}`)
+    for (name, definition) in [
+      ("a", `{"union":[` + nobody + "," + north + "]}"),
+      ("b", `{"overlap":[` + north + "]}"),
+      ("c", `{"except":{"from":` + north + `,"without":` + nobody + "}}"),
+      ("d", `{"except":{"from":{"people":[2]},"without":` + north + "}}"),
+      ("e", north.replace(`"having":`, `"h\u0061ving" :`)),
+    ] {
+      expect add_list(name, admin_user(), definition).status() == 201
+    }
+
+    expect lines(preview_import([row("Ann", "ann", `{"office":"north"}`)]))
+      == ["a +[ann@] -[]", "b +[ann@] -[]", "c +[ann@] -[]", "d +[] -[ann@]", "e +[ann@] -[]"]
+  })
+}

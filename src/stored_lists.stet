@@ -75,6 +75,10 @@ pub fn all_names(edit tx: Tx) -> List<Text> { tx.all<Text>("select name from {ac
 
 // Returns each list that selects by an attribute, or is made from one that does, in no order.
 pub fn following_attributes(edit tx: Tx) -> List<Text> {
+  // Searching the text spares Postgres from parsing every definition. It finds each selection, at
+  // any depth, since a `json` column keeps the text that `Definition.encode` wrote, and that has
+  // "having": with no escapes or spaces. It finds nothing else, since no other key is spelled that
+  // way, and a quote inside a value is escaped.
   tx.all<Text>("""
     with recursive follower (name) as (
       select name from {access.lists()} where strpos(definition::text, '"having":') > 0
