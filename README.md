@@ -1,18 +1,22 @@
 # Lists Within Lists
 
-An HTTP service, on Postgres, for mailing lists that are made from other lists, and that follow the staff directory. Staff import personnel records and switch off those who leave, owners write definitions and preview their edits, members opt out, and senders freeze an audience for each message. It explains why anyone is in or out. It doesn't send the mail.
+Lists Within Lists is an HTTP service that works out who should get an organization's mail. Its lists are made from other lists, such as "all staff except contractors", and they follow the staff directory. It keeps its data in Postgres, and it doesn't send the mail itself.
+
+Staff import personnel records, and switch off those who leave. Owners write each list's definition, and can preview an edit. Members opt out of lists. For each message, a sender freezes an *audience*, which is a list of recipients that never changes. The service can explain why anyone is in or out.
 
 ## Running it
 
-Build it with `stet build`, and give it a Postgres database, of version 14 or later, in `DATABASE_URL`. It makes its own tables, and any number of copies can share them. Stop any copy that's from before `active` first, since it would ignore that. Such a build then won't start again. After an upgrade from a build that had no `too_large`, a sender's or staff's repeat of an earlier `idempotency-key` may get 409, and isn't done again. `HOST` and `PORT` say where it listens.
+Build the server and start it. This also starts a development database, which is empty the first time.
 
+    stet build
     export ADMIN_TOKEN=$(openssl rand -hex 16)
-    kit/bin/with-database tmp/main &    # starts a development database if DATABASE_URL isn't set
+    kit/bin/with-database tmp/main &
 
-Once it says that it's ready:
+Once it says that it's ready, add two people and three lists, and freeze an audience. This needs bash, curl and jq.
 
     api() { curl -s "127.0.0.1:8080$1" -H "Authorization: Bearer ${TOKEN:-$ADMIN_TOKEN}" "${@:2}"; echo; }
 
+    # The admin is person 1.
     api /people --json '{"name": "Ann", "email": "ann@example.com"}'    # {"id":2}
     api /people --json '{"name": "Bo", "email": "bo@example.com"}'      # {"id":3}
     api /lists --json '{"name": "staff", "owner_id": 2, "definition": {"people": [1, 2, 3]}}'
@@ -20,11 +24,20 @@ Once it says that it's ready:
     api /lists --json '{"name": "employees", "owner_id": 2,
       "definition": {"except": {"from": {"list": "staff"}, "without": {"list": "contractors"}}}}'
 
-    # Ann opts out of staff, so the audience has only the admin.
+    # Ann opts out of staff, and Bo is a contractor, so the audience has only the admin.
     TOKEN=$(api /people/2/token -X POST | jq -r .token) api /lists/staff/opt-out -X PUT
     api /audiences --json '{"message": "Payday moves", "to": {"list": "employees"}}'
     api /audiences/1/recipients
     api /audiences/1/why/3
+
+The last request explains why Bo was left out. An explanation gives a `standing`, which is `included`, `left_out` or `opted_out` (included, but for an opt-out). It then explains each list that its reasons name.
+
+    {"standing": "left_out", "because": ["they aren't in employees"], "lists": [
+      {"list": "employees", "standing": "left_out", "because": ["they are in staff", "they are excluded (they are in contractors)"]},
+      {"list": "staff", "standing": "included", "because": ["they are named in the definition"]},
+      {"list": "contractors", "standing": "included", "because": ["they are named in the definition"]}]}
+
+You can go on to preview an edit, import some records and switch someone off.
 
     # If Bo stopped being a contractor, he would join employees.
     api /lists/contractors/preview --json '{"definition": {"people": []}}'
@@ -41,12 +54,7 @@ Once it says that it's ready:
     # Bo leaves. No list reaches him, and his token gets 401, until he's switched on again.
     api /people/3 -X PATCH --json '{"active": false}'
 
-An explanation gives a `standing`, which is `included`, `left_out` or `opted_out` (included, but for an opt-out). It then explains each list that its reasons name. Here is Bo's, for that audience:
-
-    {"standing": "left_out", "because": ["they aren't in employees"], "lists": [
-      {"list": "employees", "standing": "left_out", "because": ["they are in staff", "they are excluded (they are in contractors)"]},
-      {"list": "contractors", "standing": "included", "because": ["they are named in the definition"]},
-      {"list": "staff", "standing": "included", "because": ["they are named in the definition"]}]}
+To use a database of your own, put its address in `DATABASE_URL`. It has to be Postgres 14 or later. The server makes its own tables, and any number of copies can share them. `HOST` and `PORT` say where it listens.
 
 ## Definitions
 
@@ -59,16 +67,16 @@ An explanation gives a `standing`, which is `included`, `left_out` or `opted_out
 | `{"overlap": [A, B, …]}` | Those in all of the parts |
 | `{"except": {"from": A, "without": B}}` | Those in A who aren't in B |
 
-None has anyone who's switched off, though it may name them. A and B are definitions too. One definition can have 16 levels and 200 parts, and name 100,000 people. Lists can be made from lists to any depth.
+A and B are definitions too. No definition has anyone who's switched off, though it may name them.
 
 ## Routes
 
-Each takes a bearer token. A person's role is `member`, `sender` or `staff`, and staff can do all that senders and owners can. An *organizer* is a sender, staff, or the owner of any list.
+Every route takes a bearer token. A person's role is `member`, `sender` or `staff`, and staff can do all that senders and owners can. An *organizer* is a sender, staff, or the owner of any list.
 
 | Route | Who | What it does |
 |-|-|-|
 | `POST /people`, `PATCH /people/:id` | Staff | Adds or changes a person's `name`, `email`, `role`, `active` and `attributes`. A null removes an attribute, and whatever is left out is kept |
-| `POST /people/import` | Staff | Adds or changes `people`, by address, from up to 20,000 rows and 8 MiB. A row has `email`, `name` and optionally `active` and `attributes` |
+| `POST /people/import` | Staff | Adds or changes `people`, by address. A row has `email`, `name` and optionally `active` and `attributes` |
 | `POST /people/import/preview` | Staff | The counts that the import would give, and who would join or leave each list that would change |
 | `POST /people/:id/token` | Staff | Returns a new token, and ends the last. The admin only has `ADMIN_TOKEN` |
 | `GET /people` | Organizers | The directory, with `active` and attributes, or with `?email=` one person |
@@ -92,16 +100,35 @@ Each takes a bearer token. A person's role is `member`, `sender` or `staff`, and
 - An import's preview has whole counts too, and shows the first 100 addresses that join and leave each list, in row order. `?list=` gives one list, with all of them.
 - Imports, additions, patches and new tokens are made one at a time, so while an import runs, the others wait for it.
 - A request that saves gets 400 if it has any query parameter. So does an opt-out, or opting back in, whose body is neither empty nor `{}`.
-- A write that's retried with the same `idempotency-key` header is done once, apart from making a token. A repeat gets 409 and `role_lowered` if its caller's role has been lowered since.
+- A write that's retried with the same `idempotency-key` header is done once, apart from making a token. If its caller's role has been lowered since, but they may still make that write, the repeat gets 409 in place of the first reply. The code is `role_lowered` for a freeze, and `already_done` for an edit, a handover or an opt-out.
 - A refusal is `{"error": "…"}`, often with a `code`. A circle gets 409 and `circular`, and the message shows the circle. A bad row of an import gets 400, with a `field` such as `people[2].email`.
 
-## What's proved, and what isn't
+## What to watch out for
+
+- **An import knows people only by their address.** A newcomer at a leaver's address takes over the leaver's role, token and opt-outs, so staff should change the leaver's address first. A new address makes a second person, without the first one's opt-outs, so staff should patch the address before importing.
+- **Refused imports use up ids, which slows large previews for good.** After 50 refusals of 20,000 rows, a preview of 10,000 teams took about 3 s, up from 1 s, and sometimes got 500. A preview with `?list=` still works.
+- **Changes that are waiting for an import can hold up other requests too,** if there are many of them. Twenty patches were enough.
+- **`GET /people?email=` with no address gives the whole directory.** So a script should check that an address isn't blank before it looks it up.
+
+## Limits
+
+- A person can have 50 attributes.
+- An import can have 20,000 rows, and take 8 MiB.
+- A definition can have 16 levels and 200 parts, and name 100,000 people. Lists can be made from lists to any depth.
+- An audience's `to` and its lists can have 1,000,000 parts between them, where a `having` counts as four. The lists' definitions and opt-outs can take 100 MB as JSON, which is about 17 million names in a directory of 100,000. Both limits count each list that the audience is made from, at any depth, once. Past either, a freeze gets 409 and `too_large`, and nothing is saved.
+- A request loads every list that it depends on, and has 256 MiB for that. A freeze has 512 MiB, and an audience's explanation has 4 GiB. Past that, a read gets 507 and a write gets 500, even if it's a freeze that would be `too_large`.
+- An import's preview loads all the lists that follow the directory, or every list if a row gives `active`. If those don't fit, ask for one with `?list=`.
+- A request can take 30 s.
+
+## What's proved, and what's only tested
 
 src/meaning.stet says what a definition means for one person. The proofs cover working out an answer from the definitions, opt-outs, attributes and switches that a request has loaded. They don't cover reading the request, checking its caller, loading, saving or writing the reply. Nor do they cover a change that's made after loading, so an audience that's being frozen as someone is switched off or opts out may still have them.
 
-Within those bounds, these are **proved** for every call that returns.
+### Proved
 
-Who gets the mail:
+Within those bounds, these hold for every call that returns.
+
+**Who gets the mail**
 
 - A list or an audience has exactly the people whom its definition reaches, and nobody twice.
 - It never has someone who's switched off, whatever the definitions say. Switching someone off or on changes nobody else's mail.
@@ -112,20 +139,20 @@ Who gets the mail:
 - A change of attributes sets those that it gives, removes those that it gives as null, and keeps the rest.
 - It makes no difference in what order the lists are loaded, or whether others are loaded too.
 
-Explanations:
+**Explanations**
 
 - An explanation's `standing` is right, both overall and for each list that it shows, so it agrees with who gets the mail.
 - Someone who's switched off is `left_out`, with the one reason "they are switched off" and no lists.
 - No word of an explanation depends on whom else the definitions name, on who else has opted out, or on anyone else's attributes. This assumes that the lists are always loaded in the same order, which is only tested.
-- Once a definition has passed the first check below, working out its people or explaining it can't crash, short of running out of time, stack or memory.
+- Once a definition has passed the first of the run-time checks below, working out its people or explaining it can't crash, short of running out of time, stack or memory.
 
-Previews:
+**Previews**
 
 - An edit's preview tries the new definition, and changes nothing else. It compares the edited list and each loaded list that's made from it, and finds exactly who would join and leave each. Nobody would join or leave any other loaded list.
 - Paging through that preview gives each of those people once, in order, and at most `limit` at a time for each list. A page has a `next` just when someone is left. Its counts are taken from everyone who joins or leaves, but the counting itself is only tested.
 - An import's preview compares every loaded list, in order of name. Given people's attributes and switches before and after, it finds exactly who would join and leave each. Working those out from the rows is only tested.
 
-These are **checked at run time**:
+### Checked at run time
 
 - Whenever lists are loaded, and before an edit is saved, the server checks that they have no circle, missing list or empty overlap. It checks `to` against them in the same way.
 - The database refuses a commit that puts a list on a circle, or leaves `list_use` saying anything but the lists that each definition names.
@@ -134,41 +161,43 @@ These are **checked at run time**:
 - The database refuses to switch the admin off, to switch anyone without recording a revision for it, or to change an earlier switch's.
 - The database refuses to store a token for the admin, or one token for two people.
 
-The rest is **only tested**:
+### Only tested
 
-- Loading and saving, which includes finding the lists to load, and that a frozen audience's explanation reads back the same, with the attributes and switches of its time. The tests compare the whole server with a slow model, inject faults while an audience is frozen, and race two real copies. They also make each kind of write, and other freezes, in the middle of a freeze, which mustn't have to start over.
-- That an import happens whole or not at all, refuses bad rows, and does what its preview said. The tests compare drawn imports with the model, inject faults, freeze audiences during one, and make each kind of change to a person in the middle of one. A stream of such changes mustn't make it start over.
-- That nobody has over 50 attributes.
-- That a list takes memory only for its own people, and that no request reads the database many times over, however the opt-outs are spread.
-- That a valid request is accepted, and that lists are only called circular when they are. A search sends generated requests, and none may get a 500.
-- An explanation's reasons, and which lists it shows. On drawn lists, a test reads the words back, and checks that each reason is true and that together they settle the answer.
-- An edit preview's order, its `?list=` and its `people`, and the paging of other routes.
-- That only a person's newest token works, and not while they're switched off. A script holds a request to each route open across a switch.
-- That a request goes by the token and the role that its caller has once it has stopped waiting. The tests hold a request to each route across each change of role and a new token, and queue each change to people behind an import.
-- That a write with a query, or an opt-out with a body, is refused and saves nothing.
-- That every frozen audience can be explained, for anyone. On drawn lists, a test bounds an explanation's size by its parts. A script in slow/, which is run by hand, explains six shapes of audience at the limits.
-- That a switch loses none of the person's opt-outs or attributes.
-- Who may do what. The access test tries every route as every role. It can't make up a definition that has parts, so it notes four routes as "Not tested" with those, and the test beside it sends each case to them as each role.
-- That none of a member's replies or refusals depends on who else is in a list, has opted out, is switched off or was sent a message, or on anyone else's attributes (src/privacy.tests). How long a reply takes isn't compared.
+- Loading and saving are tested by comparing the whole server with a slow model, injecting faults while an audience is frozen, and racing two real copies. That covers finding the lists to load, and that a frozen audience's explanation reads back the same, with the attributes and switches of its time.
+- No other write or freeze makes a freeze start over. The tests make each kind in the middle of one.
+- An import happens whole or not at all, refuses bad rows, and does what its preview said. The tests compare drawn imports with the model, inject faults, freeze audiences during one, and make each kind of change to a person in the middle of one. A stream of such changes mustn't make it start over.
+- Nobody has over 50 attributes, and a switch loses none of a person's opt-outs or attributes.
+- A list takes memory only for its own people, and no request reads the database many times over, however the opt-outs are spread.
+- A valid request is accepted, and lists are only called circular when they are. A search sends generated requests, and none may get a 500.
+- An explanation gives the right reasons, and shows the right lists. On drawn lists, a test reads the words back, and checks that each reason is true and that together they settle the answer.
+- Every frozen audience can be explained, for anyone. On drawn lists, a test bounds an explanation's size by its parts. A script in slow/ explains six shapes of audience at the limits.
+- An edit's preview has its lists in order, follows `?list=` and gives the right `people`. Other routes' long replies come in pages.
+- Only a person's newest token works, and not while they're switched off. A script holds a request to each route open across a switch.
+- A request goes by the token and the role that its caller has once it has stopped waiting. The tests hold a request to each route across each change of role and a new token, and queue each change to people behind an import.
+- A write with a query, or an opt-out with a body, is refused and saves nothing.
+- A write that's repeated with its `idempotency-key` is done once.
+- Nobody can do more than their role allows. The access test tries every route as every role. It can't make up a definition that has parts, so it notes four routes as "Not tested" with those, and the test beside it sends each case to them as each role.
+- None of a member's replies or refusals depends on who else is in a list, has opted out, is switched off or was sent a message, or on anyone else's attributes (src/privacy.tests). How long a reply takes isn't compared.
 
-## Sizes
+`stet prove --thorough` checks the proofs, and `stet test --thorough --scripts` runs the tests, which takes about ten minutes. The script in slow/ is run by hand, as its opening comment says.
 
-With 100,000 people, in a chain of 1,000 lists (test/largest.py) or in 10,000 teams (test/teams.py), freezing an audience of everyone took 3 to 5 s, and other requests under 1.5 s.
+## How long it takes
 
-Other audiences and other writes don't make a freeze start over. With one small audience a second beside it, one of everyone took 3 to 4 s (test/small_audiences.py).
+These times were measured on one machine, and are only a guide.
 
-An import of 20,000 people took 1 to 3 s, and its preview under 1 s (test/directory.py). Switching them all off took under 1 s, and previewing that for 10,000 teams 1.4 s. It rewrites all of a changed person's attributes and keeps the old ones, so with 10 KB for each person it took 15 s, of the 30 s that a request has.
+| Request | Time | Script |
+|-|-|-|
+| Freezing 100,000 people, from a chain of 1,000 lists or from 10,000 teams | 3 to 5 s | test/largest.py, test/teams.py |
+| Other requests about those lists | Under 1.5 s | The same |
+| Importing 20,000 people | 1 to 3 s | test/directory.py |
+| Previewing that import | Under 1 s | The same |
+| Explaining an audience at the limits | Up to 4 s, and 900 MB of memory | slow/largest_audiences.py |
 
-A request that selects by attributes reads everyone's. With 100,000 people, one attribute took 0.05 s. Selecting 20,000 people by 50 attributes at once took 2 s.
+An import rewrites all of a changed person's attributes, and keeps the old ones. So with 10 KB for each of 20,000 people, it took 15 s. Lists that named 10 million people between them fitted in a request's memory, but 9,000 lists of 2,000 people each were too many for one preview.
 
-An audience is refused with 409 and `too_large`, and nothing is saved, if it's past either of two limits. Those count every list that it's made from, at any depth, once.
+## Upgrading
 
-- The lists and `to` can have 1,000,000 parts between them, where a `having` counts as four.
-- The lists' definitions and opt-outs can take 100 MB as JSON, which is about 17 million names in a directory of 100,000.
+The server brings its tables up to date as it starts.
 
-Explaining an audience whose lists named 9.9 million people took under 1 s (test/named_lists.py). At the limits it took up to 4 s and 900 MB, for a reply of over 300 MB (slow/largest_audiences.py). That request may use 4 GiB, which was enough for the largest audiences that could be frozen before there were limits.
-
-Any other request loads every list that it depends on, and has 256 MiB for that, or 512 MiB for a freeze. For an import's preview, those are all the lists that follow the directory, or every list if a row gives `active`, unless it's asked for one. Past it, a read gets 507 and a write 500.
-
-- Lists that named 10 million people between them fitted. A freeze was still told `too_large` at 20 million, but gets 500 once the lists don't fit.
-- A large list takes up to 25 KB more, for each 100,000 people in the directory. 9,000 lists that each had 2,000 people were too many for one preview.
+- Stop any copy that's from before `active` first, since it would ignore who is switched off. Such a build then won't start again.
+- After an upgrade from a build that had no `too_large`, a sender's or staff's repeat of an earlier `idempotency-key` may get 409. It isn't done again.
