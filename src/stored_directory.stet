@@ -21,20 +21,20 @@ pub fn current_attributes(edit tx: Tx, id: Int) -> Attributes {
 // This comes after every revision, so it stands for the directory as it is now.
 pub const latest = Int.max_value()
 
+data StoredState is Row { is_active: Bool, attributes: AsText<Attributes>? }
+
 // Returns the person who's asked about, as they were at that revision. Everyone starts out active,
 // with no attributes.
 pub fn person_at(edit tx: Tx, inquirer: Inquirer, revision: Int) -> Person {
-  stored = tx.one<AsText<Attributes>>("""
-    select attributes from {access.attribute_sets_to_explain(inquirer)}
-    where since <= {revision} order by since desc limit 1
-    """)
-  switches =
-    row.required(tx.one<List<Int>>("select switched_at from {access.person_to_explain(inquirer)}"))
-  Person.of(
-    inquirer.about,
-    stored?.value else Attributes(),
-    is_active: switches.count(at => at <= revision) % 2 == 0,
-  )
+  stored = row.required(tx.one<StoredState>("""
+    select
+      (select count(*) % 2 = 0 from unnest(person.switched_at) as switch (at)
+        where at <= {revision}) as is_active,
+      (select attributes from {access.attribute_sets_to_explain(inquirer)}
+        where since <= {revision} order by since desc limit 1) as attributes
+    from {access.person_to_explain(inquirer)}
+    """))
+  Person.of(inquirer.about, stored.attributes?.value else Attributes(), stored.is_active)
 }
 
 fn switched_off(edit tx: Tx) -> List<PersonId> {
