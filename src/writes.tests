@@ -1,4 +1,4 @@
-import server/scenarios { TestClient }
+import server/scenarios
 import ./scenes {
   User, add_list, add_user, admin, edit_list, ids_in, request_audience, with_server,
 }
